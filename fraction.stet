@@ -1,0 +1,47 @@
+// Exact answers. A proportion such as a third has no exact float or decimal.
+
+import big
+
+// A number that isn't negative. It's kept in lowest terms, so `==` compares values.
+pub type Fraction { pub readonly numerator: i128, pub readonly denominator: i128 }
+  where numerator >= 0 and denominator > 0
+
+// Prints as "7" or "7/3".
+Fraction is Shown {
+  fn text(self) -> Text {
+    if @denominator == 1 { "{@numerator}" } else { "{@numerator}/{@denominator}" }
+  }
+}
+
+pub fn Fraction.new(numerator: i128, denominator: i128 = 1) -> Fraction {
+  require numerator >= 0, denominator > 0
+
+  if denominator == 1 { return Fraction { numerator, denominator } }
+  divisor = gcd(denominator, numerator)
+  Fraction { numerator: numerator / divisor, denominator: denominator / divisor }
+}
+
+// Returns none unless the number is whole and fits in an Int.
+pub fn Fraction.to_int(self) -> Int? {
+  if @denominator == 1 { Int.of(@numerator) } else { none }
+}
+
+// This rounds, so use `compare` to order numbers that may agree to 15 digits.
+pub fn Fraction.to_float(self) -> F64 { F64(@numerator) / F64(@denominator) }
+
+// Returns -1, 0 or 1, as this number is less than, equal to or greater than the other.
+pub fn Fraction.compare(self, other: Fraction) -> Int {
+  product(@numerator, other.denominator).compare(product(other.numerator, @denominator))
+}
+
+fn product(a: i128, b: i128) -> big.Integer {
+  big.Integer.from_i128(a).mul(big.Integer.from_i128(b))
+}
+
+fn gcd(a: i128, b: i128) -> i128 {
+  require a > 0, b >= 0
+
+  var larger = a, smaller = b
+  while smaller != 0 { (larger, smaller) = (smaller, larger % smaller) }
+  larger
+}
