@@ -3,9 +3,15 @@
 pub module
 
 import ./categories { Categories }
+import ./fraction
+import ./profile { profile_of, total_cost }
+import ./samples { read_sample }
 
 pub type Branch = categories.Branch
 pub type TreeError = categories.TreeError
+pub type Sample = samples.Sample
+pub type CompareError = samples.CompareError
+pub type Fraction = fraction.Fraction
 
 pub type Tree { categories: Categories }
 
@@ -15,3 +21,13 @@ pub fn Tree.new(root: Str, branches: [Branch]) -> Tree fails TreeError {
 }
 
 pub fn Tree.has(self, category: Str) -> Bool { @categories.nodes.has(category) }
+
+// Returns the least that it can cost to turn one sample into the other, where moving an amount
+// costs that amount times the length of its route.
+pub fn Tree.distance(self, first: Sample, second: Sample) -> Fraction fails CompareError {
+  from = read_sample(@categories, first, 0)
+  to = read_sample(@categories, second, 1)
+  if from.total != to.total { fail :unequal_totals(1, to.total, from.total) }
+  entries = profile_of(@categories.shape, samples.difference(from, to))
+  Fraction(total_cost(@categories.shape, entries) else fail :distance_too_large)
+}

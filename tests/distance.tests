@@ -1,0 +1,61 @@
+import earthmover { Branch, CompareError, Fraction, Sample, Tree }
+import ./model { Amount, Model, shop }
+
+const most = Int.max_value()
+
+test "two kinds of apples are nearer than apples and tires" {
+  expect shop().distance([("gala", 3)], [("fuji", 3)]) == Fraction(6)
+  expect shop().distance([("gala", 3)], [("tires", 3)]) == Fraction(51)
+}
+
+test "amounts may be at inner categories, and repeats add up" {
+  expect shop().distance([("gala", 1), ("shop", 1), ("gala", 1)], [("food", 3)]) == Fraction(11)
+}
+
+expect shop().distance([], [("gala", 0)]) == Fraction(0)
+expect Tree("all", []).distance([("all", 4)], [("all", 4)]) == Fraction(0)
+expect shop().has("gala") and shop().has("shop") and not shop().has("Gala")
+
+test "a bad sample is refused by its position" {
+  good: Sample = [("gala", 1)]
+  expect shop().distance(good, [("kiwi", 0)]) fails :unknown_category(1, "kiwi")
+  expect shop().distance([("fuji", 2), ("fuji", -1)], good) fails :negative_amount(0, "fuji")
+  expect shop().distance(good, [("gala", most), ("fuji", 1)]) fails :total_too_large(1)
+  expect shop().distance(good, [("gala", 2)]) fails :unequal_totals(1, 2, 1)
+}
+
+test "each refusal says what's wrong" {
+  expect "{CompareError.unknown_category(1, "a")}" == `sample 1 has "a", which isn't in the tree`
+  expect "{CompareError.negative_amount(0, "a")}" == `sample 0 has a negative amount of "a"`
+  expect "{CompareError.unequal_totals(1, 2, 3)}"
+    == "sample 1 totals 2 but sample 0 totals 3, and scaling wasn't requested"
+}
+
+test "the largest amounts are exact, or else refused" {
+  chain = Tree("a", [("b", "a"), ("c", "b"), ("d", "c")].map(((category, parent)) => Branch {
+    category,
+    parent,
+    length: most,
+  }))
+
+  expect chain.distance([("a", most)], [("c", most)]) == Fraction(2 * i128(most) * most)
+  expect chain.distance([("a", most)], [("d", most)]) fails :distance_too_large
+}
+
+test "it sums the surplus over each branch, either way round" (
+  model: Model,
+  a: List<(u8, Amount)>,
+  b: List<(u8, Amount)>,
+) {
+  (first, second) = model.even_samples(a, b)
+  expected = Fraction(model.distance(first, second))
+  expect model.tree().distance(first, second) == expected
+  expect model.tree().distance(second, first) == expected
+}
+
+test "it's the cost of the best pairing of units" (model: Model, picks: [(u8, u8); 4]) {
+  first = model.sample(picks.map(((from, _)) => (from, Amount(1))))
+  second = model.sample(picks.map(((_, to)) => (to, Amount(1))))
+  best = model.cheapest_pairing(first.map(((name, _)) => name), second.map(((name, _)) => name))
+  expect model.tree().distance(first, second) == Fraction(best)
+}
