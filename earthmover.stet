@@ -5,11 +5,12 @@ pub module
 import ./categories { Categories }
 import ./fraction
 import ./profile { profile_of, total_cost }
-import ./samples { read_sample }
+import ./samples
 
 pub type Branch = categories.Branch
 pub type TreeError = categories.TreeError
 pub type Sample = samples.Sample
+pub type Scaling = samples.Scaling
 pub type CompareError = samples.CompareError
 pub type Fraction = fraction.Fraction
 
@@ -24,10 +25,10 @@ pub fn Tree.has(self, category: Str) -> Bool { @categories.nodes.has(category) }
 
 // Returns the least that it can cost to turn one sample into the other, where moving an amount
 // costs that amount times the length of its route.
-pub fn Tree.distance(self, first: Sample, second: Sample) -> Fraction fails CompareError {
-  from = read_sample(@categories, first, 0)
-  to = read_sample(@categories, second, 1)
-  if from.total != to.total { fail :unequal_totals(1, to.total, from.total) }
-  entries = profile_of(@categories.shape, samples.difference(from, to))
-  Fraction(total_cost(@categories.shape, entries) else fail :distance_too_large)
+pub fn Tree.distance(self, first: Sample, second: Sample, scaling: Scaling = :unscaled) -> Fraction
+    fails CompareError {
+  difference = samples.difference(@categories, first, second, scaling)
+  entries = profile_of(@categories.shape, difference.lots)
+  cost = total_cost(@categories.shape, entries) else fail :distance_too_large
+  Fraction(cost, difference.denominator)
 }

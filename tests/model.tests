@@ -47,6 +47,10 @@ pub fn Model.even_samples(self, a: [(u8, Amount)], b: [(u8, Amount)]) -> (Sample
 
 pub fn total(sample: Sample) -> Int { sample.sum(((_, amount)) => amount) }
 
+pub fn times(sample: Sample, factor: Int) -> Sample {
+  sample.map(((category, amount)) => (category, amount * factor))
+}
+
 // Returns the branches from a category up to the root.
 pub fn Model.climb(self, category: Str) -> List<Branch> {
   var path = List<Branch>(), at: Text = category
