@@ -4,7 +4,7 @@ pub module
 
 import ./categories { Categories }
 import ./fraction
-import ./profile { profile_of, total_cost }
+import ./profile { Entry, branch_cost, profile_of, total_cost }
 import ./samples
 
 pub type Branch = categories.Branch
@@ -13,6 +13,12 @@ pub type Sample = samples.Sample
 pub type Scaling = samples.Scaling
 pub type CompareError = samples.CompareError
 pub type Fraction = fraction.Fraction
+
+// Which way a surplus crosses a branch. `up` is out of its category, toward the root.
+pub type Direction = up | down
+
+// What has to cross the branch above `category`. The cost is the amount times the branch's length.
+pub data Contribution { category: Text, direction: Direction, amount: Fraction, cost: Fraction }
 
 pub type Tree { categories: Categories }
 
@@ -27,8 +33,39 @@ pub fn Tree.has(self, category: Str) -> Bool { @categories.nodes.has(category) }
 // costs that amount times the length of its route.
 pub fn Tree.distance(self, first: Sample, second: Sample, scaling: Scaling = :unscaled) -> Fraction
     fails CompareError {
+  comparison = @compare(first, second, scaling)
+  Fraction(comparison.cost, comparison.denominator)
+}
+
+// Lists the branches that add to the distance, costliest first, and by name where they tie. Without
+// a `limit` it lists them all, and their costs add up to the distance.
+pub fn Tree.contributions(
+  self,
+  first: Sample,
+  second: Sample,
+  scaling: Scaling = :unscaled,
+  limit: Size? = none,
+) -> List<Contribution> fails CompareError {
+  shape = @categories.shape
+  comparison = @compare(first, second, scaling)
+  var costly = comparison.entries.filter(entry => branch_cost(shape, entry) > 0)
+  costly.sort_by(entry => (-branch_cost(shape, entry), @categories.name(entry.node)))
+  if limit is some(most) { costly.truncate(most) }
+  costly.map(entry => Contribution {
+    category: @categories.name(entry.node),
+    direction: if entry.within > 0 { :up } else { :down },
+    amount: Fraction(entry.within.abs(), comparison.denominator),
+    cost: Fraction(branch_cost(shape, entry), comparison.denominator),
+  })
+}
+
+// The surplus of one sample over another, and its cost. Both are to be divided by `denominator`.
+type Comparison { entries: List<Entry>, cost: i128, denominator: i128 }
+
+fn Tree.compare(self, first: Sample, second: Sample, scaling: Scaling) -> Comparison
+    fails CompareError {
   difference = samples.difference(@categories, first, second, scaling)
   entries = profile_of(@categories.shape, difference.lots)
   cost = total_cost(@categories.shape, entries) else fail :distance_too_large
-  Fraction(cost, difference.denominator)
+  Comparison { entries, cost, denominator: difference.denominator }
 }

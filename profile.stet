@@ -50,3 +50,8 @@ pub fn total_cost(shape: Shape, difference: [Entry]) -> i128? {
 
   total
 }
+
+// Returns one term of a total cost that's known to fit.
+pub fn branch_cost(shape: Shape, entry: Entry) -> i128 {
+  entry.within.abs() * shape.nodes[entry.node].length
+}
