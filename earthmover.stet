@@ -4,6 +4,7 @@ pub module
 
 import ./categories { Categories }
 import ./fraction
+import ./moves { cheapest_moves }
 import ./profile { Entry, branch_cost, profile_of, total_cost }
 import ./samples
 
@@ -19,6 +20,12 @@ pub type Direction = up | down
 
 // What has to cross the branch above `category`. The cost is the amount times the branch's length.
 pub data Contribution { category: Text, direction: Direction, amount: Fraction, cost: Fraction }
+
+// The cost is the amount times the length of the route between the two categories.
+pub data Transfer { from: Text, to: Text, amount: Fraction, cost: Fraction }
+
+// `cost` is the distance, and is what the costs of the transfers add up to.
+pub data Plan { transfers: List<Transfer>, cost: Fraction }
 
 pub type Tree { categories: Categories }
 
@@ -57,6 +64,21 @@ pub fn Tree.contributions(
     amount: Fraction(entry.within.abs(), comparison.denominator),
     cost: Fraction(branch_cost(shape, entry), comparison.denominator),
   })
+}
+
+// Returns the transfers that turn the first sample into the second at the least cost. No category
+// both sends and receives, so they can be carried out in any order.
+pub fn Tree.plan(self, first: Sample, second: Sample, scaling: Scaling = :unscaled) -> Plan
+    fails CompareError {
+  comparison = @compare(first, second, scaling)
+  transfers = cheapest_moves(@categories.shape, comparison.entries).map(move => Transfer {
+    from: @categories.name(move.from),
+    to: @categories.name(move.to),
+    amount: Fraction(move.amount, comparison.denominator),
+    cost: Fraction(move.amount * move.length, comparison.denominator),
+  })
+
+  Plan { transfers, cost: Fraction(comparison.cost, comparison.denominator) }
 }
 
 // The surplus of one sample over another, and its cost. Both are to be divided by `denominator`.
