@@ -4,9 +4,10 @@ pub module
 
 import ./categories { Categories }
 import ./fraction
+import ./loads { cost_between, loads_of }
 import ./moves { cheapest_moves }
 import ./profile { Entry, branch_cost, profile_of, total_cost }
-import ./samples
+import ./samples { divisor, read_samples }
 
 pub type Branch = categories.Branch
 pub type TreeError = categories.TreeError
@@ -26,6 +27,20 @@ pub data Transfer { from: Text, to: Text, amount: Fraction, cost: Fraction }
 
 // `cost` is the distance, and is what the costs of the transfers add up to.
 pub data Plan { transfers: List<Transfer>, cost: Fraction }
+
+// The distances between every two of several samples. Row n has those from sample n to each
+// earlier one.
+pub type Distances { rows: List<List<Fraction>> }
+
+// Returns the number of samples.
+pub fn Distances.size(self) -> Size { @rows.size }
+
+// Returns the distance between the samples at two positions.
+pub fn Distances.between(self, a: Int, b: Int) -> Fraction {
+  require 0 <= a < @size(), 0 <= b < @size()
+
+  if a == b { Fraction(0) } else { @rows[max(a, b)][min(a, b)] }
+}
 
 pub type Tree { categories: Categories }
 
@@ -79,6 +94,27 @@ pub fn Tree.plan(self, first: Sample, second: Sample, scaling: Scaling = :unscal
   })
 
   Plan { transfers, cost: Fraction(comparison.cost, comparison.denominator) }
+}
+
+// Returns the distance between every two samples. It's much faster than a call for each pair.
+pub fn Tree.distances(self, all: [Sample], scaling: Scaling = :unscaled) -> Distances
+    fails CompareError {
+  stocks = read_samples(@categories, all, scaling)
+  loaded = stocks.map(stock => loads_of(@categories.shape, stock))
+  var rows = List<List<Fraction>>()
+  for a in 0..stocks.size {
+    var row = List<Fraction>()
+    for b in 0..a {
+      a_divisor = divisor(stocks[a].total, scaling)
+      b_divisor = divisor(stocks[b].total, scaling)
+      cost = cost_between(loaded[a], b_divisor, loaded[b], a_divisor) else fail :distance_too_large
+      row.push(Fraction(cost, i128(a_divisor) * b_divisor))
+    }
+
+    rows.push(row)
+  }
+
+  Distances { rows }
 }
 
 // The surplus of one sample over another, and its cost. Both are to be divided by `denominator`.

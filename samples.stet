@@ -36,7 +36,19 @@ CompareError is Shown {
 // A sample that has been checked, with numbers in place of names.
 pub data Stock { lots: List<Lot>, total: Int }
 
-pub fn read_sample(categories: Categories, sample: [(Text, Int)], position: Int) -> Stock
+// Checks samples that are all to be compared with one another.
+pub fn read_samples(categories: Categories, samples: [Sample], scaling: Scaling) -> List<Stock>
+    fails CompareError {
+  var stocks = List<Stock>()
+  for position, sample in samples {
+    stocks.push(read_sample(categories, sample, position))
+    check_total(stocks[position].total, stocks[0].total, scaling, position)
+  }
+
+  stocks
+}
+
+fn read_sample(categories: Categories, sample: [(Text, Int)], position: Int) -> Stock
     fails CompareError {
   var lots = List<Lot>(), total = 0
   for (category, amount) in sample {
@@ -50,8 +62,7 @@ pub fn read_sample(categories: Categories, sample: [(Text, Int)], position: Int)
 }
 
 // Refuses a total that can't be compared with that of the first sample.
-pub fn check_total(total: Int, first_total: Int, scaling: Scaling, position: Int)
-    fails CompareError {
+fn check_total(total: Int, first_total: Int, scaling: Scaling, position: Int) fails CompareError {
   match scaling {
     :unscaled => if total != first_total { fail :unequal_totals(position, total, first_total) }
     :proportions => if total == 0 { fail :empty_sample(position) }

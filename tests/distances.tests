@@ -1,0 +1,58 @@
+import earthmover { Branch, Fraction, Sample, Scaling, Tree }
+import ./model { Amount, Model, shop, total }
+
+test "three shoppers at once" {
+  found = shop().distances([[("gala", 2)], [("fuji", 2)], [("tires", 1), ("gala", 1)]])
+  expect found.size() == 3
+  rows = List.filled_by(3, a => List.filled_by(3, b => found.between(a, b)))
+  expect "{rows}" == "[[0, 4, 17], [4, 0, 19], [17, 19, 0]]"
+}
+
+expect shop().distances([]).size() == 0
+expect shop().distances([[]]).between(0, 0) == Fraction(0)
+expect shop().distances([[], [("gala", 0)], []]).between(1, 2) == Fraction(0)
+
+test "the sample at fault is named" {
+  one: Sample = [("gala", 1)]
+  expect shop().distances([one, one, [("fuji", 2)]]) fails :unequal_totals(2, 2, 1)
+  expect shop().distances([one, one, [("kiwi", 1)]]) fails :unknown_category(2, "kiwi")
+  expect shop().distances([one, one, []], :proportions) fails :empty_sample(2)
+  expect shop().distances([[]], :proportions) fails :empty_sample(0)
+}
+
+test "the largest totals are exact, or else refused" {
+  most = Int.max_value()
+  first: Sample = [("gala", most - 1), ("fuji", 1)]
+  second: Sample = [("gala", 1), ("fuji", most - 2)]
+  expect shop().distances([first, second], :proportions).between(0, 1)
+    == shop().distance(first, second, :proportions)
+  expect shop().distances([first, [("tires", most)]], :proportions) fails :distance_too_large
+}
+
+test "each distance is that of its pair, and no detour is shorter" (
+  model: Model,
+  picks: [List<(u8, Amount)>; 4],
+  scaling: Scaling,
+) {
+  var all = picks.map(each => model.sample(each + [(u8(1), Amount(1))]))
+  if scaling is :unscaled {
+    most = all.map(sample => total(sample)).max() else panic("there are four")
+    for edit sample in all { sample.push(("0", most - total(sample))) }
+  }
+
+  tree = model.tree()
+  found = tree.distances(all, scaling)
+  for a in 0..4 {
+    for b in 0..4 {
+      direct = found.between(a, b)
+      expect direct == tree.distance(all[a], all[b], scaling)
+      for via in 0..4 {
+        expect direct.compare(plus(found.between(a, via), found.between(via, b))) <= 0
+      }
+    }
+  }
+}
+
+fn plus(a: Fraction, b: Fraction) -> Fraction {
+  Fraction(a.numerator * b.denominator + b.numerator * a.denominator, a.denominator * b.denominator)
+}
