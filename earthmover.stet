@@ -4,7 +4,7 @@ pub module
 
 import ./categories { Categories }
 import ./fraction
-import ./loads { cost_between, loads_of }
+import ./loads { Spread, loads_of }
 import ./moves { cheapest_moves }
 import ./profile { Entry, branch_cost, profile_of, total_cost }
 import ./samples { divisor, read_samples }
@@ -100,15 +100,20 @@ pub fn Tree.plan(self, first: Sample, second: Sample, scaling: Scaling = :unscal
 pub fn Tree.distances(self, all: [Sample], scaling: Scaling = :unscaled) -> Distances
     fails CompareError {
   stocks = read_samples(@categories, all, scaling)
-  loaded = stocks.map(stock => loads_of(@categories.shape, stock))
-  var rows = List<List<Fraction>>()
-  for a in 0..stocks.size {
+  loaded = stocks.map(stock => loads_of(@categories.shape, stock.lots))
+  var rows = List<List<Fraction>>(), spread = Spread(@categories.shape)
+  for a in 0..all.size {
+    if loaded[a] is some(held) { spread.hold(held) }
     var row = List<Fraction>()
     for b in 0..a {
-      a_divisor = divisor(stocks[a].total, scaling)
-      b_divisor = divisor(stocks[b].total, scaling)
-      cost = cost_between(loaded[a], b_divisor, loaded[b], a_divisor) else fail :distance_too_large
-      row.push(Fraction(cost, i128(a_divisor) * b_divisor))
+      if loaded[a] is not none and loaded[b] is some(other) {
+        a_divisor = divisor(stocks[a].total, scaling)
+        b_divisor = divisor(stocks[b].total, scaling)
+        row.push(Fraction(spread.cost_to(b_divisor, other, a_divisor), i128(a_divisor) * b_divisor))
+      } else {
+        // One of them is too heavy for the quick way, though their distance may well fit.
+        row.push(@distance(all[a], all[b], scaling))
+      }
     }
 
     rows.push(row)

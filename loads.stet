@@ -1,43 +1,47 @@
-// Compares many samples. Each is added up the tree once, and a pair then takes one pass over the
-// branches that either of them uses.
+// Compares many samples quickly.
+//
+// A sample's load on a branch is the cost of carrying all that it has below there over it. The
+// branch costs the gap between two samples' loads, and |a - b| is a + b - 2 min(a, b). So each
+// sample is added up the tree once, and a pair only has to look at the branches that both use.
 
-import ./profile { profile_of }
-import ./samples { Stock }
+import ./profile { Lot, branch_cost, profile_of, total_cost }
 import ./shape { Shape }
 
-// What a sample has below a branch. The branch's length is copied here so that a pass reads
-// nothing but its two lists.
-pub data Load { node: Int, length: Int, amount: Int }
+data Load { node: Int, cost: Int }
 
-// Returns the loads of the branches that a sample uses, highest number first.
-pub fn loads_of(shape: Shape, stock: Stock) -> List<Load> {
-  profile_of(shape, stock.lots).map(entry => Load {
-    node: entry.node,
-    length: shape.nodes[entry.node].length,
-    amount: Int(entry.within),
-  })
+// A sample's loads on the branches that it uses, and their sum.
+pub type Loads { items: List<Load>, total: Int }
+
+// Returns none unless their sum fits in an Int, which is what keeps a pair from overflowing.
+pub fn loads_of(shape: Shape, lots: [Lot]) -> Loads? {
+  entries = profile_of(shape, lots)
+  total = try Int.of(try total_cost(shape, entries))
+  Loads {
+    items: entries.map(entry => Load { node: entry.node, cost: Int(branch_cost(shape, entry)) }),
+    total,
+  }
 }
 
-// Returns the cost of turning one sample into another, after each is multiplied by its factor, or
-// none if that overflows.
-pub fn cost_between(first: [Load], first_factor: Int, second: [Load], second_factor: Int) -> i128? {
-  var total: i128 = 0, i = 0, j = 0
-  while i < first.size or j < second.size {
-    a = load_at(first, i)
-    b = load_at(second, j)
-    has = if a.node >= b.node { a.amount } else { 0 }
-    needs = if b.node >= a.node { b.amount } else { 0 }
-    length = if a.node >= b.node { a.length } else { b.length }
-    surplus = i128(has) * first_factor - i128(needs) * second_factor
-    total = try total.checked_add(try surplus.abs().checked_mul(length))
-    i += Int(a.node >= b.node)
-    j += Int(b.node >= a.node)
+// One sample's loads, laid out by node so that other samples can look them up.
+pub type Spread { costs: List<Int>, loads: Loads }
+
+pub fn Spread.new(shape: Shape) -> Spread {
+  Spread { costs: List.filled(shape.nodes.size, 0), loads: Loads { items: [], total: 0 } }
+}
+
+// Replaces the sample, in time that doesn't depend on the size of the tree.
+pub fn Spread.hold(edit self, take loads: Loads) {
+  for load in @loads.items { @costs[load.node] = 0 }
+  for load in loads.items { @costs[load.node] = load.cost }
+  @loads = loads
+}
+
+// Returns the cost of turning the held sample into another, after each is multiplied by its factor.
+pub fn Spread.cost_to(self, factor: Int, other: Loads, other_factor: Int) -> i128 {
+  var shared: i128 = 0
+  for load in other.items {
+    shared += min(i128(@costs[load.node]) * factor, i128(load.cost) * other_factor)
   }
 
-  total
-}
-
-// Past the end of a list, this returns a load that comes after every real one.
-fn load_at(loads: [Load], at: Size) -> Load {
-  if at < loads.size { loads[at] } else { Load { node: -1, length: 0, amount: 0 } }
+  i128(@loads.total) * factor + i128(other.total) * other_factor - 2 * shared
 }

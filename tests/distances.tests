@@ -29,6 +29,29 @@ test "the largest totals are exact, or else refused" {
   expect shop().distances([first, [("tires", most)]], :proportions) fails :distance_too_large
 }
 
+test "light and heavy samples can be mixed" {
+  tree = Tree("a", [
+    Branch { category: "near", parent: "a" },
+    Branch { category: "far", parent: "a", length: Int.max_value() },
+  ])
+
+  all: List<Sample> = [
+    [("near", 2)],
+    [("far", 2)],
+    [("a", 1), ("far", 1)],
+    [("far", 1), ("near", 1)],
+    [("a", 2)],
+  ]
+  for scaling in Scaling.all {
+    found = tree.distances(all, scaling)
+    for a, first in all {
+      for b, second in all {
+        expect found.between(a, b) == tree.distance(first, second, scaling)
+      }
+    }
+  }
+}
+
 test "each distance is that of its pair, and no detour is shorter" (
   model: Model,
   picks: [List<(u8, Amount)>; 4],
