@@ -83,3 +83,9 @@ fn in_units(value: Fraction, denominator: Int) -> Int {
   expect denominator % value.denominator == 0
   Int(value.numerator * (denominator / value.denominator))
 }
+
+test "a tree may be far deeper than the stack" {
+  depth = 100_000
+  chain = Tree("0", List.filled_by(depth, n => Branch { category: "{n + 1}", parent: "{n}" }))
+  expect summary(chain.plan([("{depth}", 2)], [("0", 2)])) == ["2 100000 to 0 costs 200000"]
+}
