@@ -12,6 +12,25 @@ pub data Node {
 }
 
 pub type Shape { pub readonly nodes: List<Node> }
+  claim @nodes.size > 0 and @nodes[0] == Node { parent: 0, length: 0, depth: 0, end: still_open }
+  claim every at, node in @nodes {
+    node.length >= 0 and at < node.end and (node.end < @nodes.size or node.end == still_open)
+  }
+  claim every at in 1..@nodes.size {
+    0 <= @nodes[at].parent < at
+      and @nodes[at].depth == @nodes[@nodes[at].parent].depth + @nodes[at].length
+  }
+
+  // The ranges are right: a node is in its own subtree, in those that its parent is in, and in no
+  // others.
+  claim every at in 1..@nodes.size, top in 0..@nodes.size {
+    (top <= at < @nodes[top].end) == (top == at or top <= @nodes[at].parent < @nodes[top].end)
+  }
+
+  // Subtrees nest.
+  claim every at in 0..@nodes.size, top in 0..=at {
+    if at < @nodes[top].end { @nodes[at].end <= @nodes[top].end }
+  }
 
 // Returns a tree that has only its root, which is its own parent.
 pub fn Shape.new() -> Shape {
@@ -24,6 +43,17 @@ pub fn Shape.add(edit self, parent: Int, length: Int) {
 
   var finished = @nodes.size - 1
   while finished > parent {
+    invariant parent <= finished < @nodes.size and @nodes.size == old @nodes.size
+    invariant (old @nodes)[finished].end == still_open
+    invariant every at, node in old @nodes {
+      @nodes[at]
+        == if at > finished and node.end == still_open {
+          Node { ..node, end: @nodes.size }
+        } else {
+          node
+        }
+    }
+
     @nodes[finished].end = @nodes.size
     finished = @nodes[finished].parent
   }
