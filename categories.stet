@@ -28,36 +28,52 @@ TreeError is Shown {
 pub type Categories {
   pub readonly shape: Shape,
   pub readonly nodes: Map<Text, Int>,
-  names: List<Text>,
+  pub readonly names: List<Text>,
 }
+  claim @names.size == @shape.nodes.size
+  claim every name, node in @nodes { 0 <= node < @names.size and @names[node] == name }
+  claim every node, name in @names { @nodes.get(name) == node }
 
 pub fn Categories.new(root: Str, branches: [Branch]) -> Categories fails TreeError {
   parents = parent_rows(root, branches)
   var children = List.filled(branches.size + 1, List<Int>())
   for row, parent in parents { children[parent].push(row) }
 
-  var shape = Shape.new(), names: List<Text> = [root], nodes = Map<Text, Int>()
-  nodes[root] = 0
+  var tree = Categories {
+    shape: Shape.new(),
+    nodes: Map.of_pairs([(Text(root), 0)]),
+    names: [root],
+  }
 
   // Each item is a row and its parent's node. A tree may be too deep to walk by recursion.
   var waiting = children[branches.size].map(row => (row, 0))
   while waiting.pop() is some((row, parent)) {
-    branch = branches[row]
-    node = names.size
-    shape.add(parent, branch.length)
-    names.push(branch.category)
-    nodes[branch.category] = node
+    node = tree.add(branches[row].category, parent, branches[row].length)
     for child in children[row] { waiting.push((child, node)) }
   }
 
-  if branches.find_where(branch => not nodes.has(branch.category)) is some(unreached) {
+  if branches.find_where(branch => not tree.nodes.has(branch.category)) is some(unreached) {
     fail :cycle(branches[row_in_cycle(parents, unreached)].category)
   }
 
-  Categories { shape, nodes, names }
+  tree
+}
+
+// Returns the new category's node.
+fn Categories.add(edit self, name: Str, parent: Int, length: Int) -> Int {
+  require not @nodes.has(name)
+
+  node = @names.size
+  @shape.add(parent, length)
+  @names.push(name)
+  @nodes[name] = node
+  node
 }
 
 pub fn Categories.name(self, node: Int) -> Str { @names[node] }
+
+// The node that has a name, or -1, which is in no subtree.
+pub spec fn Categories.node(self, name: Str) -> Int { @nodes.get(name) else -1 }
 
 // Returns the row of each branch's parent. The root counts as the row after the last.
 fn parent_rows(root: Str, branches: [Branch]) -> List<Int> fails TreeError {

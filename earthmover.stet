@@ -6,8 +6,8 @@ import ./categories { Categories }
 import ./fraction
 import ./loads { Spread, loads_of }
 import ./moves { cheapest_moves }
-import ./profile { Entry, branch_cost, profile_of, total_cost }
-import ./samples { divisor, read_samples }
+import ./profile { Entry, branch_cost, cost_of, profile_has_whole_cost, profile_of, total_cost }
+import ./samples { can_compare, cost_between, denominator_of, divisor, read_samples, total_of }
 
 pub type Branch = categories.Branch
 pub type TreeError = categories.TreeError
@@ -55,6 +55,10 @@ pub fn Tree.has(self, category: Str) -> Bool { @categories.nodes.has(category) }
 // costs that amount times the length of its route.
 pub fn Tree.distance(self, first: Sample, second: Sample, scaling: Scaling = :unscaled) -> Fraction
     fails CompareError {
+  claim succeeds == @accepts(first, second, scaling)
+  claim if scaling is :unscaled and total_of(first) != total_of(second) { fails }
+  claim if succeeds { @is_distance(result, first, second, scaling) }
+
   comparison = @compare(first, second, scaling)
   Fraction(comparison.cost, comparison.denominator)
 }
@@ -127,8 +131,38 @@ type Comparison { entries: List<Entry>, cost: i128, denominator: i128 }
 
 fn Tree.compare(self, first: Sample, second: Sample, scaling: Scaling) -> Comparison
     fails CompareError {
+  claim succeeds == @accepts(first, second, scaling)
+  claim if succeeds {
+    result.cost == cost_between(@categories, first, second, scaling)
+      and result.denominator == denominator_of(first, second, scaling)
+  }
+
   difference = samples.difference(@categories, first, second, scaling)
+  spec lots = difference.lots
   entries = profile_of(@categories.shape, difference.lots)
+  proof profile_has_whole_cost(@categories.shape, lots, entries)
+  prove cost_of(@categories.shape, lots) == cost_between(@categories, first, second, scaling)
   cost = total_cost(@categories.shape, entries) else fail :distance_too_large
   Comparison { entries, cost, denominator: difference.denominator }
+}
+
+// The claims are written in terms of these definitions, which are never compiled.
+
+// Whether two samples are valid, have totals that can be compared, and have a distance that fits.
+pub spec fn Tree.accepts(self, first: Sample, second: Sample, scaling: Scaling) -> Bool {
+  can_compare(@categories, first, second, scaling)
+    and cost_between(@categories, first, second, scaling) <= i128.max_value()
+}
+
+pub spec fn Tree.is_distance(
+  self,
+  value: Fraction,
+  first: Sample,
+  second: Sample,
+  scaling: Scaling,
+) -> Bool {
+  value.equals(
+    cost_between(@categories, first, second, scaling),
+    denominator_of(first, second, scaling),
+  )
 }

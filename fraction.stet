@@ -15,6 +15,7 @@ Fraction is Shown {
 
 pub fn Fraction.new(numerator: i128, denominator: i128 = 1) -> Fraction {
   require numerator >= 0, denominator > 0
+  claim result.equals(numerator, denominator)
 
   if denominator == 1 { return Fraction { numerator, denominator } }
   divisor = gcd(denominator, numerator)
@@ -40,8 +41,42 @@ fn product(a: i128, b: i128) -> big.Integer {
 
 fn gcd(a: i128, b: i128) -> i128 {
   require a > 0, b >= 0
+  claim result > 0 and a % result == 0 and b % result == 0
 
   var larger = a, smaller = b
-  while smaller != 0 { (larger, smaller) = (smaller, larger % smaller) }
+  while smaller != 0 {
+    invariant larger > 0
+      and smaller >= 0
+      and common_divisor(larger, smaller) == common_divisor(a, b)
+
+    (larger, smaller) = (smaller, larger % smaller)
+  }
+
+  proof divides_both(a, b)
   larger
+}
+
+// The claims are written in terms of these definitions, which are never compiled.
+
+// Whether the fraction is exactly `parts` / `whole`.
+pub spec fn Fraction.equals(self, parts: Int, whole: Int) -> Bool {
+  @numerator * whole == parts * @denominator
+}
+
+spec fn common_divisor(a: Int, b: Int) -> Int {
+  decreases max(b, 0)
+
+  if a <= 0 or b <= 0 { a } else { common_divisor(b, a % b) }
+}
+
+proof fn divides_both(a: Int, b: Int) {
+  require a > 0, b >= 0
+  decreases b
+  claim common_divisor(a, b) > 0 and a % common_divisor(a, b) == 0 and b % common_divisor(a, b) == 0
+
+  if b > 0 {
+    divides_both(b, a % b)
+    divisor = common_divisor(a, b)
+    prove a == divisor * ((a / b) * (b / divisor) + (a % b) / divisor)
+  }
 }

@@ -4,7 +4,7 @@
 // branch costs the gap between two samples' loads, and |a - b| is a + b - 2 min(a, b). So each
 // sample is added up the tree once, and a pair only has to look at the branches that both use.
 
-import ./profile { Lot, branch_cost, profile_of, total_cost }
+import ./profile { Lot, are_on, branch_cost, profile_of, total_cost }
 import ./shape { Shape }
 
 data Load { node: Int, cost: Int }
@@ -14,6 +14,8 @@ pub type Loads { items: List<Load>, total: Int }
 
 // Returns none unless their sum fits in an Int, which is what keeps a pair from overflowing.
 pub fn loads_of(shape: Shape, lots: [Lot]) -> Loads? {
+  proved require are_on(shape, lots)
+
   entries = profile_of(shape, lots)
   total = try Int.of(try total_cost(shape, entries))
   Loads {

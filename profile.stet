@@ -3,6 +3,8 @@
 
 import ./shape { Shape }
 
+part proofs/profile
+
 // An amount at a node. In the difference between two samples, it may be negative.
 pub data Lot { node: Int, amount: i128 }
 
@@ -12,14 +14,48 @@ pub data Entry { node: Int, own: i128, within: i128 }
 // Returns an entry for each node that has a lot in its subtree, highest number first, so that
 // children come before their parents.
 pub fn profile_of(shape: Shape, take lots: List<Lot>) -> List<Entry> {
+  proved require are_on(shape, lots)
+  claim is_profile(shape, old lots, result)
+
+  spec given = lots
   lots.sort_by_int(lot => lot.node)
   totals = running_totals(lots)
   var entries = List<Entry>(), node = lots.last()?.node else -1, left = lots.size
   while node >= 0 {
+    invariant -1 <= node < node_at(shape, entries, entries.size - 1) <= shape.nodes.size
+      and 0 <= left <= lots.size
+    invariant every at, lot in lots {
+      if at < left {
+        lot.node <= node
+      } else {
+        lot.node >= node_at(shape, entries, entries.size - 1)
+      }
+    }
+
+    invariant if entries.last() is some(last) {
+      last.node == 0 or shape.nodes[last.node].parent <= node
+    }
+
+    invariant every entry in entries { is_entry(shape, given, entry) }
+    invariant every at in 0..entries.size {
+      is_step(shape, given, node_at(shape, entries, at - 1), entries[at].node)
+    }
+
+    decreases node
+
     // A subtree's lots are side by side, and begin with those of its top node.
     own_end = left
-    while left > 0 and lots[left - 1].node == node { left -= 1 }
+    while left > 0 and lots[left - 1].node == node {
+      invariant 0 <= left <= own_end and every at in left..own_end { lots[at].node == node }
+
+      left -= 1
+    }
+
     end = lots.partition_point(lot => lot.node < shape.nodes[node].end)
+    proof sum_of_run(given, lots, left, own_end, node, node + 1)
+    proof sum_of_run(given, lots, left, end, node, shape.nodes[node].end)
+    prove held(given, node) == totals[own_end] - totals[left]
+    prove surplus(shape, given, node) == totals[end] - totals[left]
     entries.push(Entry {
       node,
       own: totals[own_end] - totals[left],
@@ -35,6 +71,9 @@ pub fn profile_of(shape: Shape, take lots: List<Lot>) -> List<Entry> {
 
 // Returns the total of the first n lots, for each n.
 fn running_totals(lots: [Lot]) -> List<i128> {
+  claim result.size == lots.size + 1
+  claim every n, total in result { total == lots[..n].sum(lot => lot.amount) }
+
   var totals: List<i128> = [0]
   for at, lot in lots { totals.push(totals[at] + lot.amount) }
   totals
@@ -42,8 +81,15 @@ fn running_totals(lots: [Lot]) -> List<i128> {
 
 // Returns the cost of moving each subtree's surplus over its branch, or none if that overflows.
 pub fn total_cost(shape: Shape, difference: [Entry]) -> i128? {
+  proved require every entry in difference { 0 <= entry.node < shape.nodes.size }
+  claim (result is none) == (cost_of_entries(shape, difference) > i128.max_value())
+  claim if result is some(cost) { cost == cost_of_entries(shape, difference) }
+
   var total: i128 = 0
-  for entry in difference {
+  for at, entry in difference {
+    invariant total == cost_of_entries(shape, difference[..at])
+
+    proof entries_cost_grows(shape, difference, at)
     total =
       try total.checked_add(try entry.within.abs().checked_mul(shape.nodes[entry.node].length))
   }
@@ -54,4 +100,62 @@ pub fn total_cost(shape: Shape, difference: [Entry]) -> i128? {
 // Returns one term of a total cost that's known to fit.
 pub fn branch_cost(shape: Shape, entry: Entry) -> i128 {
   entry.within.abs() * shape.nodes[entry.node].length
+}
+
+// The claims are written in terms of these definitions, which are never compiled.
+
+pub spec fn are_on(shape: Shape, lots: [Lot]) -> Bool {
+  every lot in lots { 0 <= lot.node < shape.nodes.size }
+}
+
+// The amount at a node itself.
+pub spec fn held(lots: [Lot], node: Int) -> Int {
+  lots.sum(lot => if lot.node == node { lot.amount } else { 0 })
+}
+
+// The amount in a subtree.
+pub spec fn surplus(shape: Shape, lots: [Lot], top: Int) -> Int {
+  lots.sum(lot => if shape.is_under(lot.node, top) { lot.amount } else { 0 })
+}
+
+// The cost of moving an amount over a branch, in either direction.
+pub spec fn crossing_cost(shape: Shape, branch: Int, amount: Int) -> Int {
+  claim result >= 0
+
+  shape.length(branch) * max(amount, -amount)
+}
+
+// The definition of the distance, for the lots of one sample less those of another.
+pub spec fn cost_of(shape: Shape, lots: [Lot]) -> Int {
+  range_list(0, shape.nodes.size).sum(top => crossing_cost(shape, top, surplus(shape, lots, top)))
+}
+
+pub spec fn cost_of_entries(shape: Shape, entries: [Entry]) -> Int {
+  entries.sum(entry => crossing_cost(shape, entry.node, entry.within))
+}
+
+pub spec fn is_profile(shape: Shape, lots: [Lot], entries: [Entry]) -> Bool {
+  are_on(shape, lots)
+    and (every entry in entries { is_entry(shape, lots, entry) })
+    and every at in 0..=entries.size {
+      is_step(shape, lots, node_at(shape, entries, at - 1), node_at(shape, entries, at))
+    }
+}
+
+pub spec fn is_entry(shape: Shape, lots: [Lot], entry: Entry) -> Bool {
+  0 <= entry.node < shape.nodes.size
+    and entry.own == held(lots, entry.node)
+    and entry.within == surplus(shape, lots, entry.node)
+}
+
+// Whether `next` may follow `node` in a profile, since no lot and no parent is skipped.
+pub spec fn is_step(shape: Shape, lots: [Lot], node: Int, next: Int) -> Bool {
+  next < node
+    and (if 0 < node < shape.nodes.size { shape.nodes[node].parent <= next })
+    and every lot in lots { not next < lot.node < node }
+}
+
+// An entry's node. Before the first entry it's above every node, and after the last it's below.
+pub spec fn node_at(shape: Shape, entries: [Entry], at: Int) -> Int {
+  if at < 0 { shape.nodes.size } else if at < entries.size { entries[at].node } else { -1 }
 }

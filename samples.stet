@@ -1,7 +1,10 @@
 // Checks the samples that a user gives, and puts them on a common scale.
 
 import ./categories { Categories }
-import ./profile { Lot }
+import ./shape { Shape }
+import ./profile { Lot, are_on, crossing_cost, held, surplus }
+
+part proofs/samples
 
 // Amounts by category. Any category may have one, and those of a repeated category add up.
 pub type Sample = List<(Text, Int)>
@@ -39,8 +42,24 @@ pub data Stock { lots: List<Lot>, total: Int }
 // Checks samples that are all to be compared with one another.
 pub fn read_samples(categories: Categories, samples: [Sample], scaling: Scaling) -> List<Stock>
     fails CompareError {
+  claim fails == not every sample in samples {
+    is_valid(categories, sample) and is_comparable(sample, samples[0], scaling)
+  }
+
+  claim if succeeds {
+    result.size == samples.size
+      and every at, stock in result { is_stock(categories, samples[at], stock) }
+  }
+
   var stocks = List<Stock>()
   for position, sample in samples {
+    invariant stocks.size == position
+    invariant every at, stock in stocks {
+      is_stock(categories, samples[at], stock)
+        and is_valid(categories, samples[at])
+        and is_comparable(samples[at], samples[0], scaling)
+    }
+
     stocks.push(read_sample(categories, sample, position))
     check_total(stocks[position].total, stocks[0].total, scaling, position)
   }
@@ -50,8 +69,15 @@ pub fn read_samples(categories: Categories, samples: [Sample], scaling: Scaling)
 
 fn read_sample(categories: Categories, sample: [(Text, Int)], position: Int) -> Stock
     fails CompareError {
+  claim succeeds == is_valid(categories, sample)
+  claim if succeeds { is_stock(categories, sample, result) }
+
   var lots = List<Lot>(), total = 0
-  for (category, amount) in sample {
+  for at, (category, amount) in sample {
+    invariant is_valid(categories, sample[..at])
+      and is_stock(categories, sample[..at], Stock { lots, total })
+
+    proof total_grows(sample, at)
     node = categories.nodes.get(category) else fail :unknown_category(position, category)
     if amount < 0 { fail :negative_amount(position, category) }
     total = total.checked_add(amount) else fail :total_too_large(position)
@@ -86,6 +112,15 @@ pub fn difference(
   second: Sample,
   scaling: Scaling,
 ) -> Difference fails CompareError {
+  claim succeeds == can_compare(categories, first, second, scaling)
+  claim if succeeds {
+    result.denominator == denominator_of(first, second, scaling) and result.denominator > 0
+  }
+
+  claim if succeeds {
+    is_difference(categories, first, second, scaling, result.lots)
+  }
+
   from = read_sample(categories, first, 0)
   check_total(from.total, from.total, scaling, 0)
   to = read_sample(categories, second, 1)
@@ -94,12 +129,128 @@ pub fn difference(
   // a/A - b/B is (aB - bA)/AB, so nothing is rounded.
   from_divisor = divisor(from.total, scaling)
   to_divisor = divisor(to.total, scaling)
-  Difference {
-    lots: scaled(from.lots, to_divisor) + scaled(to.lots, -from_divisor),
-    denominator: i128(from_divisor) * to_divisor,
-  }
+  plus = scaled(from.lots, to_divisor)
+  minus = scaled(to.lots, -from_divisor)
+  proof same_sums(categories, first, plus, to_divisor)
+  proof same_sums(categories, second, minus, -from_divisor)
+  proof joined_sums(categories.shape, plus, minus)
+  Difference { lots: plus + minus, denominator: i128(from_divisor) * to_divisor }
 }
 
 fn scaled(lots: [Lot], factor: Int) -> List<Lot> {
   lots.map(lot => Lot { ..lot, amount: lot.amount * factor })
+}
+
+// The claims are written in terms of these definitions, which are never compiled.
+
+pub spec fn total_of(sample: [(Text, Int)]) -> Int { sample.sum(item => item.1) }
+
+// The amount at a category itself.
+pub spec fn amount_at(sample: [(Text, Int)], category: Str) -> Int {
+  sample.sum(item => if item.0 == category { item.1 } else { 0 })
+}
+
+// The amount in a subtree.
+pub spec fn amount_under(categories: Categories, sample: [(Text, Int)], top: Int) -> Int {
+  sample.sum(item => if categories.shape.is_under(categories.node(item.0), top) {
+    item.1
+  } else {
+    0
+  })
+}
+
+pub spec fn is_valid(categories: Categories, sample: [(Text, Int)]) -> Bool {
+  (every item in sample { categories.nodes.has(item.0) and item.1 >= 0 })
+    and total_of(sample) <= Int.max_value()
+}
+
+pub spec fn is_comparable(sample: Sample, first: Sample, scaling: Scaling) -> Bool {
+  if scaling is :unscaled { total_of(sample) == total_of(first) } else { total_of(sample) > 0 }
+}
+
+pub spec fn can_compare(
+  categories: Categories,
+  first: Sample,
+  second: Sample,
+  scaling: Scaling,
+) -> Bool {
+  is_valid(categories, first)
+    and is_valid(categories, second)
+    and is_comparable(first, second, scaling)
+    and is_comparable(second, first, scaling)
+}
+
+// What a sample's amounts are divided by.
+pub spec fn whole_of(sample: Sample, scaling: Scaling) -> Int {
+  if scaling is :unscaled { 1 } else { total_of(sample) }
+}
+
+// The gaps and costs below are whole numbers, which are to be divided by this.
+pub spec fn denominator_of(first: Sample, second: Sample, scaling: Scaling) -> Int {
+  whole_of(first, scaling) * whole_of(second, scaling)
+}
+
+// How much more the first sample has than the second, at a category itself.
+pub spec fn gap_at(first: Sample, second: Sample, scaling: Scaling, category: Str) -> Int {
+  amount_at(first, category) * whole_of(second, scaling)
+    - amount_at(second, category) * whole_of(first, scaling)
+}
+
+// How much more the first sample has than the second, in a subtree.
+pub spec fn gap_under(
+  categories: Categories,
+  first: Sample,
+  second: Sample,
+  scaling: Scaling,
+  top: Int,
+) -> Int {
+  amount_under(categories, first, top) * whole_of(second, scaling)
+    - amount_under(categories, second, top) * whole_of(first, scaling)
+}
+
+// The distance: the cost of moving each subtree's surplus over its branch.
+pub spec fn cost_between(
+  categories: Categories,
+  first: Sample,
+  second: Sample,
+  scaling: Scaling,
+) -> Int {
+  range_list(0, categories.shape.nodes.size).sum(
+    top => crossing_cost(categories.shape, top, gap_under(categories, first, second, scaling, top))
+  )
+}
+
+pub spec fn is_stock(categories: Categories, sample: [(Text, Int)], stock: Stock) -> Bool {
+  stock.total == total_of(sample)
+    and stock.total >= 0
+    and are_lots_of(categories, sample, stock.lots, 1)
+}
+
+// Whether the lots are a sample's items, each multiplied by a factor.
+pub spec fn are_lots_of(
+  categories: Categories,
+  sample: [(Text, Int)],
+  lots: [Lot],
+  factor: Int,
+) -> Bool {
+  lots.size == sample.size and are_on(categories.shape, lots) and every at, lot in lots {
+    lot.node == categories.node(sample[at].0) and lot.amount == sample[at].1 * factor
+  }
+}
+
+pub spec fn is_difference(
+  categories: Categories,
+  first: Sample,
+  second: Sample,
+  scaling: Scaling,
+  lots: [Lot],
+) -> Bool {
+  are_on(categories.shape, lots)
+    and surplus(categories.shape, lots, 0) == 0
+    and (every node, name in categories.names {
+      held(lots, node) == gap_at(first, second, scaling, name)
+    })
+    and every top in 0..categories.names.size {
+      surplus(categories.shape, lots, top) == gap_under(categories, first, second, scaling, top)
+    }
 }

@@ -65,3 +65,14 @@ pub fn Shape.add(edit self, parent: Int, length: Int) {
 pub fn Shape.contains(self, top: Int, node: Int) -> Bool {
   0 <= top < @nodes.size and top <= node < @nodes[top].end
 }
+
+// The same for claims, whose numbers have no limit.
+pub spec fn Shape.is_under(self, node: Int, top: Int) -> Bool {
+  0 <= top < @nodes.size and top <= node < @nodes[top].end
+}
+
+pub spec fn Shape.length(self, branch: Int) -> Int {
+  claim result >= 0
+
+  if 0 <= branch < @nodes.size { @nodes[branch].length } else { 0 }
+}

@@ -1,0 +1,65 @@
+part of profile
+
+// If the lots whose nodes are in low..high are one run of a reordered list, they add up to the gap
+// between two of its running totals.
+proof fn sum_of_run(given: [Lot], lots: [Lot], from: Int, to: Int, low: Int, high: Int) {
+  require is_permutation(lots, given), 0 <= from <= to <= lots.size
+  require every at, lot in lots { (low <= lot.node < high) == (from <= at < to) }
+  claim given.sum(lot => if low <= lot.node < high { lot.amount } else { 0 })
+    == lots[..to].sum(lot => lot.amount) - lots[..from].sum(lot => lot.amount)
+
+  permutation_sum(lots, given, lot => if low <= lot.node < high { lot.amount } else { 0 })
+  prove every n in 0..=lots.size {
+    lots[..n].sum(lot => if low <= lot.node < high { lot.amount } else { 0 })
+      == lots[..max(from, min(n, to))].sum(lot => lot.amount) - lots[..from].sum(lot => lot.amount)
+  }
+}
+
+proof fn entries_cost_grows(shape: Shape, entries: [Entry], at: Int) {
+  require 0 <= at < entries.size
+  claim 0 <= cost_of_entries(shape, entries[..at])
+  claim cost_of_entries(shape, entries[..at + 1])
+    == cost_of_entries(shape, entries[..at])
+      + crossing_cost(shape, entries[at].node, entries[at].within)
+  claim cost_of_entries(shape, entries[..at + 1]) <= cost_of_entries(shape, entries)
+}
+
+// A node that a profile skips has nothing at it or below it.
+pub proof fn skipped_is_empty(shape: Shape, lots: [Lot], node: Int, next: Int, skipped: Int) {
+  require are_on(shape, lots),
+    is_step(shape, lots, node, next),
+    -1 <= next < skipped < node <= shape.nodes.size
+  claim surplus(shape, lots, skipped) == 0 and held(lots, skipped) == 0
+
+  prove every lot in lots { not shape.is_under(lot.node, skipped) }
+}
+
+// So a sum over a profile's entries is the same as one over the whole tree.
+pub proof fn profile_has_whole_cost(shape: Shape, lots: [Lot], entries: [Entry]) {
+  require is_profile(shape, lots, entries)
+  claim cost_of_entries(shape, entries) == cost_of(shape, lots)
+
+  cost_from(shape, lots, entries, entries.size, 0)
+}
+
+// The first `count` entries have the cost of the branches from `low` up.
+proof fn cost_from(shape: Shape, lots: [Lot], entries: [Entry], count: Int, low: Int) {
+  require is_profile(shape, lots, entries), 0 <= count <= entries.size
+  require node_at(shape, entries, count) < low <= node_at(shape, entries, count - 1)
+  decreases shape.nodes.size - low
+  claim cost_of_entries(shape, entries[..count]) == range_list(low, shape.nodes.size)
+    .sum(top => crossing_cost(shape, top, surplus(shape, lots, top)))
+
+  if low < node_at(shape, entries, count - 1) {
+    skipped_is_empty(
+      shape,
+      lots,
+      node_at(shape, entries, count - 1),
+      node_at(shape, entries, count),
+      low,
+    )
+    cost_from(shape, lots, entries, count, low + 1)
+  } else if count > 0 {
+    cost_from(shape, lots, entries, count - 1, low + 1)
+  }
+}

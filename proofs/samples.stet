@@ -1,0 +1,32 @@
+part of samples
+
+proof fn total_grows(sample: [(Text, Int)], at: Int) {
+  require 0 <= at < sample.size
+  claim total_of(sample[..at + 1]) == total_of(sample[..at]) + sample[at].1
+  claim if every item in sample { item.1 >= 0 } { total_of(sample[..at + 1]) <= total_of(sample) }
+}
+
+// Lots add up as the items that they came from do.
+pub proof fn same_sums(categories: Categories, sample: [(Text, Int)], lots: [Lot], factor: Int) {
+  require are_lots_of(categories, sample, lots, factor)
+  decreases lots.size
+  claim surplus(categories.shape, lots, 0) == total_of(sample) * factor
+  claim every node, name in categories.names {
+    held(lots, node) == amount_at(sample, name) * factor
+  }
+
+  claim every top in 0..categories.names.size {
+    surplus(categories.shape, lots, top) == amount_under(categories, sample, top) * factor
+  }
+
+  if lots.size > 0 {
+    same_sums(categories, sample[..lots.size - 1], lots[..lots.size - 1], factor)
+  }
+}
+
+proof fn joined_sums(shape: Shape, a: [Lot], b: [Lot]) {
+  claim every node in 0..shape.nodes.size {
+    held(a + b, node) == held(a, node) + held(b, node)
+      and surplus(shape, a + b, node) == surplus(shape, a, node) + surplus(shape, b, node)
+  }
+}
