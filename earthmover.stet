@@ -42,7 +42,7 @@ pub fn Distances.between(self, a: Int, b: Int) -> Fraction {
   if a == b { Fraction(0) } else { @rows[max(a, b)][min(a, b)] }
 }
 
-pub type Tree { categories: Categories }
+pub type Tree { internal readonly categories: Categories }
 
 // Builds a tree from the name of its root, and one branch for each other category, in any order.
 pub fn Tree.new(root: Str, branches: [Branch]) -> Tree fails TreeError {
@@ -161,8 +161,7 @@ pub spec fn Tree.is_distance(
   second: Sample,
   scaling: Scaling,
 ) -> Bool {
-  value.equals(
-    cost_between(@categories, first, second, scaling),
-    denominator_of(first, second, scaling),
-  )
+  cost = cost_between(@categories, first, second, scaling)
+  denominator = denominator_of(first, second, scaling)
+  value.equals(cost, denominator) and value.is_reduced_from(cost, denominator)
 }

@@ -15,7 +15,7 @@ Fraction is Shown {
 
 pub fn Fraction.new(numerator: i128, denominator: i128 = 1) -> Fraction {
   require numerator >= 0, denominator > 0
-  claim result.equals(numerator, denominator)
+  claim result.equals(numerator, denominator) and result.is_reduced_from(numerator, denominator)
 
   if denominator == 1 { return Fraction { numerator, denominator } }
   divisor = gcd(denominator, numerator)
@@ -41,6 +41,7 @@ fn product(a: i128, b: i128) -> big.Integer {
 
 fn gcd(a: i128, b: i128) -> i128 {
   require a > 0, b >= 0
+  claim result == common_divisor(a, b)
   claim result > 0 and a % result == 0 and b % result == 0
 
   var larger = a, smaller = b
@@ -61,6 +62,12 @@ fn gcd(a: i128, b: i128) -> i128 {
 // Whether the fraction is exactly `parts` / `whole`.
 pub spec fn Fraction.equals(self, parts: Int, whole: Int) -> Bool {
   @numerator * whole == parts * @denominator
+}
+
+// Only one fraction is reduced from given numbers, so this lets a proof conclude `==`.
+pub spec fn Fraction.is_reduced_from(self, parts: Int, whole: Int) -> Bool {
+  divisor = common_divisor(whole, parts)
+  divisor > 0 and @numerator == parts / divisor and @denominator == whole / divisor
 }
 
 spec fn common_divisor(a: Int, b: Int) -> Int {
