@@ -3,8 +3,10 @@
 // Going up from the leaves, it matches surpluses with shortfalls inside each subtree. What's left
 // in a subtree is then all of one kind, so its branch is only ever crossed in one direction.
 
-import ./profile { Entry, Lot }
+import ./profile { Entry, Lot, are_on, cost_of, crossing_cost, held, surplus }
 import ./shape { Shape }
+
+part proofs/routes
 
 // `length` is that of the route from one node to the other.
 pub data Move { from: Int, to: Int, amount: i128, length: i128 }
@@ -57,4 +59,48 @@ fn Matching.match_once(edit self, shape: Shape, top: Int) {
 fn take_from_top(edit stack: List<Lot>, amount: i128) {
   last = stack.size - 1
   if stack[last].amount == amount { stack.truncate(last) } else { stack[last].amount -= amount }
+}
+
+// The claims are written in terms of these definitions, which are never compiled.
+
+// Whether the route between two nodes goes up a branch. The opposite route goes down it.
+pub spec fn goes_up(shape: Shape, from: Int, to: Int, branch: Int) -> Bool {
+  shape.is_under(from, branch) and not shape.is_under(to, branch)
+}
+
+pub spec fn length_on(shape: Shape, from: Int, to: Int, branch: Int) -> Int {
+  if goes_up(shape, from, to, branch) or goes_up(shape, to, from, branch) {
+    shape.length(branch)
+  } else {
+    0
+  }
+}
+
+pub spec fn route_length(shape: Shape, from: Int, to: Int) -> Int {
+  range_list(0, shape.nodes.size).sum(branch => length_on(shape, from, to, branch))
+}
+
+// What a node sends, less what it receives.
+pub spec fn net_sent(moves: [Move], node: Int) -> Int {
+  moves.sum(
+    move => (if move.from == node { move.amount } else { 0 })
+      - (if move.to == node { move.amount } else { 0 })
+  )
+}
+
+// Whether the moves leave no surplus and no shortfall anywhere.
+pub spec fn clears(shape: Shape, lots: [Lot], moves: [Move]) -> Bool {
+  (every move in moves {
+    move.amount > 0 and 0 <= move.from < shape.nodes.size and 0 <= move.to < shape.nodes.size
+  }) and every node in 0..shape.nodes.size { net_sent(moves, node) == held(lots, node) }
+}
+
+pub spec fn is_one_way(shape: Shape, moves: [Move]) -> Bool {
+  every a in moves, b in moves, branch in 0..shape.nodes.size {
+    not (goes_up(shape, a.from, a.to, branch) and goes_up(shape, b.to, b.from, branch))
+  }
+}
+
+pub spec fn cost_of_moves(shape: Shape, moves: [Move]) -> Int {
+  moves.sum(move => move.amount * route_length(shape, move.from, move.to))
 }
