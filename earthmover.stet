@@ -6,8 +6,12 @@ import ./categories { Categories }
 import ./fraction
 import ./loads { Spread, loads_of }
 import ./moves { cheapest_moves }
-import ./profile { Entry, branch_cost, cost_of, profile_has_whole_cost, profile_of, total_cost }
-import ./samples { can_compare, cost_between, denominator_of, divisor, read_samples, total_of }
+import ./profile {
+  Entry, branch_cost, cost_of, is_profile, Lot, profile_has_whole_cost, profile_of, total_cost,
+}
+import ./samples {
+  can_compare, cost_between, denominator_of, divisor, is_difference, read_samples, total_of,
+}
 
 pub type Branch = categories.Branch
 pub type TreeError = categories.TreeError
@@ -90,12 +94,13 @@ pub fn Tree.contributions(
 pub fn Tree.plan(self, first: Sample, second: Sample, scaling: Scaling = :unscaled) -> Plan
     fails CompareError {
   comparison = @compare(first, second, scaling)
-  transfers = cheapest_moves(@categories.shape, comparison.entries).map(move => Transfer {
-    from: @categories.name(move.from),
-    to: @categories.name(move.to),
-    amount: Fraction(move.amount, comparison.denominator),
-    cost: Fraction(move.amount * move.length, comparison.denominator),
-  })
+  transfers = cheapest_moves(@categories.shape, comparison.entries, comparison.lots)
+    .map(move => Transfer {
+      from: @categories.name(move.from),
+      to: @categories.name(move.to),
+      amount: Fraction(move.amount, comparison.denominator),
+      cost: Fraction(move.amount * move.length, comparison.denominator),
+    })
 
   Plan { transfers, cost: Fraction(comparison.cost, comparison.denominator) }
 }
@@ -127,7 +132,7 @@ pub fn Tree.distances(self, all: [Sample], scaling: Scaling = :unscaled) -> Dist
 }
 
 // The surplus of one sample over another, and its cost. Both are to be divided by `denominator`.
-type Comparison { entries: List<Entry>, cost: i128, denominator: i128 }
+type Comparison { entries: List<Entry>, cost: i128, denominator: i128, lots: ProofOnly<List<Lot>> }
 
 fn Tree.compare(self, first: Sample, second: Sample, scaling: Scaling) -> Comparison
     fails CompareError {
@@ -137,13 +142,18 @@ fn Tree.compare(self, first: Sample, second: Sample, scaling: Scaling) -> Compar
       and result.denominator == denominator_of(first, second, scaling)
   }
 
+  claim if succeeds {
+    is_difference(@categories, first, second, scaling, result.lots)
+      and is_profile(@categories.shape, result.lots, result.entries)
+  }
+
   difference = samples.difference(@categories, first, second, scaling)
   spec lots = difference.lots
   entries = profile_of(@categories.shape, difference.lots)
   proof profile_has_whole_cost(@categories.shape, lots, entries)
   prove cost_of(@categories.shape, lots) == cost_between(@categories, first, second, scaling)
   cost = total_cost(@categories.shape, entries) else fail :distance_too_large
-  Comparison { entries, cost, denominator: difference.denominator }
+  Comparison { entries, cost, denominator: difference.denominator, lots: proof_only(lots) }
 }
 
 // The claims are written in terms of these definitions, which are never compiled.

@@ -3,30 +3,53 @@
 // Going up from the leaves, it matches surpluses with shortfalls inside each subtree. What's left
 // in a subtree is then all of one kind, so its branch is only ever crossed in one direction.
 
-import ./profile { Entry, Lot, are_on, cost_of, crossing_cost, held, surplus }
+import ./profile {
+  Entry, Lot, are_on, cost_of, crossing_cost, held, is_profile, is_step, node_at, skipped_is_empty,
+  surplus,
+}
 import ./shape { Shape }
 
-part proofs/routes
+part proofs/matching, proofs/routes
 
 // `length` is that of the route from one node to the other.
 pub data Move { from: Int, to: Int, amount: i128, length: i128 }
 
 // `surpluses` and `shortfalls` are stacks of what hasn't been matched yet. Nodes arrive highest
 // number first, so the lots of the subtree that's being settled are on top.
-type Matching { surpluses: List<Lot> = [], shortfalls: List<Lot> = [], moves: List<Move> = [] }
+type Matching {
+  lots: ProofOnly<List<Lot>>,
+  surpluses: List<Lot> = [],
+  shortfalls: List<Lot> = [],
+  moves: List<Move> = [],
+}
 
-// `difference` is the profile of lots that add up to 0.
-pub fn cheapest_moves(shape: Shape, difference: [Entry]) -> List<Move> {
-  var matching = Matching {}
-  for entry in difference {
-    matching.add(entry)
+pub fn cheapest_moves(shape: Shape, difference: [Entry], lots: ProofOnly<List<Lot>>) -> List<Move> {
+  proved require is_profile(shape, lots, difference) and surplus(shape, lots, 0) == 0
+  claim clears(shape, lots, result) and is_one_way(shape, result)
+  claim every move in result { is_direct(shape, lots, move) }
+
+  var matching = Matching { lots }
+  for at, entry in difference {
+    invariant matching.lots == lots
+    invariant matching.is_sound(shape, node_at(shape, difference, at - 1))
+    invariant matching.is_settled(shape, node_at(shape, difference, at - 1))
+
+    matching.add(entry, proof_only(shape), proof_only(node_at(shape, difference, at - 1)))
     matching.settle(shape, entry.node)
   }
 
+  proof nothing_is_left(shape, matching, node_at(shape, difference, difference.size - 1))
   matching.moves
 }
 
-fn Matching.add(edit self, entry: Entry) {
+fn Matching.add(edit self, entry: Entry, shape: ProofOnly<Shape>, previous: ProofOnly<Int>) {
+  proved require @is_sound(shape, previous) and @is_settled(shape, previous)
+  proved require is_step(shape, @lots, previous, entry.node)
+    and entry.node >= 0
+    and entry.own == held(@lots, entry.node)
+  claim @lots == old @lots and @is_sound(shape, entry.node)
+
+  proof next_node(shape, self, previous, entry.node)
   if entry.own > 0 { @surpluses.push(Lot { node: entry.node, amount: entry.own }) }
   if entry.own < 0 {
     @shortfalls.push(Lot { node: entry.node, amount: -entry.own })
@@ -35,7 +58,13 @@ fn Matching.add(edit self, entry: Entry) {
 
 // Matches lots in the subtree of `top` until it runs out of one kind.
 fn Matching.settle(edit self, shape: Shape, top: Int) {
+  proved require @is_sound(shape, top)
+  claim @lots == old @lots and @is_sound(shape, top) and @is_settled(shape, top)
+
   while has_lot_in(shape, top, @surpluses) and has_lot_in(shape, top, @shortfalls) {
+    invariant @lots == old @lots and @is_sound(shape, top)
+    decreases @surpluses.size + @shortfalls.size
+
     @match_once(shape, top)
   }
 }
@@ -46,11 +75,18 @@ fn has_lot_in(shape: Shape, top: Int, stack: [Lot]) -> Bool {
 
 // The subtrees below `top` are already settled, so the route between the two lots turns at `top`.
 fn Matching.match_once(edit self, shape: Shape, top: Int) {
+  proved require @is_sound(shape, top)
+    and has_lot_in(shape, top, @surpluses)
+    and has_lot_in(shape, top, @shortfalls)
+  claim @lots == old @lots and @is_sound(shape, top)
+  claim @surpluses.size + @shortfalls.size < old @surpluses.size + old @shortfalls.size
+
   from = @surpluses[@surpluses.size - 1]
   to = @shortfalls[@shortfalls.size - 1]
   amount = min(from.amount, to.amount)
   turn = shape.nodes[top].depth
   length = (shape.nodes[from.node].depth - turn) + (shape.nodes[to.node].depth - turn)
+  proof length_by_depths(shape, from.node, to.node, top)
   @moves.push(Move { from: from.node, to: to.node, amount, length })
   take_from_top(edit @surpluses, amount)
   take_from_top(edit @shortfalls, amount)
@@ -93,6 +129,13 @@ pub spec fn clears(shape: Shape, lots: [Lot], moves: [Move]) -> Bool {
   (every move in moves {
     move.amount > 0 and 0 <= move.from < shape.nodes.size and 0 <= move.to < shape.nodes.size
   }) and every node in 0..shape.nodes.size { net_sent(moves, node) == held(lots, node) }
+}
+
+// Whether a move goes straight from a surplus to a shortfall, and knows the length of its route.
+pub spec fn is_direct(shape: Shape, lots: [Lot], move: Move) -> Bool {
+  held(lots, move.from) > 0
+    and held(lots, move.to) < 0
+    and move.length == route_length(shape, move.from, move.to)
 }
 
 pub spec fn is_one_way(shape: Shape, moves: [Move]) -> Bool {
