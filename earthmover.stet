@@ -5,13 +5,17 @@ pub module
 import ./categories { Categories }
 import ./fraction
 import ./loads { Spread, loads_of }
-import ./moves { cheapest_moves }
+import ./moves {
+  Move, cheapest_moves, cost_of_moves, goes_up, net_sent, one_way_is_cheapest, route_length,
+}
 import ./profile {
   Entry, branch_cost, cost_of, is_profile, Lot, profile_has_whole_cost, profile_of, total_cost,
 }
 import ./samples {
-  can_compare, cost_between, denominator_of, divisor, is_difference, read_samples, total_of,
+  can_compare, cost_between, denominator_of, divisor, gap_at, is_difference, read_samples, total_of,
 }
+
+part proofs/earthmover
 
 pub type Branch = categories.Branch
 pub type TreeError = categories.TreeError
@@ -93,15 +97,26 @@ pub fn Tree.contributions(
 // both sends and receives, so they can be carried out in any order.
 pub fn Tree.plan(self, first: Sample, second: Sample, scaling: Scaling = :unscaled) -> Plan
     fails CompareError {
-  comparison = @compare(first, second, scaling)
-  transfers = cheapest_moves(@categories.shape, comparison.entries, comparison.lots)
-    .map(move => Transfer {
-      from: @categories.name(move.from),
-      to: @categories.name(move.to),
-      amount: Fraction(move.amount, comparison.denominator),
-      cost: Fraction(move.amount * move.length, comparison.denominator),
-    })
+  claim succeeds == @accepts(first, second, scaling)
+  claim if succeeds { @is_distance(result.cost, first, second, scaling) }
+  claim if succeeds { @turns_into(result.transfers, first, second, scaling) }
+  claim if succeeds {
+    @costs_the_distance(result.transfers, first, second, scaling)
+  }
 
+  claim if succeeds { @is_one_way(result.transfers) }
+
+  comparison = @compare(first, second, scaling)
+  moves = cheapest_moves(@categories.shape, comparison.entries, comparison.lots)
+  transfers = moves.map(move => Transfer {
+    from: @categories.name(move.from),
+    to: @categories.name(move.to),
+    amount: Fraction(move.amount, comparison.denominator),
+    cost: Fraction(move.amount * move.length, comparison.denominator),
+  })
+
+  proof one_way_is_cheapest(@categories.shape, comparison.lots, moves)
+  proof transfers_add_up(self, moves, transfers, comparison.denominator)
   Plan { transfers, cost: Fraction(comparison.cost, comparison.denominator) }
 }
 
@@ -143,7 +158,8 @@ fn Tree.compare(self, first: Sample, second: Sample, scaling: Scaling) -> Compar
   }
 
   claim if succeeds {
-    is_difference(@categories, first, second, scaling, result.lots)
+    result.cost == cost_of(@categories.shape, result.lots)
+      and is_difference(@categories, first, second, scaling, result.lots)
       and is_profile(@categories.shape, result.lots, result.entries)
   }
 
@@ -174,4 +190,65 @@ pub spec fn Tree.is_distance(
   cost = cost_between(@categories, first, second, scaling)
   denominator = denominator_of(first, second, scaling)
   value.equals(cost, denominator) and value.is_reduced_from(cost, denominator)
+}
+
+// Whether each category sends exactly what it has too much of, or receives exactly what it lacks.
+pub spec fn Tree.turns_into(
+  self,
+  transfers: [Transfer],
+  first: Sample,
+  second: Sample,
+  scaling: Scaling,
+) -> Bool {
+  whole = denominator_of(first, second, scaling)
+  (every transfer in transfers {
+    parts = transfer.amount.parts_of(whole)
+    parts > 0
+      and transfer.amount.equals(parts, whole)
+      and gap_at(first, second, scaling, transfer.from) > 0
+      and gap_at(first, second, scaling, transfer.to) < 0
+  })
+    and every category in @categories.names {
+      net_sent_by(transfers, category, whole) == gap_at(first, second, scaling, category)
+    }
+}
+
+// What a category sends, less what it receives, in parts of `whole`.
+pub spec fn net_sent_by(transfers: [Transfer], category: Str, whole: Int) -> Int {
+  transfers.sum(transfer => {
+    parts = transfer.amount.parts_of(whole)
+    (if transfer.from == category { parts } else { 0 })
+      - (if transfer.to == category { parts } else { 0 })
+  })
+}
+
+// Whether each cost is the amount times the length of its route, and they add up to the distance.
+pub spec fn Tree.costs_the_distance(
+  self,
+  transfers: [Transfer],
+  first: Sample,
+  second: Sample,
+  scaling: Scaling,
+) -> Bool {
+  whole = denominator_of(first, second, scaling)
+  (every transfer in transfers {
+    length = route_length(
+      @categories.shape,
+      @categories.node(transfer.from),
+      @categories.node(transfer.to),
+    )
+    transfer.cost.equals(transfer.amount.parts_of(whole) * length, whole)
+  })
+    and transfers.sum(transfer => transfer.cost.parts_of(whole))
+      == cost_between(@categories, first, second, scaling)
+}
+
+pub spec fn Tree.is_one_way(self, transfers: [Transfer]) -> Bool {
+  every a in transfers, b in transfers, branch in 0..@categories.names.size {
+    not (@goes_up(a.from, a.to, branch) and @goes_up(b.to, b.from, branch))
+  }
+}
+
+pub spec fn Tree.goes_up(self, from: Str, to: Str, branch: Int) -> Bool {
+  goes_up(@categories.shape, @categories.node(from), @categories.node(to), branch)
 }

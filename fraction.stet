@@ -16,6 +16,7 @@ Fraction is Shown {
 pub fn Fraction.new(numerator: i128, denominator: i128 = 1) -> Fraction {
   require numerator >= 0, denominator > 0
   claim result.equals(numerator, denominator) and result.is_reduced_from(numerator, denominator)
+  claim result.parts_of(denominator) == numerator
 
   if denominator == 1 { return Fraction { numerator, denominator } }
   divisor = gcd(denominator, numerator)
@@ -63,6 +64,9 @@ fn gcd(a: i128, b: i128) -> i128 {
 pub spec fn Fraction.equals(self, parts: Int, whole: Int) -> Bool {
   @numerator * whole == parts * @denominator
 }
+
+// The fraction's numerator when it's written over `whole`, if it can be.
+pub spec fn Fraction.parts_of(self, whole: Int) -> Int { @numerator * whole / @denominator }
 
 // Only one fraction is reduced from given numbers, so this lets a proof conclude `==`.
 pub spec fn Fraction.is_reduced_from(self, parts: Int, whole: Int) -> Bool {
