@@ -4,16 +4,20 @@ pub module
 
 import ./categories { Categories }
 import ./fraction
-import ./loads { Spread, loads_of }
+import ./loads { Loads, Spread, gap, loads_of }
 import ./moves {
   Move, cheapest_moves, cost_of_moves, goes_up, net_sent, one_way_is_cheapest, route_length,
 }
 import ./profile {
-  Entry, branch_cost, cost_of, is_profile, Lot, profile_has_whole_cost, profile_of, total_cost,
+  Entry, Lot, branch_cost, cost_of, crossing_cost, is_profile, profile_has_whole_cost, profile_of,
+  surplus, total_cost,
 }
 import ./samples {
-  can_compare, cost_between, denominator_of, divisor, gap_at, is_difference, read_samples, total_of,
+  Stock, amount_under, can_compare, cost_between, denominator_of, divisor, gap_at, gap_under,
+  is_comparable, is_difference, is_stock, is_valid, never_negative, read_samples, same_sums,
+  total_of, whole_of,
 }
+import ./shape { Shape }
 
 part proofs/earthmover
 
@@ -39,6 +43,7 @@ pub data Plan { transfers: List<Transfer>, cost: Fraction }
 // The distances between every two of several samples. Row n has those from sample n to each
 // earlier one.
 pub type Distances { rows: List<List<Fraction>> }
+  claim every at, row in @rows { row.size == at }
 
 // Returns the number of samples.
 pub fn Distances.size(self) -> Size { @rows.size }
@@ -46,6 +51,7 @@ pub fn Distances.size(self) -> Size { @rows.size }
 // Returns the distance between the samples at two positions.
 pub fn Distances.between(self, a: Int, b: Int) -> Fraction {
   require 0 <= a < @size(), 0 <= b < @size()
+  claim never panics
 
   if a == b { Fraction(0) } else { @rows[max(a, b)][min(a, b)] }
 }
@@ -123,16 +129,38 @@ pub fn Tree.plan(self, first: Sample, second: Sample, scaling: Scaling = :unscal
 // Returns the distance between every two samples. It's much faster than a call for each pair.
 pub fn Tree.distances(self, all: [Sample], scaling: Scaling = :unscaled) -> Distances
     fails CompareError {
+  claim succeeds == every first in all, second in all { @accepts(first, second, scaling) }
+  claim if succeeds {
+    result.size() == all.size and every a in 0..all.size, b in 0..all.size {
+      @is_distance(result.between(a, b), all[a], all[b], scaling)
+    }
+  }
+
   stocks = read_samples(@categories, all, scaling)
   loaded = stocks.map(stock => loads_of(@categories.shape, stock.lots))
   var rows = List<List<Fraction>>(), spread = Spread(@categories.shape)
   for a in 0..all.size {
+    invariant rows.size == a and spread.costs.size == @categories.names.size
+    invariant every at, row in rows { row.size == at and @is_row(row, all[at], all, scaling) }
+
     if loaded[a] is some(held) { spread.hold(held) }
     var row = List<Fraction>()
     for b in 0..a {
+      invariant row.size == b and @is_row(row, all[a], all, scaling)
+
       if loaded[a] is not none and loaded[b] is some(other) {
         a_divisor = divisor(stocks[a].total, scaling)
         b_divisor = divisor(stocks[b].total, scaling)
+        proof gaps_are_the_distance(
+          self,
+          all[a],
+          stocks[a],
+          spread.loads,
+          all[b],
+          stocks[b],
+          other,
+          scaling,
+        )
         row.push(Fraction(spread.cost_to(b_divisor, other, a_divisor), i128(a_divisor) * b_divisor))
       } else {
         // One of them is too heavy for the quick way, though their distance may well fit.
@@ -143,6 +171,7 @@ pub fn Tree.distances(self, all: [Sample], scaling: Scaling = :unscaled) -> Dist
     rows.push(row)
   }
 
+  proof rows_fill_the_table(self, rows, all, scaling)
   Distances { rows }
 }
 

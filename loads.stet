@@ -4,8 +4,13 @@
 // branch costs the gap between two samples' loads, and |a - b| is a + b - 2 min(a, b). So each
 // sample is added up the tree once, and a pair only has to look at the branches that both use.
 
-import ./profile { Lot, are_on, branch_cost, profile_of, total_cost }
+import ./profile {
+  Entry, Lot, are_on, branch_cost, crossing_cost, is_profile, node_at, profile_has_whole_cost,
+  profile_of, skipped_is_empty, surplus, total_cost,
+}
 import ./shape { Shape }
+
+part proofs/loads
 
 data Load { node: Int, cost: Int }
 
@@ -15,35 +20,80 @@ pub type Loads { items: List<Load>, total: Int }
 // Returns none unless their sum fits in an Int, which is what keeps a pair from overflowing.
 pub fn loads_of(shape: Shape, lots: [Lot]) -> Loads? {
   proved require are_on(shape, lots)
+  claim if result is some(loads) {
+    loads.fits(shape.nodes.size) and every node in 0..shape.nodes.size {
+      loads.on(node) == crossing_cost(shape, node, surplus(shape, lots, node))
+    }
+  }
 
   entries = profile_of(shape, lots)
   total = try Int.of(try total_cost(shape, entries))
-  Loads {
-    items: entries.map(entry => Load { node: entry.node, cost: Int(branch_cost(shape, entry)) }),
-    total,
-  }
+  items = entries.map(entry => Load { node: entry.node, cost: Int(branch_cost(shape, entry)) })
+  proof profile_has_whole_cost(shape, lots, entries)
+  proof loads_follow_profile(shape, lots, entries, items, entries.size)
+  Loads { items, total }
 }
 
 // One sample's loads, laid out by node so that other samples can look them up.
-pub type Spread { costs: List<Int>, loads: Loads }
+pub type Spread { pub readonly costs: List<Int>, pub readonly loads: Loads }
+  claim @loads.fits(@costs.size) and every node, cost in @costs { cost == @loads.on(node) }
 
 pub fn Spread.new(shape: Shape) -> Spread {
+  claim result.costs.size == shape.nodes.size
+
   Spread { costs: List.filled(shape.nodes.size, 0), loads: Loads { items: [], total: 0 } }
 }
 
 // Replaces the sample, in time that doesn't depend on the size of the tree.
 pub fn Spread.hold(edit self, take loads: Loads) {
-  for load in @loads.items { @costs[load.node] = 0 }
-  for load in loads.items { @costs[load.node] = load.cost }
+  proved require loads.fits(@costs.size)
+  claim @loads == old loads and @costs.size == old @costs.size
+
+  for at, load in @loads.items {
+    invariant every node, cost in @costs { cost == 0 or cost == load_on(@loads.items[at..], node) }
+
+    @costs[load.node] = 0
+  }
+
+  for at, load in loads.items {
+    invariant every node, cost in @costs { cost == load_on(loads.items[..at], node) }
+
+    @costs[load.node] = load.cost
+  }
+
   @loads = loads
 }
 
 // Returns the cost of turning the held sample into another, after each is multiplied by its factor.
 pub fn Spread.cost_to(self, factor: Int, other: Loads, other_factor: Int) -> i128 {
+  proved require other.fits(@costs.size) and factor >= 0 and other_factor >= 0
+  claim result == range_list(0, @costs.size)
+    .sum(node => gap(@loads.on(node) * factor, other.on(node) * other_factor))
+
+  proof gaps_by_overlap(self, factor, other, other_factor)
   var shared: i128 = 0
-  for load in other.items {
+  for at, load in other.items {
+    invariant shared == overlap(self, factor, other.items[..at], other_factor)
+
     shared += min(i128(@costs[load.node]) * factor, i128(load.cost) * other_factor)
   }
 
   i128(@loads.total) * factor + i128(other.total) * other_factor - 2 * shared
+}
+
+// The claims are written in terms of these definitions, which are never compiled.
+
+pub spec fn gap(a: Int, b: Int) -> Int { max(a - b, b - a) }
+
+pub spec fn Loads.on(self, node: Int) -> Int { load_on(@items, node) }
+
+spec fn load_on(items: [Load], node: Int) -> Int {
+  items.sum(load => if load.node == node { load.cost } else { 0 })
+}
+
+// Whether these could be the loads on a tree of some size, with at most one on each branch.
+pub spec fn Loads.fits(self, size: Int) -> Bool {
+  @total == range_list(0, size).sum(node => @on(node)) and every at, load in @items {
+    0 <= load.node < size and load.cost >= 0 and load_on(@items[..at], load.node) == 0
+  }
 }

@@ -25,3 +25,100 @@ proof fn transfers_add_up(tree: Tree, moves: [Move], transfers: [Transfer], whol
     transfers_add_up(tree, moves[..moves.size - 1], transfers[..moves.size - 1], whole)
   }
 }
+
+// Whether a row has the distances from a sample to the first few of several.
+spec fn Tree.is_row(
+  self,
+  row: [Fraction],
+  sample: Sample,
+  all: [Sample],
+  scaling: Scaling,
+) -> Bool {
+  row.size <= all.size and every at, value in row {
+    @accepts(sample, all[at], scaling) and @is_distance(value, sample, all[at], scaling)
+  }
+}
+
+// The rest of the table follows from the half that's stored.
+proof fn rows_fill_the_table(tree: Tree, rows: [List<Fraction>], all: [Sample], scaling: Scaling) {
+  require rows.size == all.size,
+    every at, row in rows { row.size == at and tree.is_row(row, all[at], all, scaling) }
+  require every sample in all {
+    is_valid(tree.categories, sample) and is_comparable(sample, all[0], scaling)
+  }
+
+  claim every a in 0..all.size, b in 0..all.size { tree.accepts(all[a], all[b], scaling) }
+  claim every a in 0..all.size, b in 0..a { tree.is_distance(rows[a][b], all[b], all[a], scaling) }
+  claim every sample in all { tree.is_distance(Fraction(0), sample, sample, scaling) }
+
+  prove every first in all, second in all {
+    cost_between(tree.categories, first, second, scaling)
+      == cost_between(tree.categories, second, first, scaling)
+  }
+
+  prove every sample in all { cost_between(tree.categories, sample, sample, scaling) == 0 }
+}
+
+spec fn Tree.has_loads(self, sample: Sample, stock: Stock, loads: Loads) -> Bool {
+  is_valid(@categories, sample)
+    and is_stock(@categories, sample, stock)
+    and every node in 0..@categories.names.size {
+      loads.on(node)
+        == crossing_cost(@categories.shape, node, surplus(@categories.shape, stock.lots, node))
+    }
+}
+
+// The gap between two samples' loads on a branch is the cost of the surplus that crosses it.
+proof fn gaps_are_the_distance(
+  tree: Tree,
+  first: Sample,
+  first_stock: Stock,
+  first_loads: Loads,
+  second: Sample,
+  second_stock: Stock,
+  second_loads: Loads,
+  scaling: Scaling,
+) {
+  require tree.has_loads(first, first_stock, first_loads),
+    tree.has_loads(second, second_stock, second_loads)
+  claim cost_between(tree.categories, first, second, scaling)
+    == range_list(0, tree.categories.names.size).sum(
+      node => gap(
+        first_loads.on(node) * whole_of(second, scaling),
+        second_loads.on(node) * whole_of(first, scaling),
+      )
+    )
+
+  never_negative(tree.categories, first)
+  never_negative(tree.categories, second)
+  same_sums(tree.categories, first, first_stock.lots, 1)
+  same_sums(tree.categories, second, second_stock.lots, 1)
+  prove every node in 0..tree.categories.names.size {
+    crossing_cost(
+      tree.categories.shape,
+      node,
+      gap_under(tree.categories, first, second, scaling, node),
+    )
+      == gap(
+        first_loads.on(node) * whole_of(second, scaling),
+        second_loads.on(node) * whole_of(first, scaling),
+      )
+  } by {
+    a = amount_under(tree.categories, first, node)
+    b = amount_under(tree.categories, second, node)
+    gap_of_loads(
+      tree.categories.shape,
+      node,
+      a,
+      whole_of(second, scaling),
+      b,
+      whole_of(first, scaling),
+    )
+  }
+}
+
+proof fn gap_of_loads(shape: Shape, node: Int, a: Int, a_factor: Int, b: Int, b_factor: Int) {
+  require a >= 0, b >= 0
+  claim crossing_cost(shape, node, a * a_factor - b * b_factor)
+    == gap(crossing_cost(shape, node, a) * a_factor, crossing_cost(shape, node, b) * b_factor)
+}

@@ -30,3 +30,11 @@ proof fn joined_sums(shape: Shape, a: [Lot], b: [Lot]) {
       and surplus(shape, a + b, node) == surplus(shape, a, node) + surplus(shape, b, node)
   }
 }
+
+pub proof fn never_negative(categories: Categories, sample: [(Text, Int)]) {
+  require every item in sample { item.1 >= 0 }
+  decreases sample.size
+  claim every top in 0..categories.names.size { amount_under(categories, sample, top) >= 0 }
+
+  if sample.size > 0 { never_negative(categories, sample[..sample.size - 1]) }
+}

@@ -1,0 +1,92 @@
+part of loads
+
+// The first `count` loads are those of every branch that the profile has reached by then.
+proof fn loads_follow_profile(
+  shape: Shape,
+  lots: [Lot],
+  entries: [Entry],
+  items: [Load],
+  count: Int,
+) {
+  require is_profile(shape, lots, entries), items.size == entries.size, 0 <= count <= items.size
+  require every at, entry in entries {
+    items[at].node == entry.node
+      and items[at].cost == crossing_cost(shape, entry.node, entry.within)
+  }
+
+  decreases count
+  claim every at in 0..count { load_on(items[..at], items[at].node) == 0 }
+  claim every node in 0..shape.nodes.size {
+    load_on(items[..count], node)
+      == if node > node_at(shape, entries, count) {
+        crossing_cost(shape, node, surplus(shape, lots, node))
+      } else {
+        0
+      }
+  }
+
+  if count > 0 { loads_follow_profile(shape, lots, entries, items, count - 1) }
+  prove every node in node_at(shape, entries, count) + 1..node_at(shape, entries, count - 1) {
+    surplus(shape, lots, node) == 0
+  } by {
+    skipped_is_empty(
+      shape,
+      lots,
+      node_at(shape, entries, count - 1),
+      node_at(shape, entries, count),
+      node,
+    )
+  }
+}
+
+spec fn overlap(spread: Spread, factor: Int, items: [Load], other_factor: Int) -> Int {
+  items.sum(load => min(spread.loads.on(load.node) * factor, load.cost * other_factor))
+}
+
+proof fn gaps_by_overlap(spread: Spread, factor: Int, other: Loads, other_factor: Int) {
+  require other.fits(spread.costs.size), factor >= 0, other_factor >= 0
+  claim range_list(0, spread.costs.size)
+      .sum(node => gap(spread.loads.on(node) * factor, other.on(node) * other_factor))
+    == spread.loads.total * factor
+      + other.total * other_factor
+      - 2 * overlap(spread, factor, other.items, other_factor)
+
+  nodes = range_list(0, spread.costs.size)
+  overlap_by_node(spread, factor, other, other_factor, other.items.size)
+  sum_scaled(nodes, factor, node => spread.loads.on(node), node => spread.loads.on(node) * factor)
+  sum_scaled(nodes, other_factor, node => other.on(node), node => other.on(node) * other_factor)
+}
+
+// The branches that the other sample doesn't use add nothing to the overlap.
+proof fn overlap_by_node(spread: Spread, factor: Int, other: Loads, other_factor: Int, count: Int) {
+  require other.fits(spread.costs.size),
+    factor >= 0,
+    other_factor >= 0,
+    0 <= count <= other.items.size
+  decreases count
+  claim overlap(spread, factor, other.items[..count], other_factor)
+    == range_list(0, spread.costs.size).sum(
+      node => min(
+        spread.loads.on(node) * factor,
+        load_on(other.items[..count], node) * other_factor,
+      )
+    )
+
+  prove every node in 0..spread.costs.size { spread.loads.on(node) * factor >= 0 }
+
+  if count > 0 {
+    overlap_by_node(spread, factor, other, other_factor, count - 1)
+    sum_differs_at(
+      range_list(0, spread.costs.size),
+      other.items[count - 1].node,
+      node => min(
+        spread.loads.on(node) * factor,
+        load_on(other.items[..count], node) * other_factor,
+      ),
+      node => min(
+        spread.loads.on(node) * factor,
+        load_on(other.items[..count - 1], node) * other_factor,
+      ),
+    )
+  }
+}
