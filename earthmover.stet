@@ -9,8 +9,8 @@ import ./moves {
   Move, cheapest_moves, cost_of_moves, goes_up, net_sent, one_way_is_cheapest, route_length,
 }
 import ./profile {
-  Entry, Lot, branch_cost, cost_of, crossing_cost, is_profile, profile_has_whole_cost, profile_of,
-  surplus, total_cost,
+  Entry, Lot, branch_cost, cost_of, cost_of_entries, crossing_cost, is_profile,
+  profile_has_whole_cost, profile_of, surplus, total_cost,
 }
 import ./samples {
   Stock, amount_under, can_compare, cost_between, denominator_of, divisor, gap_at, gap_under,
@@ -86,17 +86,35 @@ pub fn Tree.contributions(
   scaling: Scaling = :unscaled,
   limit: Size? = none,
 ) -> List<Contribution> fails CompareError {
+  claim succeeds == @accepts(first, second, scaling)
+  claim if succeeds {
+    every each in result { @is_contribution(each, first, second, scaling) }
+  }
+
+  claim if succeeds and limit is none {
+    result.sum(each => each.cost.parts_of(denominator_of(first, second, scaling)))
+      == cost_between(@categories, first, second, scaling)
+  }
+
   shape = @categories.shape
   comparison = @compare(first, second, scaling)
   var costly = comparison.entries.filter(entry => branch_cost(shape, entry) > 0)
   costly.sort_by(entry => (-branch_cost(shape, entry), @categories.name(entry.node)))
   if limit is some(most) { costly.truncate(most) }
-  costly.map(entry => Contribution {
+  found = costly.map(entry => Contribution {
     category: @categories.name(entry.node),
     direction: if entry.within > 0 { :up } else { :down },
     amount: Fraction(entry.within.abs(), comparison.denominator),
     cost: Fraction(branch_cost(shape, entry), comparison.denominator),
   })
+
+  proof profile_has_whole_cost(shape, comparison.lots, comparison.entries)
+  prove if limit is none {
+    cost_of_entries(shape, costly) == cost_of_entries(shape, comparison.entries)
+  }
+
+  proof contributions_add_up(shape, costly, found, comparison.denominator)
+  found
 }
 
 // Returns the transfers that turn the first sample into the second at the least cost. No category
@@ -219,6 +237,26 @@ pub spec fn Tree.is_distance(
   cost = cost_between(@categories, first, second, scaling)
   denominator = denominator_of(first, second, scaling)
   value.equals(cost, denominator) and value.is_reduced_from(cost, denominator)
+}
+
+// Whether a contribution gives the surplus that crosses its branch, and the cost of that.
+pub spec fn Tree.is_contribution(
+  self,
+  contribution: Contribution,
+  first: Sample,
+  second: Sample,
+  scaling: Scaling,
+) -> Bool {
+  whole = denominator_of(first, second, scaling)
+  branch = @categories.node(contribution.category)
+  excess = gap_under(@categories, first, second, scaling, branch)
+  cost = crossing_cost(@categories.shape, branch, excess)
+  cost > 0
+    and contribution.cost.equals(cost, whole)
+    and contribution.amount.equals(
+      if contribution.direction is :up { excess } else { -excess },
+      whole,
+    )
 }
 
 // Whether each category sends exactly what it has too much of, or receives exactly what it lacks.

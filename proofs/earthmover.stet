@@ -122,3 +122,13 @@ proof fn gap_of_loads(shape: Shape, node: Int, a: Int, a_factor: Int, b: Int, b_
   claim crossing_cost(shape, node, a * a_factor - b * b_factor)
     == gap(crossing_cost(shape, node, a) * a_factor, crossing_cost(shape, node, b) * b_factor)
 }
+
+// Contributions add up as the entries that they name do.
+proof fn contributions_add_up(shape: Shape, entries: [Entry], found: [Contribution], whole: Int) {
+  require found.size == entries.size
+  require every at, entry in entries {
+    found[at].cost.parts_of(whole) == crossing_cost(shape, entry.node, entry.within)
+  }
+
+  claim found.sum(each => each.cost.parts_of(whole)) == cost_of_entries(shape, entries)
+}
