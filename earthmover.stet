@@ -159,6 +159,8 @@ pub fn Tree.distances(self, all: [Sample], scaling: Scaling = :unscaled) -> Dist
   var rows = List<List<Fraction>>(), spread = Spread(@categories.shape)
   for a in 0..all.size {
     invariant rows.size == a and spread.costs.size == @categories.names.size
+
+    // Each finished row has the distances from its sample to all the earlier ones.
     invariant every at, row in rows { row.size == at and @is_row(row, all[at], all, scaling) }
 
     if loaded[a] is some(held) { spread.hold(held) }

@@ -85,9 +85,5 @@ proof fn divides_both(a: Int, b: Int) {
   decreases b
   claim common_divisor(a, b) > 0 and a % common_divisor(a, b) == 0 and b % common_divisor(a, b) == 0
 
-  if b > 0 {
-    divides_both(b, a % b)
-    divisor = common_divisor(a, b)
-    prove a == divisor * ((a / b) * (b / divisor) + (a % b) / divisor)
-  }
+  if b > 0 { divides_both(b, a % b) }
 }

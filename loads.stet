@@ -72,9 +72,7 @@ pub fn Spread.cost_to(self, factor: Int, other: Loads, other_factor: Int) -> i12
 
   proof gaps_by_overlap(self, factor, other, other_factor)
   var shared: i128 = 0
-  for at, load in other.items {
-    invariant shared == overlap(self, factor, other.items[..at], other_factor)
-
+  for load in other.items {
     shared += min(i128(@costs[load.node]) * factor, i128(load.cost) * other_factor)
   }
 

@@ -30,7 +30,7 @@ pub fn cheapest_moves(shape: Shape, difference: [Entry], lots: ProofOnly<List<Lo
 
   var matching = Matching { lots }
   for at, entry in difference {
-    invariant matching.lots == lots
+    // Every subtree that has been visited is settled, and nothing has been lost on the way.
     invariant matching.is_sound(shape, node_at(shape, difference, at - 1))
     invariant matching.is_settled(shape, node_at(shape, difference, at - 1))
 
@@ -62,7 +62,6 @@ fn Matching.settle(edit self, shape: Shape, top: Int) {
   claim @lots == old @lots and @is_sound(shape, top) and @is_settled(shape, top)
 
   while has_lot_in(shape, top, @surpluses) and has_lot_in(shape, top, @shortfalls) {
-    invariant @lots == old @lots and @is_sound(shape, top)
     decreases @surpluses.size + @shortfalls.size
 
     @match_once(shape, top)

@@ -45,16 +45,11 @@ pub fn profile_of(shape: Shape, take lots: List<Lot>) -> List<Entry> {
 
     // A subtree's lots are side by side, and begin with those of its top node.
     own_end = left
-    while left > 0 and lots[left - 1].node == node {
-      invariant 0 <= left <= own_end and every at in left..own_end { lots[at].node == node }
-
-      left -= 1
-    }
+    while left > 0 and lots[left - 1].node == node { left -= 1 }
 
     end = lots.partition_point(lot => lot.node < shape.nodes[node].end)
     proof sum_of_run(given, lots, left, own_end, node, node + 1)
     proof sum_of_run(given, lots, left, end, node, shape.nodes[node].end)
-    prove held(given, node) == totals[own_end] - totals[left]
     prove surplus(shape, given, node) == totals[end] - totals[left]
     entries.push(Entry {
       node,

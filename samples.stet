@@ -73,11 +73,7 @@ fn read_sample(categories: Categories, sample: [(Text, Int)], position: Int) -> 
   claim if succeeds { is_stock(categories, sample, result) }
 
   var lots = List<Lot>(), total = 0
-  for at, (category, amount) in sample {
-    invariant is_valid(categories, sample[..at])
-      and is_stock(categories, sample[..at], Stock { lots, total })
-
-    proof total_grows(sample, at)
+  for (category, amount) in sample {
     node = categories.nodes.get(category) else fail :unknown_category(position, category)
     if amount < 0 { fail :negative_amount(position, category) }
     total = total.checked_add(amount) else fail :total_too_large(position)

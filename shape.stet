@@ -43,7 +43,6 @@ pub fn Shape.add(edit self, parent: Int, length: Int) {
 
   var finished = @nodes.size - 1
   while finished > parent {
-    invariant parent <= finished < @nodes.size and @nodes.size == old @nodes.size
     invariant (old @nodes)[finished].end == still_open
     invariant every at, node in old @nodes {
       @nodes[at]

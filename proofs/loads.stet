@@ -26,17 +26,6 @@ proof fn loads_follow_profile(
   }
 
   if count > 0 { loads_follow_profile(shape, lots, entries, items, count - 1) }
-  prove every node in node_at(shape, entries, count) + 1..node_at(shape, entries, count - 1) {
-    surplus(shape, lots, node) == 0
-  } by {
-    skipped_is_empty(
-      shape,
-      lots,
-      node_at(shape, entries, count - 1),
-      node_at(shape, entries, count),
-      node,
-    )
-  }
 }
 
 spec fn overlap(spread: Spread, factor: Int, items: [Load], other_factor: Int) -> Int {
@@ -71,8 +60,6 @@ proof fn overlap_by_node(spread: Spread, factor: Int, other: Loads, other_factor
         load_on(other.items[..count], node) * other_factor,
       )
     )
-
-  prove every node in 0..spread.costs.size { spread.loads.on(node) * factor >= 0 }
 
   if count > 0 {
     overlap_by_node(spread, factor, other, other_factor, count - 1)

@@ -72,8 +72,6 @@ proof fn next_node(shape: Shape, matching: Matching, node: Int, next: Int) {
   claim every skipped in next + 1..node { held(matching.lots, skipped) == 0 }
   claim total_from(matching.lots, next)
     == total_from(matching.lots, node) + held(matching.lots, next)
-
-  prove every skipped in next + 1..node { is_outside(shape, matching.surpluses, skipped) }
 }
 
 // Once the root is settled, one stack is empty. The two have the same total, so both are.
@@ -85,6 +83,4 @@ proof fn nothing_is_left(shape: Shape, matching: Matching, last: Int) {
   claim clears(shape, matching.lots, matching.moves)
 
   prove total_from(matching.lots, last) == 0
-  prove matching.surpluses.size == 0 or matching.shortfalls.size == 0
-  prove matching.surpluses.size == 0 and matching.shortfalls.size == 0
 }

@@ -8,7 +8,6 @@ proof fn sum_of_run(given: [Lot], lots: [Lot], from: Int, to: Int, low: Int, hig
   claim given.sum(lot => if low <= lot.node < high { lot.amount } else { 0 })
     == lots[..to].sum(lot => lot.amount) - lots[..from].sum(lot => lot.amount)
 
-  permutation_sum(lots, given, lot => if low <= lot.node < high { lot.amount } else { 0 })
   prove every n in 0..=lots.size {
     lots[..n].sum(lot => if low <= lot.node < high { lot.amount } else { 0 })
       == lots[..max(from, min(n, to))].sum(lot => lot.amount) - lots[..from].sum(lot => lot.amount)
@@ -30,8 +29,6 @@ pub proof fn skipped_is_empty(shape: Shape, lots: [Lot], node: Int, next: Int, s
     is_step(shape, lots, node, next),
     -1 <= next < skipped < node <= shape.nodes.size
   claim surplus(shape, lots, skipped) == 0 and held(lots, skipped) == 0
-
-  prove every lot in lots { not shape.is_under(lot.node, skipped) }
 }
 
 // So a sum over a profile's entries is the same as one over the whole tree.

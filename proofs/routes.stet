@@ -9,17 +9,6 @@ pub proof fn one_way_is_cheapest(shape: Shape, lots: [Lot], moves: [Move]) {
   claim if is_one_way(shape, moves) { cost_of_moves(shape, moves) == cost_of(shape, lots) }
 
   branches = range_list(0, shape.nodes.size)
-  prove every move in moves {
-    move.amount * route_length(shape, move.from, move.to)
-      == branches.sum(branch => move.amount * length_on(shape, move.from, move.to, branch))
-  } by {
-    sum_scaled(
-      branches,
-      move.amount,
-      branch => length_on(shape, move.from, move.to, branch),
-      branch => move.amount * length_on(shape, move.from, move.to, branch),
-    )
-  }
 
   sum_by_rows_or_columns(
     moves,

@@ -1,11 +1,5 @@
 part of samples
 
-proof fn total_grows(sample: [(Text, Int)], at: Int) {
-  require 0 <= at < sample.size
-  claim total_of(sample[..at + 1]) == total_of(sample[..at]) + sample[at].1
-  claim if every item in sample { item.1 >= 0 } { total_of(sample[..at + 1]) <= total_of(sample) }
-}
-
 // Lots add up as the items that they came from do.
 pub proof fn same_sums(categories: Categories, sample: [(Text, Int)], lots: [Lot], factor: Int) {
   require are_lots_of(categories, sample, lots, factor)
