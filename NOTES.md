@@ -12,3 +12,12 @@
 5. The distance is the same either way round.
 6. Unequal totals are refused unless scaling was requested.
 7. Every call agrees on the distance: the contributions add up to it, and comparing many samples at once gives what comparing each pair does.
+
+## Other rules
+- Contributions that cost the same are ordered by the bytes of their names.
+- A branch of length 0 is never a contribution, but the plan still has the transfers that cross it.
+- A category that isn't in the tree is refused even if its amount is 0, and a negative amount is refused even if a repeat would make up for it.
+- `:proportions` scales samples whose totals are equal too.
+- A plan has at most one transfer for each pair of categories, and fewer transfers than there are categories in the two samples. Where several plans are cheapest, which one is given may depend on the order of the branches.
+- One bad sample, or one pair whose distance is too large, refuses the whole call of `distances`.
+- `Distances.between` panics on a position that's out of range, as a list does.

@@ -66,3 +66,32 @@ That's demo/main.stet.
 - **An answer is a `Fraction`,** in lowest terms, which prints as `21` or `6/5`. It has `numerator`, `denominator`, `to_int()`, `to_float()`, `==` and `compare(other)`.
 - **Bad input fails** with a `TreeError` or a `CompareError`, which names the category or sample at fault.
 - **Nothing is rounded to make it fit.** A sample's total has to be under 2^63, and the distance under 2^127. With `:proportions`, that's the distance times both totals, which leaves room for totals and routes of a trillion each.
+
+## Speed
+A comparison visits only the categories that its samples use and those above them, so small samples are cheap in a tree of any size or depth. `distances` takes time and memory in proportion to the number of pairs. bench/main.stet measured these on one core:
+
+| Job | Time |
+|-|-|
+| Building a tree of 1,000,000 categories | 0.5 s |
+| Two samples of 1,000,000 amounts in it | 0.6 s for the distance, 1 s for the plan, 1.5 s for the contributions |
+| Every pair of 2,000 samples of 50 amounts, in 100,000 categories | 2 s |
+
+## What's proved
+These hold for every tree and all samples, scaled or not, whenever a call gives an answer or a refusal:
+- The distance is exactly the sum, over the branches, of length times the surplus that must cross, and is the same either way round.
+- Carrying out the plan turns the first sample exactly into the second. A category only sends what it has too much of, or receives what it lacks.
+- Each transfer costs its amount times the length of its route, and those costs add up to the distance.
+- Nothing crosses a branch in both directions.
+- No other plan is cheaper, among those that move whole units. With `:proportions`, a unit is 1 over the product of the totals.
+- Unequal totals are refused unless scaling was requested. Samples are otherwise refused just for an unknown category, a negative amount, a total of 0 under `:proportions`, or a total or distance that's too large.
+- Each contribution has its branch's true amount, direction and cost. With no limit, the costs add up to the distance.
+- `distances` gives each pair the same distance as `distance` does.
+
+## What's only tested
+- That the tree that's built has the parents and lengths that you gave, and that bad branches are refused. The proofs start from the built tree.
+- The order of the contributions, and which ones a limit keeps.
+- Which error a refusal gives, and its message.
+- That a `Fraction` is in lowest terms, and how it's printed, converted and compared.
+- That calls end and don't panic. Indexes and arithmetic are checked at run time, and tests try numbers near the limits.
+
+The tests also compare generated cases with a slow model that works from the names alone, and small ones with a search of every pairing.
