@@ -9,9 +9,10 @@ import ./moves {
   Move, cheapest_moves, cost_of_moves, goes_up, net_sent, one_way_is_cheapest, route_length,
 }
 import ./profile {
-  Entry, Lot, branch_cost, cost_of, cost_of_entries, crossing_cost, is_profile,
+  Entry, Lot, branch_cost, cost_of, cost_of_entries, crossing_cost, is_profile, profile_covers,
   profile_has_whole_cost, profile_of, surplus, total_cost,
 }
+import ./ranking { costliest, is_top_of }
 import ./samples {
   Stock, amount_under, can_compare, cost_between, denominator_of, divisor, gap_at, gap_under,
   is_comparable, is_difference, is_stock, is_valid, never_negative, read_samples, same_sums,
@@ -96,11 +97,13 @@ pub fn Tree.contributions(
       == cost_between(@categories, first, second, scaling)
   }
 
+  claim if succeeds { @is_ranked(result, first, second, scaling) }
+  claim if succeeds { @has_the_costliest(result, first, second, scaling, limit) }
+
   shape = @categories.shape
   comparison = @compare(first, second, scaling)
-  var costly = comparison.entries.filter(entry => branch_cost(shape, entry) > 0)
-  costly.sort_by(entry => (-branch_cost(shape, entry), @categories.name(entry.node)))
-  if limit is some(most) { costly.truncate(most) }
+  proof profile_covers(shape, comparison.lots, comparison.entries)
+  costly = costliest(@categories, comparison.entries, limit)
   found = costly.map(entry => Contribution {
     category: @categories.name(entry.node),
     direction: if entry.within > 0 { :up } else { :down },
@@ -109,11 +112,8 @@ pub fn Tree.contributions(
   })
 
   proof profile_has_whole_cost(shape, comparison.lots, comparison.entries)
-  prove if limit is none {
-    cost_of_entries(shape, costly) == cost_of_entries(shape, comparison.entries)
-  }
-
   proof contributions_add_up(shape, costly, found, comparison.denominator)
+  proof ranked_by_name(self, first, second, scaling, limit, comparison, costly, found)
   found
 }
 
@@ -259,6 +259,65 @@ pub spec fn Tree.is_contribution(
       if contribution.direction is :up { excess } else { -excess },
       whole,
     )
+}
+
+// What the branch above a category adds to the distance.
+pub spec fn Tree.cost_over(
+  self,
+  category: Str,
+  first: Sample,
+  second: Sample,
+  scaling: Scaling,
+) -> Int {
+  branch = @categories.node(category)
+  crossing_cost(@categories.shape, branch, gap_under(@categories, first, second, scaling, branch))
+}
+
+// Whether one category's branch adds more than another's, or as much and has an earlier name.
+pub spec fn Tree.outranks(
+  self,
+  a: Str,
+  b: Str,
+  first: Sample,
+  second: Sample,
+  scaling: Scaling,
+) -> Bool {
+  a_cost = @cost_over(a, first, second, scaling)
+  b_cost = @cost_over(b, first, second, scaling)
+  a_cost > b_cost or (a_cost == b_cost and a < b)
+}
+
+// Whether the contributions are in order, with no branch listed twice.
+pub spec fn Tree.is_ranked(
+  self,
+  listed: [Contribution],
+  first: Sample,
+  second: Sample,
+  scaling: Scaling,
+) -> Bool {
+  every later in 0..listed.size, earlier in 0..later {
+    listed[earlier].category != listed[later].category
+      and @outranks(listed[earlier].category, listed[later].category, first, second, scaling)
+  }
+}
+
+// Whether the list keeps to its limit, and only leaves out a branch that adds something when it's
+// full of branches that outrank that one.
+pub spec fn Tree.has_the_costliest(
+  self,
+  listed: [Contribution],
+  first: Sample,
+  second: Sample,
+  scaling: Scaling,
+  limit: Size?,
+) -> Bool {
+  (if limit is some(most) { listed.size <= most }) and every category in @categories.names {
+    @cost_over(category, first, second, scaling) == 0
+      or (any each in listed { each.category == category })
+      or (limit is some(most)
+        and listed.size == most
+        and every each in listed { @outranks(each.category, category, first, second, scaling) })
+  }
 }
 
 // Whether each category sends exactly what it has too much of, or receives exactly what it lacks.

@@ -132,3 +132,29 @@ proof fn contributions_add_up(shape: Shape, entries: [Entry], found: [Contributi
 
   claim found.sum(each => each.cost.parts_of(whole)) == cost_of_entries(shape, entries)
 }
+
+// Contributions rank as the entries that they name do.
+proof fn ranked_by_name(
+  tree: Tree,
+  first: Sample,
+  second: Sample,
+  scaling: Scaling,
+  limit: Size?,
+  comparison: Comparison,
+  costly: [Entry],
+  found: [Contribution],
+) {
+  require is_difference(tree.categories, first, second, scaling, comparison.lots),
+    is_profile(tree.categories.shape, comparison.lots, comparison.entries),
+    is_top_of(tree.categories, comparison.entries, limit, costly)
+  require found.size == costly.size,
+    every at, entry in costly { found[at].category == tree.categories.names[entry.node] }
+  claim tree.is_ranked(found, first, second, scaling)
+  claim tree.has_the_costliest(found, first, second, scaling, limit)
+
+  profile_covers(tree.categories.shape, comparison.lots, comparison.entries)
+  prove every entry in comparison.entries {
+    tree.cost_over(tree.categories.names[entry.node], first, second, scaling)
+      == crossing_cost(tree.categories.shape, entry.node, entry.within)
+  }
+}

@@ -60,3 +60,33 @@ proof fn cost_from(shape: Shape, lots: [Lot], entries: [Entry], count: Int, low:
     cost_from(shape, lots, entries, count - 1, low + 1)
   }
 }
+
+// A profile has just one entry for each node that has a surplus.
+pub proof fn profile_covers(shape: Shape, lots: [Lot], entries: [Entry]) {
+  require is_profile(shape, lots, entries)
+  claim entries.all_distinct(entry => entry.node)
+  claim every node in 0..shape.nodes.size {
+    surplus(shape, lots, node) == 0 or any entry in entries { entry.node == node }
+  }
+
+  covers_from(shape, lots, entries, entries.size)
+}
+
+proof fn covers_from(shape: Shape, lots: [Lot], entries: [Entry], count: Int) {
+  require is_profile(shape, lots, entries), 0 <= count <= entries.size
+  decreases count
+  claim every later in 0..=count, earlier in 0..later {
+    node_at(shape, entries, later) < entries[earlier].node
+  }
+
+  claim every node in node_at(shape, entries, count) + 1..shape.nodes.size {
+    surplus(shape, lots, node) == 0 or any entry in entries { entry.node == node }
+  }
+
+  if count > 0 { covers_from(shape, lots, entries, count - 1) }
+  previous = node_at(shape, entries, count - 1)
+  next = node_at(shape, entries, count)
+  prove every node in next + 1..previous { surplus(shape, lots, node) == 0 } by {
+    skipped_is_empty(shape, lots, previous, next, node)
+  }
+}

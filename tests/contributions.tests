@@ -22,6 +22,14 @@ test "the costliest branches come first, and ties go by name" {
   }
 }
 
+test "a limit that splits a tie keeps the names whose bytes come first" {
+  names = ["é", "b", "", "B", "ab", "a"]
+  tree = Tree("root", names.map(category => Branch { category, parent: "root" }))
+  spread: Sample = names.map(name => (Text(name), 1))
+  found = tree.contributions(spread, [("root", 6)], limit: 5)
+  expect found.map(each => each.category) == ["", "B", "a", "ab", "b"]
+}
+
 test "scaled contributions are in proportions" {
   found = shop().contributions([("apples", 1), ("food", 2)], [("food", 5)], :proportions)
   expect summary(found) == ["apples up 1/3 costs 2/3"]
@@ -38,6 +46,7 @@ test "they're the model's surpluses, and add up to the distance" (
   model: Model,
   a: List<(u8, Amount)>,
   b: List<(u8, Amount)>,
+  limit: Amount,
 ) {
   (first, second) = model.even_samples(a, b)
   surpluses = model.surpluses(first, second)
@@ -56,5 +65,6 @@ test "they're the model's surpluses, and add up to the distance" (
     .sorted_by(each => (-each.cost.numerator, each.category))
   found = model.tree().contributions(first, second)
   expect found == expected
+  expect model.tree().contributions(first, second, limit: limit) == expected.first_items(limit)
   expect Fraction(found.sum(each => each.cost.numerator)) == model.tree().distance(first, second)
 }
