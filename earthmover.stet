@@ -6,7 +6,8 @@ import ./categories { Categories }
 import ./fraction
 import ./loads { Loads, Spread, gap, loads_of }
 import ./moves {
-  Move, cheapest_moves, cost_of_moves, goes_up, net_sent, one_way_is_cheapest, route_length,
+  Flow, Move, cheapest_moves, cost_of_flows, cost_of_moves, goes_up, net_flow, net_sent,
+  one_way_costs_the_distance, one_way_is_cheapest, route_length,
 }
 import ./profile {
   Entry, Lot, branch_cost, cost_of, cost_of_entries, crossing_cost, is_profile, profile_covers,
@@ -15,8 +16,8 @@ import ./profile {
 import ./ranking { costliest, is_top_of }
 import ./samples {
   Stock, amount_under, can_compare, cost_between, denominator_of, divisor, gap_at, gap_under,
-  is_comparable, is_difference, is_stock, is_valid, never_negative, read_samples, same_sums,
-  total_of, whole_of,
+  is_comparable, is_difference, is_stock, is_valid, never_negative, only_known_differ, read_samples,
+  same_sums, total_of, whole_of,
 }
 import ./shape { Shape }
 
@@ -73,9 +74,12 @@ pub fn Tree.distance(self, first: Sample, second: Sample, scaling: Scaling = :un
   claim succeeds == @accepts(first, second, scaling)
   claim if scaling is :unscaled and total_of(first) != total_of(second) { fails }
   claim if succeeds { @is_distance(result, first, second, scaling) }
+  claim if succeeds { @no_plan_is_under(result, first, second, scaling) }
 
   comparison = @compare(first, second, scaling)
-  Fraction(comparison.cost, comparison.denominator)
+  distance = Fraction(comparison.cost, comparison.denominator)
+  proof nothing_is_cheaper(self, first, second, scaling, comparison.lots, distance)
+  distance
 }
 
 // Lists the branches that add to the distance, costliest first, and by name where they tie. Without
@@ -129,6 +133,7 @@ pub fn Tree.plan(self, first: Sample, second: Sample, scaling: Scaling = :unscal
   }
 
   claim if succeeds { @is_one_way(result.transfers) }
+  claim if succeeds { @is_cheapest(result, first, second, scaling) }
 
   comparison = @compare(first, second, scaling)
   moves = cheapest_moves(@categories.shape, comparison.entries, comparison.lots)
@@ -139,9 +144,12 @@ pub fn Tree.plan(self, first: Sample, second: Sample, scaling: Scaling = :unscal
     cost: Fraction(move.amount * move.length, comparison.denominator),
   })
 
-  proof one_way_is_cheapest(@categories.shape, comparison.lots, moves)
+  proof one_way_costs_the_distance(@categories.shape, comparison.lots, moves)
   proof transfers_add_up(self, moves, transfers, comparison.denominator)
-  Plan { transfers, cost: Fraction(comparison.cost, comparison.denominator) }
+  plan = Plan { transfers, cost: Fraction(comparison.cost, comparison.denominator) }
+  proof nothing_is_cheaper(self, first, second, scaling, comparison.lots, plan.cost)
+  proof is_a_cheapest_plan(self, first, second, scaling, plan)
+  plan
 }
 
 // Returns the distance between every two samples. It's much faster than a call for each pair.
@@ -360,15 +368,78 @@ pub spec fn Tree.costs_the_distance(
 ) -> Bool {
   whole = denominator_of(first, second, scaling)
   (every transfer in transfers {
-    length = route_length(
-      @categories.shape,
-      @categories.node(transfer.from),
-      @categories.node(transfer.to),
-    )
+    length = @route(transfer.from, transfer.to)
     transfer.cost.equals(transfer.amount.parts_of(whole) * length, whole)
   })
     and transfers.sum(transfer => transfer.cost.parts_of(whole))
       == cost_between(@categories, first, second, scaling)
+}
+
+// Whether any transfers at all turn the first sample into the second. They may take detours, or
+// pass amounts on. `whole` is a common denominator of their amounts, which every list has.
+pub spec fn Tree.is_a_plan(
+  self,
+  transfers: [Transfer],
+  whole: Int,
+  first: Sample,
+  second: Sample,
+  scaling: Scaling,
+) -> Bool {
+  whole > 0
+    and (every transfer in transfers {
+      @categories.nodes.has(transfer.from)
+        and @categories.nodes.has(transfer.to)
+        and transfer.amount.equals(transfer.amount.parts_of(whole), whole)
+    })
+    and every category in @categories.names {
+      net_sent_by(transfers, category, whole) * denominator_of(first, second, scaling)
+        == gap_at(first, second, scaling, category) * whole
+    }
+}
+
+// Any list of transfers, with a common denominator of their amounts.
+pub spec data Rival { transfers: List<Transfer>, whole: Int }
+
+// Whether every way of turning the first sample into the second costs at least this much.
+pub spec fn Tree.no_plan_is_under(
+  self,
+  cost: Fraction,
+  first: Sample,
+  second: Sample,
+  scaling: Scaling,
+) -> Bool {
+  opaque
+
+  every rival: Rival {
+    if @is_a_plan(rival.transfers, rival.whole, first, second, scaling) {
+      cost.numerator * rival.whole <= @spent_by(rival.transfers, rival.whole) * cost.denominator
+    }
+  }
+}
+
+// Whether a plan passes the test that its rivals have to, costs what it says, and beats or ties
+// them all.
+pub spec fn Tree.is_cheapest(
+  self,
+  plan: Plan,
+  first: Sample,
+  second: Sample,
+  scaling: Scaling,
+) -> Bool {
+  whole = denominator_of(first, second, scaling)
+  @is_a_plan(plan.transfers, whole, first, second, scaling)
+    and plan.cost.equals(@spent_by(plan.transfers, whole), whole)
+    and @no_plan_is_under(plan.cost, first, second, scaling)
+}
+
+// What it takes to carry transfers out, in parts of `whole`, whatever costs they state.
+pub spec fn Tree.spent_by(self, transfers: [Transfer], whole: Int) -> Int {
+  transfers.sum(transfer => transfer.amount.parts_of(whole) * @route(transfer.from, transfer.to))
+}
+
+// The length of the route between two categories.
+pub spec fn Tree.route(self, from: Str, to: Str) -> Int {
+  route_length(@categories.shape, @categories.node(from), @categories.node(to))
 }
 
 pub spec fn Tree.is_one_way(self, transfers: [Transfer]) -> Bool {

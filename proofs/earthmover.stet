@@ -158,3 +158,121 @@ proof fn ranked_by_name(
       == crossing_cost(tree.categories.shape, entry.node, entry.within)
   }
 }
+
+proof fn nothing_is_cheaper(
+  tree: Tree,
+  first: Sample,
+  second: Sample,
+  scaling: Scaling,
+  lots: [Lot],
+  distance: Fraction,
+) {
+  require is_difference(tree.categories, first, second, scaling, lots)
+  require tree.accepts(first, second, scaling), tree.is_distance(distance, first, second, scaling)
+  claim tree.no_plan_is_under(distance, first, second, scaling)
+
+  prove every rival: Rival {
+    if tree.is_a_plan(rival.transfers, rival.whole, first, second, scaling) {
+      distance.numerator * rival.whole
+        <= tree.spent_by(rival.transfers, rival.whole) * distance.denominator
+    }
+  } by {
+    plan_costs_at_least(tree, first, second, scaling, lots, rival.transfers, rival.whole)
+    same_order(
+      distance,
+      cost_between(tree.categories, first, second, scaling),
+      denominator_of(first, second, scaling),
+      tree.spent_by(rival.transfers, rival.whole),
+      rival.whole,
+    )
+  }
+}
+
+// A fraction compares with another as the numbers that it was reduced from do.
+proof fn same_order(value: Fraction, parts: Int, whole: Int, other_parts: Int, other_whole: Int) {
+  require value.equals(parts, whole), whole > 0, parts * other_whole <= other_parts * whole
+  claim value.numerator * other_whole <= other_parts * value.denominator
+
+  prove parts * other_whole * value.denominator <= other_parts * whole * value.denominator
+  prove value.numerator * other_whole * whole <= other_parts * value.denominator * whole
+}
+
+proof fn is_a_cheapest_plan(
+  tree: Tree,
+  first: Sample,
+  second: Sample,
+  scaling: Scaling,
+  plan: Plan,
+) {
+  require tree.accepts(first, second, scaling),
+    tree.is_distance(plan.cost, first, second, scaling),
+    tree.turns_into(plan.transfers, first, second, scaling),
+    tree.costs_the_distance(plan.transfers, first, second, scaling),
+    tree.no_plan_is_under(plan.cost, first, second, scaling)
+  claim tree.is_cheapest(plan, first, second, scaling)
+
+  whole = denominator_of(first, second, scaling)
+  prove whole > 0
+  prove every transfer in plan.transfers {
+    tree.categories.nodes.has(transfer.from) and tree.categories.nodes.has(transfer.to)
+  } by {
+    only_known_differ(tree.categories, first, second, scaling, transfer.from)
+    only_known_differ(tree.categories, first, second, scaling, transfer.to)
+  }
+
+  prove every transfer in plan.transfers {
+    transfer.cost.parts_of(whole)
+      == transfer.amount.parts_of(whole) * tree.route(transfer.from, transfer.to)
+  }
+
+  prove tree.spent_by(plan.transfers, whole)
+    == cost_between(tree.categories, first, second, scaling)
+}
+
+// A plan's transfers are flows that clear the difference between the samples, so the bound on
+// those applies.
+proof fn plan_costs_at_least(
+  tree: Tree,
+  first: Sample,
+  second: Sample,
+  scaling: Scaling,
+  lots: [Lot],
+  transfers: [Transfer],
+  whole: Int,
+) {
+  require is_difference(tree.categories, first, second, scaling, lots)
+  require tree.accepts(first, second, scaling),
+    tree.is_a_plan(transfers, whole, first, second, scaling)
+  claim cost_between(tree.categories, first, second, scaling) * whole
+    <= tree.spent_by(transfers, whole) * denominator_of(first, second, scaling)
+
+  factor = denominator_of(first, second, scaling)
+  flows = transfers.map(transfer => flow_of(tree, transfer, whole, factor))
+  flows_add_up(tree, transfers, flows, whole, factor)
+  prove cost_of(tree.categories.shape, lots)
+    == cost_between(tree.categories, first, second, scaling)
+  one_way_is_cheapest(tree.categories.shape, lots, whole, flows)
+}
+
+spec fn flow_of(tree: Tree, transfer: Transfer, whole: Int, factor: Int) -> Flow {
+  Flow {
+    from: tree.categories.node(transfer.from),
+    to: tree.categories.node(transfer.to),
+    amount: transfer.amount.parts_of(whole) * factor,
+  }
+}
+
+proof fn flows_add_up(tree: Tree, transfers: [Transfer], flows: [Flow], whole: Int, factor: Int) {
+  require flows.size == transfers.size
+  require every at, transfer in transfers { flows[at] == flow_of(tree, transfer, whole, factor) }
+  decreases flows.size
+  claim every node, name in tree.categories.names {
+    net_flow(flows, node) == net_sent_by(transfers, name, whole) * factor
+  }
+
+  claim cost_of_flows(tree.categories.shape, flows) == tree.spent_by(transfers, whole) * factor
+
+  if flows.size > 0 {
+    flows_add_up(tree, transfers[..flows.size - 1], flows[..flows.size - 1], whole, factor)
+  }
+}

@@ -2,81 +2,150 @@
 
 part of moves
 
-// No moves that clear the lots cost less than the distance, and one-way moves cost exactly that.
-pub proof fn one_way_is_cheapest(shape: Shape, lots: [Lot], moves: [Move]) {
-  require are_on(shape, lots), clears(shape, lots, moves)
-  claim cost_of_moves(shape, moves) >= cost_of(shape, lots)
-  claim if is_one_way(shape, moves) { cost_of_moves(shape, moves) == cost_of(shape, lots) }
+// Like a move, but with no limit on its amount, so that a plan can be counted in units as fine as
+// it needs.
+pub spec data Flow { from: Int, to: Int, amount: Int }
+
+// Whether the flows clear the lots, when those are multiplied by `scale`.
+pub spec fn flows_clear(shape: Shape, lots: [Lot], scale: Int, flows: [Flow]) -> Bool {
+  (every flow in flows {
+    flow.amount >= 0 and 0 <= flow.from < shape.nodes.size and 0 <= flow.to < shape.nodes.size
+  }) and every node in 0..shape.nodes.size { net_flow(flows, node) == held(lots, node) * scale }
+}
+
+pub spec fn net_flow(flows: [Flow], node: Int) -> Int {
+  flows.sum(
+    flow => (if flow.from == node { flow.amount } else { 0 })
+      - (if flow.to == node { flow.amount } else { 0 })
+  )
+}
+
+pub spec fn cost_of_flows(shape: Shape, flows: [Flow]) -> Int {
+  flows.sum(flow => flow.amount * route_length(shape, flow.from, flow.to))
+}
+
+pub spec fn flows_one_way(shape: Shape, flows: [Flow]) -> Bool {
+  every a in flows, b in flows, branch in 0..shape.nodes.size {
+    not (goes_up(shape, a.from, a.to, branch) and goes_up(shape, b.to, b.from, branch))
+  }
+}
+
+// One-way moves that clear the lots cost exactly the distance.
+pub proof fn one_way_costs_the_distance(shape: Shape, lots: [Lot], moves: [Move]) {
+  require are_on(shape, lots), clears(shape, lots, moves), is_one_way(shape, moves)
+  claim cost_of_moves(shape, moves) == cost_of(shape, lots)
+
+  flows = moves.map(move => Flow { from: move.from, to: move.to, amount: move.amount })
+  prove every node in 0..shape.nodes.size { net_flow(flows, node) == net_sent(moves, node) }
+  prove cost_of_flows(shape, flows) == cost_of_moves(shape, moves)
+  one_way_is_cheapest(shape, lots, 1, flows)
+}
+
+// No flows that clear the lots cost less than the distance, and one-way flows cost exactly that.
+pub proof fn one_way_is_cheapest(shape: Shape, lots: [Lot], scale: Int, flows: [Flow]) {
+  require are_on(shape, lots), scale > 0, flows_clear(shape, lots, scale, flows)
+  claim cost_of_flows(shape, flows) >= cost_of(shape, lots) * scale
+  claim if flows_one_way(shape, flows) {
+    cost_of_flows(shape, flows) == cost_of(shape, lots) * scale
+  }
 
   branches = range_list(0, shape.nodes.size)
 
   sum_by_rows_or_columns(
-    moves,
+    flows,
     branches,
-    (move, branch) => move.amount * length_on(shape, move.from, move.to, branch),
-    move => move.amount * route_length(shape, move.from, move.to),
-    branch => spent_on(shape, moves, branch),
+    (flow, branch) => flow.amount * length_on(shape, flow.from, flow.to, branch),
+    flow => flow.amount * route_length(shape, flow.from, flow.to),
+    branch => spent_on(shape, flows, branch),
+  )
+
+  sum_scaled(
+    branches,
+    scale,
+    branch => crossing_cost(shape, branch, surplus(shape, lots, branch)),
+    branch => least_on(shape, lots, scale, branch),
   )
 
   prove every branch in 0..shape.nodes.size {
-    spent_on(shape, moves, branch) >= crossing_cost(shape, branch, surplus(shape, lots, branch))
-      and if is_one_way(shape, moves) {
-        spent_on(shape, moves, branch) == crossing_cost(shape, branch, surplus(shape, lots, branch))
+    spent_on(shape, flows, branch) >= least_on(shape, lots, scale, branch)
+      and if flows_one_way(shape, flows) {
+        spent_on(shape, flows, branch) == least_on(shape, lots, scale, branch)
       }
   } by {
-    spent_on_branch(shape, lots, moves, branch)
+    spent_on_branch(shape, lots, scale, flows, branch)
   }
 }
 
-spec fn spent_on(shape: Shape, moves: [Move], branch: Int) -> Int {
-  moves.sum(move => move.amount * length_on(shape, move.from, move.to, branch))
+spec fn least_on(shape: Shape, lots: [Lot], scale: Int, branch: Int) -> Int {
+  crossing_cost(shape, branch, surplus(shape, lots, branch)) * scale
 }
 
-spec fn sent_up(shape: Shape, moves: [Move], branch: Int) -> Int {
-  moves.sum(move => if goes_up(shape, move.from, move.to, branch) { move.amount } else { 0 })
+spec fn spent_on(shape: Shape, flows: [Flow], branch: Int) -> Int {
+  flows.sum(flow => flow.amount * length_on(shape, flow.from, flow.to, branch))
 }
 
-spec fn sent_down(shape: Shape, moves: [Move], branch: Int) -> Int {
-  moves.sum(move => if goes_up(shape, move.to, move.from, branch) { move.amount } else { 0 })
+spec fn sent_up(shape: Shape, flows: [Flow], branch: Int) -> Int {
+  flows.sum(flow => if goes_up(shape, flow.from, flow.to, branch) { flow.amount } else { 0 })
+}
+
+spec fn sent_down(shape: Shape, flows: [Flow], branch: Int) -> Int {
+  flows.sum(flow => if goes_up(shape, flow.to, flow.from, branch) { flow.amount } else { 0 })
 }
 
 // A subtree's surplus has to leave by its branch, and anything that comes in has to leave again.
-proof fn spent_on_branch(shape: Shape, lots: [Lot], moves: [Move], branch: Int) {
-  require are_on(shape, lots), clears(shape, lots, moves), 0 <= branch < shape.nodes.size
-  claim spent_on(shape, moves, branch) >= crossing_cost(shape, branch, surplus(shape, lots, branch))
-  claim if is_one_way(shape, moves) {
-    spent_on(shape, moves, branch) == crossing_cost(shape, branch, surplus(shape, lots, branch))
+proof fn spent_on_branch(shape: Shape, lots: [Lot], scale: Int, flows: [Flow], branch: Int) {
+  require are_on(shape, lots), scale > 0, flows_clear(shape, lots, scale, flows)
+  require 0 <= branch < shape.nodes.size
+  claim spent_on(shape, flows, branch) >= least_on(shape, lots, scale, branch)
+  claim if flows_one_way(shape, flows) {
+    spent_on(shape, flows, branch) == least_on(shape, lots, scale, branch)
   }
 
-  up = sent_up(shape, moves, branch)
-  down = sent_down(shape, moves, branch)
-  range_balances(shape, lots, moves, branch, min(shape.nodes[branch].end, shape.nodes.size))
-  prove up - down == surplus(shape, lots, branch)
+  up = sent_up(shape, flows, branch)
+  down = sent_down(shape, flows, branch)
+  end = min(shape.nodes[branch].end, shape.nodes.size)
+  range_balances(shape, lots, scale, flows, branch, end)
+  prove held_in(lots, branch, end) == surplus(shape, lots, branch)
+  prove net_flow_in(flows, branch, end) == up - down
+  prove up - down == surplus(shape, lots, branch) * scale
   prove up >= 0 and down >= 0
-  spent_by_amount(shape, moves, branch)
-  prove if is_one_way(shape, moves) { up == 0 or down == 0 }
+  spent_by_amount(shape, flows, branch)
+  prove if flows_one_way(shape, flows) { up == 0 or down == 0 }
+  prove least_on(shape, lots, scale, branch) == shape.length(branch) * max(up - down, down - up)
 }
 
-proof fn spent_by_amount(shape: Shape, moves: [Move], branch: Int) {
-  decreases moves.size
-  claim spent_on(shape, moves, branch)
-    == shape.length(branch) * (sent_up(shape, moves, branch) + sent_down(shape, moves, branch))
+proof fn spent_by_amount(shape: Shape, flows: [Flow], branch: Int) {
+  decreases flows.size
+  claim spent_on(shape, flows, branch)
+    == shape.length(branch) * (sent_up(shape, flows, branch) + sent_down(shape, flows, branch))
 
-  if moves.size > 0 { spent_by_amount(shape, moves[..moves.size - 1], branch) }
+  if flows.size > 0 { spent_by_amount(shape, flows[..flows.size - 1], branch) }
 }
 
-proof fn range_balances(shape: Shape, lots: [Lot], moves: [Move], low: Int, high: Int) {
-  require clears(shape, lots, moves), 0 <= low <= high <= shape.nodes.size
+proof fn range_balances(shape: Shape, lots: [Lot], scale: Int, flows: [Flow], low: Int, high: Int) {
+  require flows_clear(shape, lots, scale, flows), 0 <= low <= high <= shape.nodes.size
   decreases high
-  claim lots.sum(lot => if low <= lot.node < high { lot.amount } else { 0 }) == moves.sum(
-    move => (if low <= move.from < high { move.amount } else { 0 })
-      - (if low <= move.to < high { move.amount } else { 0 })
-  )
+  claim held_in(lots, low, high) * scale == net_flow_in(flows, low, high)
 
   if low < high {
-    range_balances(shape, lots, moves, low, high - 1)
-    prove net_sent(moves, high - 1) == held(lots, high - 1)
+    range_balances(shape, lots, scale, flows, low, high - 1)
+    prove held_in(lots, low, high) == held_in(lots, low, high - 1) + held(lots, high - 1)
+    prove net_flow_in(flows, low, high)
+      == net_flow_in(flows, low, high - 1) + net_flow(flows, high - 1)
+  } else {
+    prove held_in(lots, low, high) == 0 and net_flow_in(flows, low, high) == 0
   }
+}
+
+spec fn held_in(lots: [Lot], low: Int, high: Int) -> Int {
+  lots.sum(lot => if low <= lot.node < high { lot.amount } else { 0 })
+}
+
+spec fn net_flow_in(flows: [Flow], low: Int, high: Int) -> Int {
+  flows.sum(
+    flow => (if low <= flow.from < high { flow.amount } else { 0 })
+      - (if low <= flow.to < high { flow.amount } else { 0 })
+  )
 }
 
 // A route that turns at `top` is as long as the two climbs to it.

@@ -32,3 +32,18 @@ pub proof fn never_negative(categories: Categories, sample: [(Text, Int)]) {
 
   if sample.size > 0 { never_negative(categories, sample[..sample.size - 1]) }
 }
+
+// Valid samples can only differ at a category that's in the tree.
+pub proof fn only_known_differ(
+  categories: Categories,
+  first: Sample,
+  second: Sample,
+  scaling: Scaling,
+  category: Str,
+) {
+  require is_valid(categories, first), is_valid(categories, second)
+  claim categories.nodes.has(category) or gap_at(first, second, scaling, category) == 0
+
+  prove categories.nodes.has(category)
+    or (amount_at(first, category) == 0 and amount_at(second, category) == 0)
+}
