@@ -2,6 +2,8 @@
 
 import ./shape { Shape }
 
+part proofs/categories
+
 // Puts a category under its parent, at a distance of `length`.
 pub data Branch { category: Text, parent: Text, length: Int = 1 }
 
@@ -35,23 +37,12 @@ pub type Categories {
   claim every node, name in @names { @nodes.get(name) == node }
 
 pub fn Categories.new(root: Str, branches: [Branch]) -> Categories fails TreeError {
+  claim if succeeds { result.is_made_of(root, branches) }
+
   parents = parent_rows(root, branches)
-  var children = List.filled(branches.size + 1, List<Int>())
-  for row, parent in parents { children[parent].push(row) }
-
-  var tree = Categories {
-    shape: Shape.new(),
-    nodes: Map.of_pairs([(Text(root), 0)]),
-    names: [root],
-  }
-
-  // Each item is a row and its parent's node. A tree may be too deep to walk by recursion.
-  var waiting = children[branches.size].map(row => (row, 0))
-  while waiting.pop() is some((row, parent)) {
-    node = tree.add(branches[row].category, parent, branches[row].length)
-    for child in children[row] { waiting.push((child, node)) }
-  }
-
+  children = child_rows(parents)
+  proof children_by_name(root, branches, parents, children)
+  tree = walk_down(root, branches, children)
   if branches.find_where(branch => not tree.nodes.has(branch.category)) is some(unreached) {
     fail :cycle(branches[row_in_cycle(parents, unreached)].category)
   }
@@ -59,9 +50,50 @@ pub fn Categories.new(root: Str, branches: [Branch]) -> Categories fails TreeErr
   tree
 }
 
+// A branch that has yet to be added, and the node that it hangs from.
+data Waiting { row: Int, parent: Int }
+
+// Numbers the categories that can be reached from the root. A tree may be too deep to walk by
+// recursion.
+fn walk_down(root: Str, branches: [Branch], children: [List<Int>]) -> Categories {
+  proved require are_well_formed(root, branches) and are_children(root, branches, children)
+  claim result.is_part_of(root, branches) and result.lacks_only(branches, [])
+
+  var tree = Categories {
+    shape: Shape.new(),
+    nodes: Map.of_pairs([(Text(root), 0)]),
+    names: [root],
+  }
+
+  var waiting = List<Waiting>()
+  wait_under(edit waiting, children[branches.size], 0)
+  proof walk_starts(root, branches, children, tree, waiting)
+  while waiting.last() is some(next) {
+    invariant tree.is_walking(root, branches, waiting)
+    decreases branches.count(branch => not tree.nodes.has(branch.category))
+
+    spec before = tree
+    spec waited = waiting
+    waiting.truncate(waiting.size - 1)
+    node = tree.add(branches[next.row].category, next.parent, branches[next.row].length)
+    wait_under(edit waiting, children[next.row], node)
+    proof walk_goes_on(root, branches, children, before, waited, tree, waiting)
+  }
+
+  tree
+}
+
+fn wait_under(edit waiting: List<Waiting>, rows: [Int], parent: Int) {
+  claim is_extended(old waiting, rows, parent, waiting)
+
+  for row in rows { waiting.push(Waiting { row, parent }) }
+}
+
 // Returns the new category's node.
 fn Categories.add(edit self, name: Str, parent: Int, length: Int) -> Int {
   require not @nodes.has(name)
+  proved require @shape.is_open(parent) and length >= 0
+  claim result == old @names.size and @is_grown_from(old self, name, parent, length)
 
   node = @names.size
   @shape.add(parent, length)
@@ -72,14 +104,22 @@ fn Categories.add(edit self, name: Str, parent: Int, length: Int) -> Int {
 
 pub fn Categories.name(self, node: Int) -> Str { @names[node] }
 
-// The node that has a name, or -1, which is in no subtree.
-pub spec fn Categories.node(self, name: Str) -> Int { @nodes.get(name) else -1 }
-
 // Returns the row of each branch's parent. The root counts as the row after the last.
 fn parent_rows(root: Str, branches: [Branch]) -> List<Int> fails TreeError {
+  claim if succeeds {
+    are_well_formed(root, branches) and are_parents(root, branches, result)
+  }
+
   var rows = Map<Text, Int>()
   rows[root] = branches.size
   for row, branch in branches {
+    invariant are_well_formed(root, branches[..row])
+    invariant rows.get(root) == branches.size
+      and every at in 0..row { rows.get(branches[at].category) == at }
+    invariant every name, at in rows {
+      (0 <= at < row or at == branches.size) and name == name_at(root, branches, at)
+    }
+
     if rows.has(branch.category) { fail :repeated_category(branch.category) }
     if branch.length < 0 { fail :negative_length(branch.category) }
     rows[branch.category] = row
@@ -90,9 +130,53 @@ fn parent_rows(root: Str, branches: [Branch]) -> List<Int> fails TreeError {
   })
 }
 
+// Returns the rows that are directly under each row.
+fn child_rows(parents: [Int]) -> List<List<Int>> {
+  proved require every parent in parents { 0 <= parent <= parents.size }
+  claim are_grouped(parents, parents.size, result)
+
+  var children = List.filled(parents.size + 1, List<Int>())
+  for row, parent in parents {
+    invariant are_grouped(parents, row, children)
+
+    children[parent].push(row)
+  }
+
+  children
+}
+
 // A row that the root doesn't reach may only hang from a cycle, so this climbs until it's in one.
 fn row_in_cycle(parents: [Int], unreached: Int) -> Int {
   var row = unreached
   for _ in 0..parents.size { row = parents[row] }
   row
+}
+
+// The claims are written in terms of these definitions, which are never compiled.
+
+// The node that has a name, or -1, which is in no subtree.
+pub spec fn Categories.node(self, name: Str) -> Int { @nodes.get(name) else -1 }
+
+// Whether the tree has just the root and the branches, each with its parent and its length.
+pub spec fn Categories.is_made_of(self, root: Str, branches: [Branch]) -> Bool {
+  @names[0] == root
+    and (every branch in branches { @has_branch(branch) })
+    and every name in @names { is_named(root, branches, name) }
+}
+
+pub spec fn Categories.has_branch(self, branch: Branch) -> Bool {
+  node = @node(branch.category)
+  node > 0
+    and @shape.nodes[node].parent == @node(branch.parent)
+    and @shape.nodes[node].length == branch.length
+}
+
+pub spec fn is_named(root: Str, branches: [Branch], name: Str) -> Bool {
+  name == root or any branch in branches { branch.category == name }
+}
+
+// Whether no category is given twice, and no length is negative.
+pub spec fn are_well_formed(root: Str, branches: [Branch]) -> Bool {
+  branches.all_distinct(branch => branch.category)
+    and every branch in branches { branch.category != root and branch.length >= 0 }
 }

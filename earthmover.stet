@@ -62,6 +62,8 @@ pub type Tree { internal readonly categories: Categories }
 
 // Builds a tree from the name of its root, and one branch for each other category, in any order.
 pub fn Tree.new(root: Str, branches: [Branch]) -> Tree fails TreeError {
+  claim if succeeds { result.categories.is_made_of(root, branches) }
+
   Tree { categories: Categories(root, branches) }
 }
 

@@ -40,6 +40,7 @@ pub fn Shape.new() -> Shape {
 // Adds a node. To keep the order depth first, its parent has to be the last node or one above that.
 pub fn Shape.add(edit self, parent: Int, length: Int) {
   require 0 <= parent < @nodes.size, @contains(parent, @nodes.size - 1), length >= 0
+  claim @is_grown_from(old self, parent, length)
 
   var finished = @nodes.size - 1
   while finished > parent {
@@ -74,4 +75,20 @@ pub spec fn Shape.length(self, branch: Int) -> Int {
   claim result >= 0
 
   if 0 <= branch < @nodes.size { @nodes[branch].length } else { 0 }
+}
+
+// Whether a node can be given another child.
+pub spec fn Shape.is_open(self, node: Int) -> Bool { @is_under(@nodes.size - 1, node) }
+
+// Whether this is an earlier tree with one more node.
+pub spec fn Shape.is_grown_from(self, before: Shape, parent: Int, length: Int) -> Bool {
+  last = before.nodes.size
+  @nodes.size == last + 1
+    and @nodes[last].parent == parent
+    and @nodes[last].length == length
+    and every at, node in before.nodes {
+      @nodes[at].parent == node.parent
+        and @nodes[at].length == node.length
+        and if at <= parent and before.is_open(at) { @is_open(at) }
+    }
 }
