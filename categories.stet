@@ -2,7 +2,7 @@
 
 import ./shape { Shape }
 
-part proofs/categories
+part proofs/ancestry, proofs/categories
 
 // Puts a category under its parent, at a distance of `length`.
 pub data Branch { category: Text, parent: Text, length: Int = 1 }
@@ -37,16 +37,22 @@ pub type Categories {
   claim every node, name in @names { @nodes.get(name) == node }
 
 pub fn Categories.new(root: Str, branches: [Branch]) -> Categories fails TreeError {
+  claim succeeds == is_tree(root, branches)
   claim if succeeds { result.is_made_of(root, branches) }
+  claim if fails error { is_fault_of(error, root, branches) }
 
+  proof parents_are_named(root, branches)
   parents = parent_rows(root, branches)
   children = child_rows(parents)
   proof children_by_name(root, branches, parents, children)
   tree = walk_down(root, branches, children)
   if branches.find_where(branch => not tree.nodes.has(branch.category)) is some(unreached) {
+    proof is_cut_off(root, branches, tree, branches[unreached].category, branches.size)
+    proof climb_ends_in_cycle(root, branches, parents, tree, unreached)
     fail :cycle(branches[row_in_cycle(parents, unreached)].category)
   }
 
+  proof subtrees_follow_parents(root, branches, tree)
   tree
 }
 
@@ -106,9 +112,9 @@ pub fn Categories.name(self, node: Int) -> Str { @names[node] }
 
 // Returns the row of each branch's parent. The root counts as the row after the last.
 fn parent_rows(root: Str, branches: [Branch]) -> List<Int> fails TreeError {
-  claim if succeeds {
-    are_well_formed(root, branches) and are_parents(root, branches, result)
-  }
+  claim fails == not (are_well_formed(root, branches) and have_parents(root, branches))
+  claim if succeeds { are_parents(root, branches, result) }
+  claim if fails error { is_fault_of(error, root, branches) }
 
   var rows = Map<Text, Int>()
   rows[root] = branches.size
@@ -147,8 +153,16 @@ fn child_rows(parents: [Int]) -> List<List<Int>> {
 
 // A row that the root doesn't reach may only hang from a cycle, so this climbs until it's in one.
 fn row_in_cycle(parents: [Int], unreached: Int) -> Int {
+  proved require stays_off_the_root(parents, unreached)
+  claim result == row_above(parents, unreached, parents.size)
+
   var row = unreached
-  for _ in 0..parents.size { row = parents[row] }
+  for steps in 0..parents.size {
+    invariant row == row_above(parents, unreached, steps)
+
+    row = parents[row]
+  }
+
   row
 }
 
@@ -179,4 +193,40 @@ pub spec fn is_named(root: Str, branches: [Branch], name: Str) -> Bool {
 pub spec fn are_well_formed(root: Str, branches: [Branch]) -> Bool {
   branches.all_distinct(branch => branch.category)
     and every branch in branches { branch.category != root and branch.length >= 0 }
+}
+
+pub spec fn is_tree(root: Str, branches: [Branch]) -> Bool {
+  are_well_formed(root, branches)
+    and every branch in branches { is_below(branches, branch.category, root) }
+}
+
+// Whether a category is `top`, or gets there by going from parent to parent. No climb needs more
+// steps than there are branches.
+pub spec fn is_below(branches: [Branch], category: Str, top: Str) -> Bool {
+  climbs_to(branches, category, top, branches.size)
+}
+
+pub spec fn climbs_to(branches: [Branch], category: Str, top: Str, steps: Int) -> Bool {
+  decreases max(steps, 0)
+
+  if category == top { return true }
+  row = branches.find_where(branch => branch.category == category) else return false
+  steps > 0 and climbs_to(branches, branches[row].parent, top, steps - 1)
+}
+
+// Whether the branches really have the fault that an error names.
+pub spec fn is_fault_of(error: TreeError, root: Str, branches: [Branch]) -> Bool {
+  match error {
+    :repeated_category(category) => any row, branch in branches {
+      branch.category == category and is_named(root, branches[..row], category)
+    }
+    :unknown_parent(category, parent) => not is_named(root, branches, parent)
+      and any branch in branches { branch.category == category and branch.parent == parent }
+    :negative_length(category) => any branch in branches {
+      branch.category == category and branch.length < 0
+    }
+    :cycle(category) => any branch in branches {
+      branch.category == category and is_below(branches, branch.parent, category)
+    }
+  }
 }

@@ -2,7 +2,7 @@
 
 pub module
 
-import ./categories { Categories }
+import ./categories { Categories, is_fault_of, is_tree }
 import ./fraction
 import ./loads { Loads, Spread, gap, loads_of }
 import ./moves {
@@ -62,7 +62,9 @@ pub type Tree { internal readonly categories: Categories }
 
 // Builds a tree from the name of its root, and one branch for each other category, in any order.
 pub fn Tree.new(root: Str, branches: [Branch]) -> Tree fails TreeError {
+  claim succeeds == is_tree(root, branches)
   claim if succeeds { result.categories.is_made_of(root, branches) }
+  claim if fails error { is_fault_of(error, root, branches) }
 
   Tree { categories: Categories(root, branches) }
 }

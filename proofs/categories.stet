@@ -6,6 +6,10 @@ spec fn name_at(root: Str, branches: [Branch], row: Int) -> Str {
   if 0 <= row < branches.size { branches[row].category } else { root }
 }
 
+spec fn have_parents(root: Str, branches: [Branch]) -> Bool {
+  every branch in branches { is_named(root, branches, branch.parent) }
+}
+
 spec fn are_parents(root: Str, branches: [Branch], parents: [Int]) -> Bool {
   parents.size == branches.size and every row, parent in parents {
     0 <= parent <= branches.size and name_at(root, branches, parent) == branches[row].parent
