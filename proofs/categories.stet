@@ -155,3 +155,51 @@ proof fn walk_goes_on(
   prove every row in children[next.row] { not tree.nodes.has(branches[row].category) }
   prove tree.has_room_for(branches, waiting)
 }
+
+// Every node but the root belongs to just one branch, so a sum over either is one over the other.
+pub proof fn sum_by_branch(
+  root: Str,
+  branches: [Branch],
+  tree: Categories,
+  of_node: fn(Int) -> Int,
+  of_branch: fn(Branch) -> Int,
+) {
+  require are_well_formed(root, branches), tree.is_made_of(root, branches), of_node(0) == 0
+  require every branch in branches { of_branch(branch) == of_node(tree.node(branch.category)) }
+  claim range_list(0, tree.names.size).sum(of_node) == branches.sum(of_branch)
+
+  nodes = range_list(0, tree.names.size)
+  prove every branch in branches {
+    of_branch(branch)
+      == nodes.sum(node => if tree.node(branch.category) == node { of_node(node) } else { 0 })
+  } by {
+    sum_differs_at(
+      nodes,
+      tree.node(branch.category),
+      node => if tree.node(branch.category) == node { of_node(node) } else { 0 },
+      _ => 0,
+    )
+  }
+
+  prove every node in 0..tree.names.size {
+    of_node(node)
+      == branches.sum(branch => if tree.node(branch.category) == node { of_node(node) } else { 0 })
+  } by {
+    if node > 0 {
+      sum_differs_at(
+        branches,
+        row_of(branches, tree.names[node]),
+        branch => if tree.node(branch.category) == node { of_node(node) } else { 0 },
+        _ => 0,
+      )
+    }
+  }
+
+  sum_by_rows_or_columns(
+    branches,
+    nodes,
+    (branch, node) => if tree.node(branch.category) == node { of_node(node) } else { 0 },
+    of_branch,
+    of_node,
+  )
+}

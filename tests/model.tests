@@ -1,6 +1,7 @@
 // A small shop, generated trees, and a slow model that works from the names alone.
 
 import earthmover { Branch, Sample, Tree }
+import random
 
 pub fn shop() -> Tree {
   Tree("shop", [
@@ -17,7 +18,7 @@ pub type Length = Int where 0 <= it <= 9
 pub type Amount = Int where 0 <= it <= 20
 
 // A generated tree. Its root is "0", and the nth link hangs "n + 1" under an earlier category.
-pub data Model { links: List<(u8, Length)> }
+pub data Model { links: List<(u8, Length)>, seed: u8 }
 
 pub fn Model.branches(self) -> List<Branch> {
   List.filled_by(@links.size, n => {
@@ -26,7 +27,12 @@ pub fn Model.branches(self) -> List<Branch> {
   })
 }
 
-pub fn Model.tree(self) -> Tree { Tree("0", @branches()) }
+// The branches are shuffled, so that a child may come before its parent.
+pub fn Model.tree(self) -> Tree {
+  var branches = @branches(), rng = random.new(@seed)
+  rng.shuffle(edit branches)
+  Tree("0", branches)
+}
 
 pub fn Model.sample(self, picks: [(u8, Amount)]) -> Sample {
   picks.map(((pick, amount)) => ("{Int(pick) % (@links.size + 1)}", Int(amount)))
