@@ -108,7 +108,11 @@ fn Categories.add(edit self, name: Str, parent: Int, length: Int) -> Int {
   node
 }
 
-pub fn Categories.name(self, node: Int) -> Str { @names[node] }
+pub fn Categories.name(self, node: Int) -> Str {
+  proved require 0 <= node < @names.size
+
+  @names[node]
+}
 
 // Returns the row of each branch's parent. The root counts as the row after the last.
 fn parent_rows(root: Str, branches: [Branch]) -> List<Int> fails TreeError {

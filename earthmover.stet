@@ -2,16 +2,21 @@
 
 pub module
 
+must not panic
+must terminate
+
 import ./categories { Categories, is_fault_of, is_tree }
 import ./fraction
 import ./loads { Loads, Spread, gap, loads_of }
 import ./moves {
-  Flow, Move, cheapest_moves, cost_of_flows, cost_of_moves, goes_up, net_flow, net_sent,
-  one_way_costs_the_distance, one_way_is_cheapest, route_length,
+  Flow, Move, cheapest_moves, clears, cost_of_flows, cost_of_moves, goes_up, is_direct, is_one_way,
+  net_flow, net_sent, no_move_costs_more_than_all, one_way_costs_the_distance, one_way_is_cheapest,
+  route_length,
 }
 import ./profile {
-  Entry, Lot, branch_cost, cost_of, cost_of_entries, crossing_cost, is_profile, profile_covers,
-  profile_has_whole_cost, profile_of, surplus, total_cost,
+  Entry, Lot, branch_cost, cost_of, cost_of_entries, crossing_cost, is_profile,
+  no_entry_costs_more_than_all, profile_covers, profile_has_whole_cost, profile_of, surplus,
+  total_cost,
 }
 import ./ranking { costliest, is_top_of }
 import ./samples {
@@ -110,7 +115,9 @@ pub fn Tree.contributions(
 
   shape = @categories.shape
   comparison = @compare(first, second, scaling)
+  proof profile_has_whole_cost(shape, comparison.lots, comparison.entries)
   proof profile_covers(shape, comparison.lots, comparison.entries)
+  proof no_entry_costs_more_than_all(shape, comparison.entries)
   costly = costliest(@categories, comparison.entries, limit)
   found = costly.map(entry => Contribution {
     category: @categories.name(entry.node),
@@ -119,7 +126,6 @@ pub fn Tree.contributions(
     cost: Fraction(branch_cost(shape, entry), comparison.denominator),
   })
 
-  proof profile_has_whole_cost(shape, comparison.lots, comparison.entries)
   proof contributions_add_up(shape, costly, found, comparison.denominator)
   proof ranked_by_name(self, first, second, scaling, limit, comparison, costly, found)
   found
@@ -141,6 +147,8 @@ pub fn Tree.plan(self, first: Sample, second: Sample, scaling: Scaling = :unscal
 
   comparison = @compare(first, second, scaling)
   moves = cheapest_moves(@categories.shape, comparison.entries, comparison.lots)
+  proof one_way_costs_the_distance(@categories.shape, comparison.lots, moves)
+  proof no_move_costs_more_than_all(@categories.shape, moves)
   transfers = moves.map(move => Transfer {
     from: @categories.name(move.from),
     to: @categories.name(move.to),
@@ -148,8 +156,7 @@ pub fn Tree.plan(self, first: Sample, second: Sample, scaling: Scaling = :unscal
     cost: Fraction(move.amount * move.length, comparison.denominator),
   })
 
-  proof one_way_costs_the_distance(@categories.shape, comparison.lots, moves)
-  proof transfers_add_up(self, moves, transfers, comparison.denominator)
+  proof transfers_keep_the_rules(self, first, second, scaling, comparison.lots, moves, transfers)
   plan = Plan { transfers, cost: Fraction(comparison.cost, comparison.denominator) }
   proof nothing_is_cheaper(self, first, second, scaling, comparison.lots, plan.cost)
   proof is_a_cheapest_plan(self, first, second, scaling, plan)

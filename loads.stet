@@ -5,8 +5,9 @@
 // sample is added up the tree once, and a pair only has to look at the branches that both use.
 
 import ./profile {
-  Entry, Lot, are_on, branch_cost, crossing_cost, is_profile, node_at, profile_has_whole_cost,
-  profile_of, skipped_is_empty, surplus, total_cost,
+  Entry, Lot, are_on, branch_cost, can_be_added, crossing_cost, is_profile,
+  no_entry_costs_more_than_all, node_at, profile_has_whole_cost, profile_of, skipped_is_empty,
+  surplus, total_cost,
 }
 import ./shape { Shape }
 
@@ -19,7 +20,7 @@ pub type Loads { items: List<Load>, total: Int }
 
 // Returns none unless their sum fits in an Int, which is what keeps a pair from overflowing.
 pub fn loads_of(shape: Shape, lots: [Lot]) -> Loads? {
-  proved require are_on(shape, lots)
+  proved require are_on(shape, lots) and can_be_added(lots)
   claim if result is some(loads) {
     loads.fits(shape.nodes.size) and every node in 0..shape.nodes.size {
       loads.on(node) == crossing_cost(shape, node, surplus(shape, lots, node))
@@ -28,6 +29,7 @@ pub fn loads_of(shape: Shape, lots: [Lot]) -> Loads? {
 
   entries = profile_of(shape, lots)
   total = try Int.of(try total_cost(shape, entries))
+  proof no_entry_costs_more_than_all(shape, entries)
   items = entries.map(entry => Load { node: entry.node, cost: Int(branch_cost(shape, entry)) })
   proof profile_has_whole_cost(shape, lots, entries)
   proof loads_follow_profile(shape, lots, entries, items, entries.size)
@@ -72,10 +74,14 @@ pub fn Spread.cost_to(self, factor: Int, other: Loads, other_factor: Int) -> i12
 
   proof gaps_by_overlap(self, factor, other, other_factor)
   var shared: i128 = 0
-  for load in other.items {
+  for at, load in other.items {
+    invariant shared == overlap(self, factor, other.items[..at], other_factor)
+
+    proof overlap_fits(self, factor, other, other_factor, at + 1)
     shared += min(i128(@costs[load.node]) * factor, i128(load.cost) * other_factor)
   }
 
+  proof overlap_fits(self, factor, other, other_factor, other.items.size)
   i128(@loads.total) * factor + i128(other.total) * other_factor - 2 * shared
 }
 

@@ -4,8 +4,8 @@
 // in a subtree is then all of one kind, so its branch is only ever crossed in one direction.
 
 import ./profile {
-  Entry, Lot, are_on, cost_of, crossing_cost, held, is_profile, is_step, node_at, skipped_is_empty,
-  surplus,
+  Entry, Lot, are_on, cost_of, crossing_cost, held, is_entry, is_profile, is_step, node_at,
+  skipped_is_empty, surplus,
 }
 import ./shape { Shape }
 
@@ -44,9 +44,7 @@ pub fn cheapest_moves(shape: Shape, difference: [Entry], lots: ProofOnly<List<Lo
 
 fn Matching.add(edit self, entry: Entry, shape: ProofOnly<Shape>, previous: ProofOnly<Int>) {
   proved require @is_sound(shape, previous) and @is_settled(shape, previous)
-  proved require is_step(shape, @lots, previous, entry.node)
-    and entry.node >= 0
-    and entry.own == held(@lots, entry.node)
+  proved require is_step(shape, @lots, previous, entry.node) and is_entry(shape, @lots, entry)
   claim @lots == old @lots and @is_sound(shape, entry.node)
 
   proof next_node(shape, self, previous, entry.node)
@@ -92,6 +90,8 @@ fn Matching.match_once(edit self, shape: Shape, top: Int) {
 }
 
 fn take_from_top(edit stack: List<Lot>, amount: i128) {
+  proved require stack.last() is some(top) and 0 <= amount <= top.amount
+
   last = stack.size - 1
   if stack[last].amount == amount { stack.truncate(last) } else { stack[last].amount -= amount }
 }

@@ -14,7 +14,7 @@ pub data Entry { node: Int, own: i128, within: i128 }
 // Returns an entry for each node that has a lot in its subtree, highest number first, so that
 // children come before their parents.
 pub fn profile_of(shape: Shape, take lots: List<Lot>) -> List<Entry> {
-  proved require are_on(shape, lots)
+  proved require are_on(shape, lots) and can_be_added(lots)
   claim is_profile(shape, old lots, result)
 
   spec given = lots
@@ -51,6 +51,7 @@ pub fn profile_of(shape: Shape, take lots: List<Lot>) -> List<Entry> {
     proof sum_of_run(given, lots, left, own_end, node, node + 1)
     proof sum_of_run(given, lots, left, end, node, shape.nodes[node].end)
     prove surplus(shape, given, node) == totals[end] - totals[left]
+    proof sums_are_within_bulk(shape, given, node)
     entries.push(Entry {
       node,
       own: totals[own_end] - totals[left],
@@ -66,17 +67,22 @@ pub fn profile_of(shape: Shape, take lots: List<Lot>) -> List<Entry> {
 
 // Returns the total of the first n lots, for each n.
 fn running_totals(lots: [Lot]) -> List<i128> {
+  proved require can_be_added(lots)
   claim result.size == lots.size + 1
   claim every n, total in result { total == lots[..n].sum(lot => lot.amount) }
 
   var totals: List<i128> = [0]
-  for at, lot in lots { totals.push(totals[at] + lot.amount) }
+  for at, lot in lots {
+    proof start_is_within_bulk(lots, at + 1)
+    totals.push(totals[at] + lot.amount)
+  }
+
   totals
 }
 
 // Returns the cost of moving each subtree's surplus over its branch, or none if that overflows.
 pub fn total_cost(shape: Shape, difference: [Entry]) -> i128? {
-  proved require every entry in difference { 0 <= entry.node < shape.nodes.size }
+  proved require every entry in difference { is_in_range(shape, entry) }
   claim (result is none) == (cost_of_entries(shape, difference) > i128.max_value())
   claim if result is some(cost) { cost == cost_of_entries(shape, difference) }
 
@@ -94,6 +100,8 @@ pub fn total_cost(shape: Shape, difference: [Entry]) -> i128? {
 
 // Returns one term of a total cost that's known to fit.
 pub fn branch_cost(shape: Shape, entry: Entry) -> i128 {
+  proved require has_cost(shape, entry)
+
   entry.within.abs() * shape.nodes[entry.node].length
 }
 
@@ -102,6 +110,11 @@ pub fn branch_cost(shape: Shape, entry: Entry) -> i128 {
 pub spec fn are_on(shape: Shape, lots: [Lot]) -> Bool {
   every lot in lots { 0 <= lot.node < shape.nodes.size }
 }
+
+// The size of all the amounts together, which no sum of some of them can exceed.
+pub spec fn bulk(lots: [Lot]) -> Int { lots.sum(lot => max(lot.amount, -lot.amount)) }
+
+pub spec fn can_be_added(lots: [Lot]) -> Bool { bulk(lots) <= i128.max_value() }
 
 // The amount at a node itself.
 pub spec fn held(lots: [Lot], node: Int) -> Int {
@@ -138,9 +151,20 @@ pub spec fn is_profile(shape: Shape, lots: [Lot], entries: [Entry]) -> Bool {
 }
 
 pub spec fn is_entry(shape: Shape, lots: [Lot], entry: Entry) -> Bool {
-  0 <= entry.node < shape.nodes.size
+  is_in_range(shape, entry)
     and entry.own == held(lots, entry.node)
     and entry.within == surplus(shape, lots, entry.node)
+}
+
+// Whether an entry is on the tree, and its amounts can be negated.
+pub spec fn is_in_range(shape: Shape, entry: Entry) -> Bool {
+  0 <= entry.node < shape.nodes.size
+    and entry.own > i128.min_value()
+    and entry.within > i128.min_value()
+}
+
+pub spec fn has_cost(shape: Shape, entry: Entry) -> Bool {
+  is_in_range(shape, entry) and crossing_cost(shape, entry.node, entry.within) <= i128.max_value()
 }
 
 // Whether `next` may follow `node` in a profile, since no lot and no parent is skipped.

@@ -1,24 +1,38 @@
 // Picks the branches that add most to a distance.
 
 import ./categories { Categories }
-import ./profile { Entry, branch_cost, cost_of_entries, crossing_cost }
+import ./profile { Entry, branch_cost, cost_of_entries, crossing_cost, has_cost }
+
+// An entry with what it's sorted by, so that comparing two needs no lookup that could panic.
+data Candidate { entry: Entry, cost: i128, name: Str } where cost > 0
 
 // Returns the entries that cost anything, costliest first and then by name, as far as the limit.
 pub fn costliest(categories: Categories, entries: [Entry], limit: Size?) -> List<Entry> {
   proved require entries.all_distinct(entry => entry.node)
-    and every entry in entries { 0 <= entry.node < categories.names.size }
+    and every entry in entries { has_cost(categories.shape, entry) }
   claim is_top_of(categories, entries, limit, result)
   claim if limit is none {
     cost_of_entries(categories.shape, result) == cost_of_entries(categories.shape, entries)
   }
 
-  shape = categories.shape
-  var costly = entries.filter(entry => branch_cost(shape, entry) > 0)
-  costly.sort_by(entry => (-branch_cost(shape, entry), categories.name(entry.node)))
-  prove costly.all_distinct(entry => entry.node)
-  prove is_top_of(categories, entries, none, costly)
-  if limit is some(most) { costly.truncate(most) }
-  costly
+  var candidates = List<Candidate>()
+  for at, entry in entries {
+    invariant are_candidates(categories, entries[..at], candidates)
+
+    cost = branch_cost(categories.shape, entry)
+    if cost > 0 {
+      candidates.push(Candidate { entry, cost, name: categories.name(entry.node) })
+    }
+  }
+
+  candidates.sort_by(each => (-each.cost, each.name))
+  prove are_candidates(categories, entries, candidates)
+  spec ranked = candidates.map(each => each.entry)
+  prove is_top_of(categories, entries, none, ranked)
+  if limit is some(most) { candidates.truncate(most) }
+  top = candidates.map(each => each.entry)
+  prove top == ranked[..top.size]
+  top
 }
 
 // The claims are written in terms of these definitions, which are never compiled.
@@ -53,4 +67,19 @@ spec fn is_before(categories: Categories, a: Entry, b: Entry) -> Bool {
     and (weight(categories, a) > weight(categories, b)
       or (weight(categories, a) == weight(categories, b)
         and categories.names[a.node] < categories.names[b.node]))
+}
+
+// Whether there's one candidate for each entry that costs anything, in any order.
+spec fn are_candidates(categories: Categories, entries: [Entry], candidates: [Candidate]) -> Bool {
+  candidates.all_distinct(each => each.entry.node)
+    and candidates.sum(each => weight(categories, each.entry))
+      == cost_of_entries(categories.shape, entries)
+    and (every each in candidates {
+      entries.has(each.entry)
+        and each.cost == weight(categories, each.entry)
+        and categories.node(each.name) == each.entry.node
+    })
+    and every entry in entries {
+      weight(categories, entry) == 0 or any each in candidates { each.entry == entry }
+    }
 }

@@ -2,7 +2,7 @@
 
 import ./categories { Categories }
 import ./shape { Shape }
-import ./profile { Lot, are_on, crossing_cost, held, surplus }
+import ./profile { Lot, are_on, bulk, can_be_added, crossing_cost, held, surplus }
 
 part proofs/samples
 
@@ -80,6 +80,7 @@ fn read_sample(categories: Categories, sample: [(Text, Int)], position: Int) -> 
     lots.push(Lot { node, amount })
   }
 
+  proof bulk_of_sample(categories, sample, lots, 1)
   Stock { lots, total }
 }
 
@@ -114,7 +115,7 @@ pub fn difference(
   }
 
   claim if succeeds {
-    is_difference(categories, first, second, scaling, result.lots)
+    is_difference(categories, first, second, scaling, result.lots) and can_be_added(result.lots)
   }
 
   from = read_sample(categories, first, 0)
@@ -130,10 +131,15 @@ pub fn difference(
   proof same_sums(categories, first, plus, to_divisor)
   proof same_sums(categories, second, minus, -from_divisor)
   proof joined_sums(categories.shape, plus, minus)
+  proof bulk_of_sample(categories, first, plus, to_divisor)
+  proof bulk_of_sample(categories, second, minus, -from_divisor)
+  prove bulk(plus + minus) == bulk(plus) + bulk(minus)
   Difference { lots: plus + minus, denominator: i128(from_divisor) * to_divisor }
 }
 
 fn scaled(lots: [Lot], factor: Int) -> List<Lot> {
+  proved require every lot in lots { Int.min_value() <= lot.amount <= Int.max_value() }
+
   lots.map(lot => Lot { ..lot, amount: lot.amount * factor })
 }
 
@@ -220,6 +226,7 @@ pub spec fn is_stock(categories: Categories, sample: [(Text, Int)], stock: Stock
   stock.total == total_of(sample)
     and stock.total >= 0
     and are_lots_of(categories, sample, stock.lots, 1)
+    and can_be_added(stock.lots)
 }
 
 // Whether the lots are a sample's items, each multiplied by a factor.

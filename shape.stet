@@ -21,6 +21,9 @@ pub type Shape { pub readonly nodes: List<Node> }
       and @nodes[at].depth == @nodes[@nodes[at].parent].depth + @nodes[at].length
   }
 
+  // So a depth, and the sum of two, always fits.
+  claim every at, node in @nodes { 0 <= node.depth <= at * Int.max_value() }
+
   // The ranges are right: a node is in its own subtree, in those that its parent is in, and in no
   // others.
   claim every at in 1..@nodes.size, top in 0..@nodes.size {

@@ -1,5 +1,42 @@
 part of earthmover
 
+// Whether a transfer is a move, with names for its nodes and fractions for its numbers.
+spec fn Tree.is_named_move(self, transfer: Transfer, move: Move, whole: Int) -> Bool {
+  @categories.node(transfer.from) == move.from
+    and @categories.node(transfer.to) == move.to
+    and transfer.amount.equals(move.amount, whole)
+    and transfer.amount.parts_of(whole) == move.amount
+    and transfer.cost.equals(move.amount * move.length, whole)
+    and transfer.cost.parts_of(whole) == move.amount * move.length
+}
+
+proof fn transfers_keep_the_rules(
+  tree: Tree,
+  first: Sample,
+  second: Sample,
+  scaling: Scaling,
+  lots: [Lot],
+  moves: [Move],
+  transfers: [Transfer],
+) {
+  spec shape = tree.categories.shape
+  spec whole = denominator_of(first, second, scaling)
+
+  require is_difference(tree.categories, first, second, scaling, lots)
+  require clears(shape, lots, moves),
+    is_one_way(shape, moves),
+    every move in moves { is_direct(shape, lots, move) }
+  require cost_of_moves(shape, moves) == cost_between(tree.categories, first, second, scaling)
+  require transfers.size == moves.size,
+    every at, move in moves { tree.is_named_move(transfers[at], move, whole) }
+
+  claim tree.turns_into(transfers, first, second, scaling)
+  claim tree.costs_the_distance(transfers, first, second, scaling)
+  claim tree.is_one_way(transfers)
+
+  transfers_add_up(tree, moves, transfers, whole)
+}
+
 // Transfers add up as the moves that they name do.
 proof fn transfers_add_up(tree: Tree, moves: [Move], transfers: [Transfer], whole: Int) {
   require transfers.size == moves.size

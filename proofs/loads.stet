@@ -77,3 +77,26 @@ proof fn overlap_by_node(spread: Spread, factor: Int, other: Loads, other_factor
     )
   }
 }
+
+// Gaps are never negative, so twice the overlap is within the two samples' loads.
+proof fn overlap_fits(spread: Spread, factor: Int, other: Loads, other_factor: Int, count: Int) {
+  require other.fits(spread.costs.size),
+    factor >= 0,
+    other_factor >= 0,
+    0 <= count <= other.items.size
+  claim 0
+    <= 2 * overlap(spread, factor, other.items[..count], other_factor)
+    <= spread.loads.total * factor + other.total * other_factor
+
+  gaps_by_overlap(spread, factor, other, other_factor)
+  prove range_list(0, spread.costs.size)
+      .sum(node => gap(spread.loads.on(node) * factor, other.on(node) * other_factor))
+    >= 0
+  prove every load in other.items {
+    min(spread.loads.on(load.node) * factor, load.cost * other_factor) >= 0
+  }
+
+  prove 0
+    <= overlap(spread, factor, other.items[..count], other_factor)
+    <= overlap(spread, factor, other.items, other_factor)
+}

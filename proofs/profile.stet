@@ -90,3 +90,22 @@ proof fn covers_from(shape: Shape, lots: [Lot], entries: [Entry], count: Int) {
     skipped_is_empty(shape, lots, previous, next, node)
   }
 }
+
+proof fn start_is_within_bulk(lots: [Lot], count: Int) {
+  require 0 <= count <= lots.size
+  claim -bulk(lots) <= lots[..count].sum(lot => lot.amount) <= bulk(lots)
+
+  prove -bulk(lots[..count]) <= lots[..count].sum(lot => lot.amount) <= bulk(lots[..count])
+  prove bulk(lots[..count]) <= bulk(lots)
+}
+
+proof fn sums_are_within_bulk(shape: Shape, lots: [Lot], node: Int) {
+  claim -bulk(lots) <= held(lots, node) <= bulk(lots)
+  claim -bulk(lots) <= surplus(shape, lots, node) <= bulk(lots)
+}
+
+pub proof fn no_entry_costs_more_than_all(shape: Shape, entries: [Entry]) {
+  claim every entry in entries {
+    crossing_cost(shape, entry.node, entry.within) <= cost_of_entries(shape, entries)
+  }
+}

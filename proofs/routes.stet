@@ -148,6 +148,15 @@ spec fn net_flow_in(flows: [Flow], low: Int, high: Int) -> Int {
   )
 }
 
+pub proof fn no_move_costs_more_than_all(shape: Shape, moves: [Move]) {
+  require every move in moves { move.amount > 0 }
+  claim every move in moves {
+    0 <= move.amount * route_length(shape, move.from, move.to) <= cost_of_moves(shape, moves)
+  }
+
+  prove every move in moves { route_length(shape, move.from, move.to) >= 0 }
+}
+
 // A route that turns at `top` is as long as the two climbs to it.
 pub proof fn length_by_depths(shape: Shape, from: Int, to: Int, top: Int) {
   require 0 <= from < shape.nodes.size,

@@ -47,3 +47,13 @@ pub proof fn only_known_differ(
   prove categories.nodes.has(category)
     or (amount_at(first, category) == 0 and amount_at(second, category) == 0)
 }
+
+proof fn bulk_of_sample(categories: Categories, sample: [(Text, Int)], lots: [Lot], factor: Int) {
+  require are_lots_of(categories, sample, lots, factor), every item in sample { item.1 >= 0 }
+  decreases lots.size
+  claim bulk(lots) == total_of(sample) * max(factor, -factor)
+
+  if lots.size > 0 {
+    bulk_of_sample(categories, sample[..lots.size - 1], lots[..lots.size - 1], factor)
+  }
+}
