@@ -175,6 +175,7 @@ pub fn Tree.distances(self, all: [Sample], scaling: Scaling = :unscaled) -> Dist
 
   stocks = read_samples(@categories, all, scaling)
   loaded = stocks.map(stock => loads_of(@categories.shape, stock.lots))
+  prove @are_loaded(all, stocks, loaded, scaling)
   var rows = List<List<Fraction>>(), spread = Spread(@categories.shape)
   for a in 0..all.size {
     invariant rows.size == a and spread.costs.size == @categories.names.size
@@ -183,35 +184,61 @@ pub fn Tree.distances(self, all: [Sample], scaling: Scaling = :unscaled) -> Dist
     invariant every at, row in rows { row.size == at and @is_row(row, all[at], all, scaling) }
 
     if loaded[a] is some(held) { spread.hold(held) }
-    var row = List<Fraction>()
-    for b in 0..a {
-      invariant row.size == b and @is_row(row, all[a], all, scaling)
-
-      if loaded[a] is not none and loaded[b] is some(other) {
-        a_divisor = divisor(stocks[a].total, scaling)
-        b_divisor = divisor(stocks[b].total, scaling)
-        proof gaps_are_the_distance(
-          self,
-          all[a],
-          stocks[a],
-          spread.loads,
-          all[b],
-          stocks[b],
-          other,
-          scaling,
-        )
-        row.push(Fraction(spread.cost_to(b_divisor, other, a_divisor), i128(a_divisor) * b_divisor))
-      } else {
-        // One of them is too heavy for the quick way, though their distance may well fit.
-        row.push(@distance(all[a], all[b], scaling))
-      }
-    }
-
-    rows.push(row)
+    rows.push(@distances_before(a, all, stocks, loaded, spread, scaling))
   }
 
   proof rows_fill_the_table(self, rows, all, scaling)
   Distances { rows }
+}
+
+// Returns the distances from sample `a`, whose loads are in `spread`, to each earlier one.
+fn Tree.distances_before(
+  self,
+  a: Int,
+  all: [Sample],
+  stocks: [Stock],
+  loaded: [Loads?],
+  spread: Spread,
+  scaling: Scaling,
+) -> List<Fraction> fails CompareError {
+  proved require 0 <= a < all.size and @are_loaded(all, stocks, loaded, scaling)
+  proved require spread.costs.size == @categories.names.size
+    and if loaded[a] is some(held) { spread.loads == held }
+  claim succeeds == every b in 0..a { @accepts(all[a], all[b], scaling) }
+  claim if succeeds { result.size == a and @is_row(result, all[a], all, scaling) }
+
+  var row = List<Fraction>()
+  for b in 0..a {
+    invariant row.size == b and @is_row(row, all[a], all, scaling)
+
+    distance = if loaded[a] is not none and loaded[b] is some(other) {
+      proof gaps_are_the_distance(
+        self,
+        all[a],
+        stocks[a],
+        spread.loads,
+        all[b],
+        stocks[b],
+        other,
+        scaling,
+      )
+      a_divisor = divisor(stocks[a].total, scaling)
+      b_divisor = divisor(stocks[b].total, scaling)
+      cost = spread.cost_to(b_divisor, other, a_divisor)
+      denominator = i128(a_divisor) * b_divisor
+      prove cost == cost_between(@categories, all[a], all[b], scaling) and cost >= 0
+      prove denominator == denominator_of(all[a], all[b], scaling) and denominator > 0
+      Fraction(cost, denominator)
+    } else {
+      // One of them is too heavy for the quick way, though their distance may well fit.
+      @distance(all[a], all[b], scaling)
+    }
+
+    prove @accepts(all[a], all[b], scaling) and @is_distance(distance, all[a], all[b], scaling)
+    row.push(distance)
+  }
+
+  row
 }
 
 // The surplus of one sample over another, and its cost. Both are to be divided by `denominator`.

@@ -51,19 +51,31 @@ pub fn Spread.hold(edit self, take loads: Loads) {
   proved require loads.fits(@costs.size)
   claim @loads == old loads and @costs.size == old @costs.size
 
-  for at, load in @loads.items {
-    invariant every node, cost in @costs { cost == 0 or cost == load_on(@loads.items[at..], node) }
+  erase(edit @costs, @loads)
+  lay_out(edit @costs, loads)
+  @loads = loads
+}
 
-    @costs[load.node] = 0
-  }
+fn erase(edit costs: List<Int>, loads: Loads) {
+  proved require loads.fits(costs.size) and every node, cost in costs { cost == loads.on(node) }
+  claim costs.size == old costs.size and every cost in costs { cost == 0 }
 
   for at, load in loads.items {
-    invariant every node, cost in @costs { cost == load_on(loads.items[..at], node) }
+    invariant every node, cost in costs { cost == 0 or cost == load_on(loads.items[at..], node) }
 
-    @costs[load.node] = load.cost
+    costs[load.node] = 0
   }
+}
 
-  @loads = loads
+fn lay_out(edit costs: List<Int>, loads: Loads) {
+  proved require loads.fits(costs.size) and every cost in costs { cost == 0 }
+  claim costs.size == old costs.size and every node, cost in costs { cost == loads.on(node) }
+
+  for at, load in loads.items {
+    invariant every node, cost in costs { cost == load_on(loads.items[..at], node) }
+
+    costs[load.node] = load.cost
+  }
 }
 
 // Returns the cost of turning the held sample into another, after each is multiplied by its factor.

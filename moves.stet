@@ -84,13 +84,21 @@ fn Matching.match_once(edit self, shape: Shape, top: Int) {
   turn = shape.nodes[top].depth
   length = (shape.nodes[from.node].depth - turn) + (shape.nodes[to.node].depth - turn)
   proof length_by_depths(shape, from.node, to.node, top)
+  spec before = self
   @moves.push(Move { from: from.node, to: to.node, amount, length })
   take_from_top(edit @surpluses, amount)
   take_from_top(edit @shortfalls, amount)
+  proof match_is_sound(shape, top, before, self, Move {
+    from: from.node,
+    to: to.node,
+    amount,
+    length,
+  })
 }
 
 fn take_from_top(edit stack: List<Lot>, amount: i128) {
   proved require stack.last() is some(top) and 0 <= amount <= top.amount
+  claim is_taken_from(old stack, amount, stack)
 
   last = stack.size - 1
   if stack[last].amount == amount { stack.truncate(last) } else { stack[last].amount -= amount }

@@ -21,48 +21,45 @@ pub fn profile_of(shape: Shape, take lots: List<Lot>) -> List<Entry> {
   lots.sort_by_int(lot => lot.node)
   totals = running_totals(lots)
   var entries = List<Entry>(), node = lots.last()?.node else -1, left = lots.size
+  proof climb_starts(shape, given, lots, node)
   while node >= 0 {
-    invariant -1 <= node < node_at(shape, entries, entries.size - 1) <= shape.nodes.size
-      and 0 <= left <= lots.size
-    invariant every at, lot in lots {
-      if at < left {
-        lot.node <= node
-      } else {
-        lot.node >= node_at(shape, entries, entries.size - 1)
-      }
-    }
-
-    invariant if entries.last() is some(last) {
-      last.node == 0 or shape.nodes[last.node].parent <= node
-    }
-
-    invariant every entry in entries { is_entry(shape, given, entry) }
-    invariant every at in 0..entries.size {
-      is_step(shape, given, node_at(shape, entries, at - 1), entries[at].node)
-    }
-
+    invariant is_climbing(shape, given, lots, entries, node, left)
     decreases node
 
     // A subtree's lots are side by side, and begin with those of its top node.
     own_end = left
-    while left > 0 and lots[left - 1].node == node { left -= 1 }
-
-    end = lots.partition_point(lot => lot.node < shape.nodes[node].end)
-    proof sum_of_run(given, lots, left, own_end, node, node + 1)
-    proof sum_of_run(given, lots, left, end, node, shape.nodes[node].end)
-    prove surplus(shape, given, node) == totals[end] - totals[left]
-    proof sums_are_within_bulk(shape, given, node)
-    entries.push(Entry {
-      node,
-      own: totals[own_end] - totals[left],
-      within: totals[end] - totals[left],
-    })
+    left = start_of_run(lots, node, own_end)
+    end = end_of_run(lots, shape.nodes[node].end)
+    proof runs_are_the_entry(shape, given, lots, node, left, own_end, end)
+    entry = Entry { node, own: totals[own_end] - totals[left], within: totals[end] - totals[left] }
 
     above = if node == 0 { -1 } else { shape.nodes[node].parent }
-    node = if left > 0 { max(above, lots[left - 1].node) } else { above }
+    next = if left > 0 { max(above, lots[left - 1].node) } else { above }
+    proof climb_goes_on(shape, given, lots, entries, entry, own_end, next, left)
+    entries.push(entry)
+    node = next
   }
 
+  proof climb_ends(shape, given, lots, entries, node, left)
   entries
+}
+
+// Returns where a node's lots begin, given where they end.
+fn start_of_run(lots: [Lot], node: Int, end: Int) -> Int {
+  proved require are_in_order(lots) and splits_at(lots, node + 1, end)
+  claim result <= end and splits_at(lots, node, result)
+
+  var start = end
+  while start > 0 and lots[start - 1].node == node { start -= 1 }
+  start
+}
+
+// Returns where the lots of the nodes before `limit` end.
+fn end_of_run(lots: [Lot], limit: Int) -> Int {
+  proved require are_in_order(lots)
+  claim splits_at(lots, limit, result)
+
+  lots.partition_point(lot => lot.node < limit)
 }
 
 // Returns the total of the first n lots, for each n.

@@ -116,7 +116,7 @@ spec fn surplus_below(
     - amount_below(branches, top, second) * whole_of(first, scaling)
 }
 
-spec fn amount_below(branches: [Branch], top: Str, sample: Sample) -> Int {
+spec fn amount_below(branches: [Branch], top: Str, sample: [(Text, Int)]) -> Int {
   sample.sum(item => if is_below(branches, item.0, top) { item.1 } else { 0 })
 }
 

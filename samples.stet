@@ -128,12 +128,7 @@ pub fn difference(
   to_divisor = divisor(to.total, scaling)
   plus = scaled(from.lots, to_divisor)
   minus = scaled(to.lots, -from_divisor)
-  proof same_sums(categories, first, plus, to_divisor)
-  proof same_sums(categories, second, minus, -from_divisor)
-  proof joined_sums(categories.shape, plus, minus)
-  proof bulk_of_sample(categories, first, plus, to_divisor)
-  proof bulk_of_sample(categories, second, minus, -from_divisor)
-  prove bulk(plus + minus) == bulk(plus) + bulk(minus)
+  proof lots_are_the_difference(categories, first, second, scaling, plus, minus)
   Difference { lots: plus + minus, denominator: i128(from_divisor) * to_divisor }
 }
 

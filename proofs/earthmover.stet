@@ -96,6 +96,24 @@ proof fn rows_fill_the_table(tree: Tree, rows: [List<Fraction>], all: [Sample], 
   prove every sample in all { cost_between(tree.categories, sample, sample, scaling) == 0 }
 }
 
+// Whether samples can all be compared, and each has its stock and any loads beside it.
+spec fn Tree.are_loaded(
+  self,
+  all: [Sample],
+  stocks: [Stock],
+  loaded: [Loads?],
+  scaling: Scaling,
+) -> Bool {
+  stocks.size == all.size and loaded.size == all.size and every at, sample in all {
+    is_valid(@categories, sample)
+      and is_comparable(sample, all[0], scaling)
+      and is_stock(@categories, sample, stocks[at])
+      and if loaded[at] is some(loads) {
+        loads.fits(@categories.names.size) and @has_loads(sample, stocks[at], loads)
+      }
+  }
+}
+
 spec fn Tree.has_loads(self, sample: Sample, stock: Stock, loads: Loads) -> Bool {
   is_valid(@categories, sample)
     and is_stock(@categories, sample, stock)
@@ -310,6 +328,14 @@ proof fn flows_add_up(tree: Tree, transfers: [Transfer], flows: [Flow], whole: I
   claim cost_of_flows(tree.categories.shape, flows) == tree.spent_by(transfers, whole) * factor
 
   if flows.size > 0 {
-    flows_add_up(tree, transfers[..flows.size - 1], flows[..flows.size - 1], whole, factor)
+    last = flows.size - 1
+    flows_add_up(tree, transfers[..last], flows[..last], whole, factor)
+    prove every node, name in tree.categories.names {
+      net_flow(flows, node) == net_sent_by(transfers, name, whole) * factor
+    } by {
+      prove (flows[last].from == node) == (transfers[last].from == name)
+      prove (flows[last].to == node) == (transfers[last].to == name)
+      prove net_flow(flows[..last], node) == net_sent_by(transfers[..last], name, whole) * factor
+    }
   }
 }

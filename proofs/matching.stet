@@ -74,6 +74,70 @@ proof fn next_node(shape: Shape, matching: Matching, node: Int, next: Int) {
     == total_from(matching.lots, node) + held(matching.lots, next)
 }
 
+// Whether an amount has come off the top lot, which is dropped if that empties it.
+spec fn is_taken_from(before: [Lot], amount: Int, after: [Lot]) -> Bool {
+  before.last() is some(top)
+    and after.size == (if top.amount == amount { before.size - 1 } else { before.size })
+    and every at, lot in after {
+      lot.node == before[at].node
+        and lot.amount == before[at].amount - (if at == before.size - 1 { amount } else { 0 })
+    }
+}
+
+proof fn taking_keeps_the_stack(shape: Shape, top: Int, before: [Lot], amount: Int, after: [Lot]) {
+  require is_stack(shape, before, top), is_taken_from(before, amount, after)
+
+  spec last = before[before.size - 1]
+
+  require 0 < amount <= last.amount
+
+  claim is_stack(shape, after, top)
+  claim after.sum(lot => lot.amount) == before.sum(lot => lot.amount) - amount
+  claim every node in 0..shape.nodes.size {
+    held(after, node) == held(before, node) - (if node == last.node { amount } else { 0 })
+  }
+
+  claim every branch in 0..shape.nodes.size {
+    if is_outside(shape, before, branch) { is_outside(shape, after, branch) }
+  }
+
+  prove after[..before.size - 1] == before[..before.size - 1]
+}
+
+// A move between the two top lots keeps a matching sound.
+proof fn match_is_sound(shape: Shape, top: Int, before: Matching, after: Matching, move: Move) {
+  require before.is_sound(shape, top),
+    after.lots == before.lots,
+    after.moves == before.moves + [move]
+  require is_taken_from(before.surpluses, move.amount, after.surpluses),
+    is_taken_from(before.shortfalls, move.amount, after.shortfalls)
+
+  spec from = before.surpluses[before.surpluses.size - 1]
+  spec to = before.shortfalls[before.shortfalls.size - 1]
+
+  require move.from == from.node, move.to == to.node, move.amount == min(from.amount, to.amount)
+  require shape.is_under(move.from, top),
+    shape.is_under(move.to, top),
+    move.length == route_length(shape, move.from, move.to)
+
+  claim after.is_sound(shape, top)
+
+  taking_keeps_the_stack(shape, top, before.surpluses, move.amount, after.surpluses)
+  taking_keeps_the_stack(shape, top, before.shortfalls, move.amount, after.shortfalls)
+  prove after.has_direct_moves(shape)
+  prove after.is_balanced(shape, top)
+  prove every branch in 0..shape.nodes.size {
+    (if goes_up(shape, move.from, move.to, branch) {
+      branch > top and is_outside(shape, before.shortfalls, branch)
+    })
+      and if goes_up(shape, move.to, move.from, branch) {
+        branch > top and is_outside(shape, before.surpluses, branch)
+      }
+  }
+
+  prove is_one_way(shape, after.moves)
+}
+
 // Once the root is settled, one stack is empty. The two have the same total, so both are.
 proof fn nothing_is_left(shape: Shape, matching: Matching, last: Int) {
   require matching.is_sound(shape, last), matching.is_settled(shape, last)

@@ -1,5 +1,103 @@
 part of profile
 
+spec fn are_in_order(lots: [Lot]) -> Bool {
+  every later in 0..lots.size, earlier in 0..later { lots[earlier].node <= lots[later].node }
+}
+
+// Whether the lots before a position are just those of the nodes before `limit`.
+spec fn splits_at(lots: [Lot], limit: Int, position: Int) -> Bool {
+  0 <= position <= lots.size and every at, lot in lots { (lot.node < limit) == (at < position) }
+}
+
+// Whether the entries are right so far, `node` comes next, and `left` lots have yet to be reached.
+spec fn is_climbing(
+  shape: Shape,
+  given: [Lot],
+  lots: [Lot],
+  entries: [Entry],
+  node: Int,
+  left: Int,
+) -> Bool {
+  -1 <= node < shape.nodes.size
+    and splits_at(lots, node + 1, left)
+    and is_step(shape, given, node_at(shape, entries, entries.size - 1), node)
+    and (every entry in entries { is_entry(shape, given, entry) })
+    and every at in 0..entries.size {
+      is_step(shape, given, node_at(shape, entries, at - 1), entries[at].node)
+    }
+}
+
+proof fn climb_starts(shape: Shape, given: [Lot], lots: [Lot], node: Int) {
+  require are_on(shape, given), is_permutation(lots, given), are_in_order(lots)
+  require node == (lots.last()?.node else -1)
+  claim is_climbing(shape, given, lots, [], node, lots.size)
+}
+
+proof fn climb_goes_on(
+  shape: Shape,
+  given: [Lot],
+  lots: [Lot],
+  entries: [Entry],
+  entry: Entry,
+  own_end: Int,
+  next: Int,
+  left: Int,
+) {
+  require are_on(shape, given), is_permutation(lots, given), are_in_order(lots)
+  require is_climbing(shape, given, lots, entries, entry.node, own_end)
+  require is_entry(shape, given, entry), splits_at(lots, entry.node, left)
+
+  spec above = if entry.node == 0 { -1 } else { shape.nodes[entry.node].parent }
+
+  require next == if left > 0 { max(above, lots[left - 1].node) } else { above }
+
+  claim next < entry.node and is_climbing(shape, given, lots, entries + [entry], next, left)
+
+  prove splits_at(lots, next + 1, left)
+  prove is_step(shape, given, entry.node, next)
+}
+
+proof fn climb_ends(
+  shape: Shape,
+  given: [Lot],
+  lots: [Lot],
+  entries: [Entry],
+  node: Int,
+  left: Int,
+) {
+  require are_on(shape, given), node < 0, is_climbing(shape, given, lots, entries, node, left)
+  claim is_profile(shape, given, entries)
+}
+
+// A node's own lots are the run from `from` to `own_end`, and those of its subtree go on to `end`.
+proof fn runs_are_the_entry(
+  shape: Shape,
+  given: [Lot],
+  lots: [Lot],
+  node: Int,
+  from: Int,
+  own_end: Int,
+  end: Int,
+) {
+  require is_permutation(lots, given), 0 <= node < shape.nodes.size
+  require from <= own_end, splits_at(lots, node, from), splits_at(lots, node + 1, own_end)
+  require splits_at(lots, shape.nodes[node].end, end)
+
+  spec before = lots[..from].sum(lot => lot.amount)
+  claim held(given, node) == lots[..own_end].sum(lot => lot.amount) - before
+  claim surplus(shape, given, node) == lots[..end].sum(lot => lot.amount) - before
+  claim -bulk(given) <= held(given, node) <= bulk(given)
+  claim -bulk(given) <= surplus(shape, given, node) <= bulk(given)
+
+  prove from <= end by {
+    if end < from { prove lots[end].node < node }
+  }
+
+  sum_of_run(given, lots, from, own_end, node, node + 1)
+  sum_of_run(given, lots, from, end, node, shape.nodes[node].end)
+  sums_are_within_bulk(shape, given, node)
+}
+
 // If the lots whose nodes are in low..high are one run of a reordered list, they add up to the gap
 // between two of its running totals.
 proof fn sum_of_run(given: [Lot], lots: [Lot], from: Int, to: Int, low: Int, high: Int) {

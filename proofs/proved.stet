@@ -41,14 +41,24 @@ proof fn costs_by_name(
   )
 }
 
-proof fn amount_by_name(root: Str, branches: [Branch], tree: Categories, sample: Sample, top: Str) {
+proof fn amount_by_name(
+  root: Str,
+  branches: [Branch],
+  tree: Categories,
+  sample: [(Text, Int)],
+  top: Str,
+) {
   require is_tree(root, branches), tree.is_made_of(root, branches)
-  require is_valid(tree, sample), tree.nodes.has(top)
+  require tree.nodes.has(top), every item in sample { tree.nodes.has(item.0) }
+  decreases sample.size
   claim amount_under(tree, sample, tree.node(top)) == amount_below(branches, top, sample)
 
-  subtrees_follow_parents(root, branches, tree)
-  prove every item in sample {
-    tree.shape.is_under(tree.node(item.0), tree.node(top)) == is_below(branches, item.0, top)
+  if sample.last() is some(item) {
+    amount_by_name(root, branches, tree, sample[..sample.size - 1], top)
+    prove tree.shape.is_under(tree.node(item.0), tree.node(top))
+        == is_below(branches, item.0, top) by {
+      subtrees_follow_parents(root, branches, tree)
+    }
   }
 }
 

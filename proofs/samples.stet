@@ -18,6 +18,36 @@ pub proof fn same_sums(categories: Categories, sample: [(Text, Int)], lots: [Lot
   }
 }
 
+proof fn lots_are_the_difference(
+  categories: Categories,
+  first: Sample,
+  second: Sample,
+  scaling: Scaling,
+  plus: [Lot],
+  minus: [Lot],
+) {
+  require can_compare(categories, first, second, scaling)
+
+  spec first_whole = whole_of(first, scaling)
+  spec second_whole = whole_of(second, scaling)
+
+  require are_lots_of(categories, first, plus, second_whole),
+    are_lots_of(categories, second, minus, -first_whole)
+
+  claim is_difference(categories, first, second, scaling, plus + minus)
+  claim can_be_added(plus + minus)
+
+  prove can_be_added(plus + minus) by {
+    bulk_of_sample(categories, first, plus, second_whole)
+    bulk_of_sample(categories, second, minus, -first_whole)
+    prove bulk(plus + minus) == bulk(plus) + bulk(minus)
+  }
+
+  same_sums(categories, first, plus, second_whole)
+  same_sums(categories, second, minus, -first_whole)
+  joined_sums(categories.shape, plus, minus)
+}
+
 proof fn joined_sums(shape: Shape, a: [Lot], b: [Lot]) {
   claim every node in 0..shape.nodes.size {
     held(a + b, node) == held(a, node) + held(b, node)
