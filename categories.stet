@@ -1,5 +1,7 @@
 // Checks the branches that a user gives, and numbers their categories.
 
+must not panic
+
 import ./shape { Shape }
 
 part proofs/ancestry, proofs/categories
@@ -74,16 +76,21 @@ fn walk_down(root: Str, branches: [Branch], children: [List<Int>]) -> Categories
   var waiting = List<Waiting>()
   wait_under(edit waiting, children[branches.size], 0)
   proof walk_starts(root, branches, children, tree, waiting)
-  while waiting.last() is some(next) {
+  for added in 0..branches.size {
     invariant tree.is_walking(root, branches, waiting)
-    decreases branches.count(branch => not tree.nodes.has(branch.category))
+    invariant branches.count(branch => not tree.nodes.has(branch.category)) <= branches.size - added
 
+    next = waiting.last() else break
     spec before = tree
     spec waited = waiting
     waiting.truncate(waiting.size - 1)
     node = tree.add(branches[next.row].category, next.parent, branches[next.row].length)
     wait_under(edit waiting, children[next.row], node)
     proof walk_goes_on(root, branches, children, before, waited, tree, waiting)
+  }
+
+  prove waiting.size == 0 by {
+    if waiting.size > 0 { prove not tree.nodes.has(branches[waiting[0].row].category) }
   }
 
   tree

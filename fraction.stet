@@ -1,5 +1,7 @@
 // Exact answers. A proportion such as a third has no exact float or decimal.
 
+must not panic
+
 import big
 
 // A number that isn't negative. It's kept in lowest terms, so `==` compares values.

@@ -4,6 +4,8 @@
 // branch costs the gap between two samples' loads, and |a - b| is a + b - 2 min(a, b). So each
 // sample is added up the tree once, and a pair only has to look at the branches that both use.
 
+must not panic
+
 import ./profile {
   Entry, Lot, are_on, branch_cost, can_be_added, crossing_cost, is_profile,
   no_entry_costs_more_than_all, node_at, profile_has_whole_cost, profile_of, skipped_is_empty,

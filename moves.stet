@@ -3,6 +3,8 @@
 // Going up from the leaves, it matches surpluses with shortfalls inside each subtree. What's left
 // in a subtree is then all of one kind, so its branch is only ever crossed in one direction.
 
+must not panic
+
 import ./profile {
   Entry, Lot, are_on, cost_of, crossing_cost, held, is_entry, is_profile, is_step, node_at,
   skipped_is_empty, surplus,
@@ -59,9 +61,12 @@ fn Matching.settle(edit self, shape: Shape, top: Int) {
   proved require @is_sound(shape, top)
   claim @lots == old @lots and @is_sound(shape, top) and @is_settled(shape, top)
 
-  while has_lot_in(shape, top, @surpluses) and has_lot_in(shape, top, @shortfalls) {
-    decreases @surpluses.size + @shortfalls.size
+  // Each match uses up a lot.
+  lots = @surpluses.size + @shortfalls.size
+  for matches in 0..lots {
+    invariant @surpluses.size + @shortfalls.size <= lots - matches
 
+    if not (has_lot_in(shape, top, @surpluses) and has_lot_in(shape, top, @shortfalls)) { break }
     @match_once(shape, top)
   }
 }
@@ -73,8 +78,8 @@ fn has_lot_in(shape: Shape, top: Int, stack: [Lot]) -> Bool {
 // The subtrees below `top` are already settled, so the route between the two lots turns at `top`.
 fn Matching.match_once(edit self, shape: Shape, top: Int) {
   proved require @is_sound(shape, top)
-    and has_lot_in(shape, top, @surpluses)
-    and has_lot_in(shape, top, @shortfalls)
+    and is_topped_by(shape, top, @surpluses)
+    and is_topped_by(shape, top, @shortfalls)
   claim @lots == old @lots and @is_sound(shape, top)
   claim @surpluses.size + @shortfalls.size < old @surpluses.size + old @shortfalls.size
 

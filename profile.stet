@@ -1,6 +1,8 @@
 // Adds amounts up a tree. Only the nodes at or above an amount are visited, so a small sample
 // costs little however large the tree is.
 
+must not panic
+
 import ./shape { Shape }
 
 part proofs/profile
@@ -22,9 +24,11 @@ pub fn profile_of(shape: Shape, take lots: List<Lot>) -> List<Entry> {
   totals = running_totals(lots)
   var entries = List<Entry>(), node = lots.last()?.node else -1, left = lots.size
   proof climb_starts(shape, given, lots, node)
-  while node >= 0 {
+  for visited in 0..shape.nodes.size {
     invariant is_climbing(shape, given, lots, entries, node, left)
-    decreases node
+    invariant node < shape.nodes.size - visited
+
+    if node < 0 { break }
 
     // A subtree's lots are side by side, and begin with those of its top node.
     own_end = left
@@ -111,7 +115,7 @@ pub spec fn are_on(shape: Shape, lots: [Lot]) -> Bool {
 // The size of all the amounts together, which no sum of some of them can exceed.
 pub spec fn bulk(lots: [Lot]) -> Int { lots.sum(lot => max(lot.amount, -lot.amount)) }
 
-pub spec fn can_be_added(lots: [Lot]) -> Bool { bulk(lots) <= i128.max_value() }
+pub spec fn can_be_added(lots: [Lot]) -> Bool { bulk(lots) < 1 << 127 }
 
 // The amount at a node itself.
 pub spec fn held(lots: [Lot], node: Int) -> Int {
@@ -155,9 +159,7 @@ pub spec fn is_entry(shape: Shape, lots: [Lot], entry: Entry) -> Bool {
 
 // Whether an entry is on the tree, and its amounts can be negated.
 pub spec fn is_in_range(shape: Shape, entry: Entry) -> Bool {
-  0 <= entry.node < shape.nodes.size
-    and entry.own > i128.min_value()
-    and entry.within > i128.min_value()
+  0 <= entry.node < shape.nodes.size and -entry.own < 1 << 127 and -entry.within < 1 << 127
 }
 
 pub spec fn has_cost(shape: Shape, entry: Entry) -> Bool {

@@ -1,5 +1,7 @@
 // Picks the branches that add most to a distance.
 
+must not panic
+
 import ./categories { Categories }
 import ./profile { Entry, branch_cost, cost_of_entries, crossing_cost, has_cost }
 

@@ -1,5 +1,7 @@
 // Checks the samples that a user gives, and puts them on a common scale.
 
+must not panic
+
 import ./categories { Categories }
 import ./shape { Shape }
 import ./profile { Lot, are_on, bulk, can_be_added, crossing_cost, held, surplus }
@@ -133,7 +135,7 @@ pub fn difference(
 }
 
 fn scaled(lots: [Lot], factor: Int) -> List<Lot> {
-  proved require every lot in lots { Int.min_value() <= lot.amount <= Int.max_value() }
+  proved require every lot in lots { 0 <= lot.amount < 1 << 63 }
 
   lots.map(lot => Lot { ..lot, amount: lot.amount * factor })
 }
@@ -158,7 +160,7 @@ pub spec fn amount_under(categories: Categories, sample: [(Text, Int)], top: Int
 
 pub spec fn is_valid(categories: Categories, sample: [(Text, Int)]) -> Bool {
   (every item in sample { categories.nodes.has(item.0) and item.1 >= 0 })
-    and total_of(sample) <= Int.max_value()
+    and total_of(sample) < 1 << 63
 }
 
 pub spec fn is_comparable(sample: Sample, first: Sample, scaling: Scaling) -> Bool {

@@ -1,6 +1,8 @@
 // A tree without its names. Nodes are numbered depth first, from the root at 0, so each subtree is
 // a range of numbers. A branch has the number of the node at its lower end.
 
+must not panic
+
 // The end of a subtree that the next node could still join.
 const still_open = Int.max_value()
 
@@ -46,7 +48,8 @@ pub fn Shape.add(edit self, parent: Int, length: Int) {
   claim @is_grown_from(old self, parent, length)
 
   var finished = @nodes.size - 1
-  while finished > parent {
+  for climbed in 0..@nodes.size {
+    invariant parent <= finished <= max(parent, @nodes.size - 1 - climbed)
     invariant (old @nodes)[finished].end == still_open
     invariant every at, node in old @nodes {
       @nodes[at]
@@ -57,6 +60,7 @@ pub fn Shape.add(edit self, parent: Int, length: Int) {
         }
     }
 
+    if finished == parent { break }
     @nodes[finished].end = @nodes.size
     finished = @nodes[finished].parent
   }

@@ -60,6 +60,10 @@ spec fn Matching.is_settled(self, shape: Shape, top: Int) -> Bool {
   is_outside(shape, @surpluses, top) or is_outside(shape, @shortfalls, top)
 }
 
+spec fn is_topped_by(shape: Shape, top: Int, stack: [Lot]) -> Bool {
+  stack.size > 0 and shape.is_under(stack[stack.size - 1].node, top)
+}
+
 spec fn is_outside(shape: Shape, stack: [Lot], top: Int) -> Bool {
   every lot in stack { not shape.is_under(lot.node, top) }
 }
