@@ -20,9 +20,9 @@ import ./profile {
 }
 import ./ranking { costliest, is_top_of }
 import ./samples {
-  Stock, amount_under, can_compare, cost_between, denominator_of, divisor, gap_at, gap_under,
-  is_comparable, is_difference, is_stock, is_valid, never_negative, only_known_differ, read_samples,
-  same_sums, total_of, whole_of,
+  Stock, amount_under, blames, can_compare, cost_between, denominator_of, divisor, gap_at,
+  gap_under, is_comparable, is_difference, is_stock, is_valid, never_negative, only_known_differ,
+  read_samples, same_sums, total_of, whole_of,
 }
 import ./shape { Shape }
 
@@ -81,6 +81,7 @@ pub fn Tree.has(self, category: Str) -> Bool { @categories.nodes.has(category) }
 pub fn Tree.distance(self, first: Sample, second: Sample, scaling: Scaling = :unscaled) -> Fraction
     fails CompareError {
   claim succeeds == @accepts(first, second, scaling)
+  claim if fails error { @is_why_refused(error, first, second, scaling) }
   claim if scaling is :unscaled and total_of(first) != total_of(second) { fails }
   claim if succeeds { @is_distance(result, first, second, scaling) }
   claim if succeeds { @no_plan_is_under(result, first, second, scaling) }
@@ -101,6 +102,7 @@ pub fn Tree.contributions(
   limit: Size? = none,
 ) -> List<Contribution> fails CompareError {
   claim succeeds == @accepts(first, second, scaling)
+  claim if fails error { @is_why_refused(error, first, second, scaling) }
   claim if succeeds {
     every each in result { @is_contribution(each, first, second, scaling) }
   }
@@ -136,6 +138,7 @@ pub fn Tree.contributions(
 pub fn Tree.plan(self, first: Sample, second: Sample, scaling: Scaling = :unscaled) -> Plan
     fails CompareError {
   claim succeeds == @accepts(first, second, scaling)
+  claim if fails error { @is_why_refused(error, first, second, scaling) }
   claim if succeeds { @is_distance(result.cost, first, second, scaling) }
   claim if succeeds { @turns_into(result.transfers, first, second, scaling) }
   claim if succeeds {
@@ -167,6 +170,7 @@ pub fn Tree.plan(self, first: Sample, second: Sample, scaling: Scaling = :unscal
 pub fn Tree.distances(self, all: [Sample], scaling: Scaling = :unscaled) -> Distances
     fails CompareError {
   claim succeeds == every first in all, second in all { @accepts(first, second, scaling) }
+  claim if fails error { @is_why_all_refused(error, all, scaling) }
   claim if succeeds {
     result.size() == all.size and every a in 0..all.size, b in 0..all.size {
       @is_distance(result.between(a, b), all[a], all[b], scaling)
@@ -205,6 +209,10 @@ fn Tree.distances_before(
   proved require spread.costs.size == @categories.names.size
     and if loaded[a] is some(held) { spread.loads == held }
   claim succeeds == every b in 0..a { @accepts(all[a], all[b], scaling) }
+  claim if fails error {
+    error is :distance_too_large and any b in 0..a { @is_too_far(all[a], all[b], scaling) }
+  }
+
   claim if succeeds { result.size == a and @is_row(result, all[a], all, scaling) }
 
   var row = List<Fraction>()
@@ -247,6 +255,7 @@ type Comparison { entries: List<Entry>, cost: i128, denominator: i128, lots: Pro
 fn Tree.compare(self, first: Sample, second: Sample, scaling: Scaling) -> Comparison
     fails CompareError {
   claim succeeds == @accepts(first, second, scaling)
+  claim if fails error { @is_why_refused(error, first, second, scaling) }
   claim if succeeds {
     result.cost == cost_between(@categories, first, second, scaling)
       and result.denominator == denominator_of(first, second, scaling)
@@ -273,6 +282,35 @@ fn Tree.compare(self, first: Sample, second: Sample, scaling: Scaling) -> Compar
 pub spec fn Tree.accepts(self, first: Sample, second: Sample, scaling: Scaling) -> Bool {
   can_compare(@categories, first, second, scaling)
     and cost_between(@categories, first, second, scaling) <= i128.max_value()
+}
+
+// Whether an error gives a true reason not to compare two samples.
+pub spec fn Tree.is_why_refused(
+  self,
+  error: CompareError,
+  first: Sample,
+  second: Sample,
+  scaling: Scaling,
+) -> Bool {
+  blames(@categories, error, 0, first, first, scaling)
+    or blames(@categories, error, 1, second, first, scaling)
+    or (error is :distance_too_large and @is_too_far(first, second, scaling))
+}
+
+pub spec fn Tree.is_why_all_refused(
+  self,
+  error: CompareError,
+  all: [Sample],
+  scaling: Scaling,
+) -> Bool {
+  (any at, sample in all { blames(@categories, error, at, sample, all[0], scaling) })
+    or (error is :distance_too_large
+      and any first in all, second in all { @is_too_far(first, second, scaling) })
+}
+
+pub spec fn Tree.is_too_far(self, first: Sample, second: Sample, scaling: Scaling) -> Bool {
+  can_compare(@categories, first, second, scaling)
+    and cost_between(@categories, first, second, scaling) >= 1 << 127
 }
 
 pub spec fn Tree.is_distance(

@@ -53,6 +53,10 @@ pub fn read_samples(categories: Categories, samples: [Sample], scaling: Scaling)
       and every at, stock in result { is_stock(categories, samples[at], stock) }
   }
 
+  claim if fails error {
+    any at, sample in samples { blames(categories, error, at, sample, samples[0], scaling) }
+  }
+
   var stocks = List<Stock>()
   for position, sample in samples {
     invariant stocks.size == position
@@ -73,6 +77,7 @@ fn read_sample(categories: Categories, sample: [(Text, Int)], position: Int) -> 
     fails CompareError {
   claim succeeds == is_valid(categories, sample)
   claim if succeeds { is_stock(categories, sample, result) }
+  claim if fails error { blames_items(categories, error, position, sample) }
 
   var lots = List<Lot>(), total = 0
   for (category, amount) in sample {
@@ -118,6 +123,11 @@ pub fn difference(
 
   claim if succeeds {
     is_difference(categories, first, second, scaling, result.lots) and can_be_added(result.lots)
+  }
+
+  claim if fails error {
+    blames(categories, error, 0, first, first, scaling)
+      or blames(categories, error, 1, second, first, scaling)
   }
 
   from = read_sample(categories, first, 0)
@@ -177,6 +187,44 @@ pub spec fn can_compare(
     and is_valid(categories, second)
     and is_comparable(first, second, scaling)
     and is_comparable(second, first, scaling)
+}
+
+// Whether an error has a sample's position, and names a fault that the sample really has.
+pub spec fn blames(
+  categories: Categories,
+  error: CompareError,
+  position: Int,
+  sample: Sample,
+  first: Sample,
+  scaling: Scaling,
+) -> Bool {
+  match error {
+    :unequal_totals(at, total, first_total) => at == position
+      and scaling is :unscaled
+      and total == total_of(sample)
+      and first_total == total_of(first)
+      and total != first_total
+    :empty_sample(at) => at == position and scaling is :proportions and total_of(sample) == 0
+    else => blames_items(categories, error, position, sample)
+  }
+}
+
+pub spec fn blames_items(
+  categories: Categories,
+  error: CompareError,
+  position: Int,
+  sample: [(Text, Int)],
+) -> Bool {
+  match error {
+    :unknown_category(at, category) => at == position
+      and not categories.nodes.has(category)
+      and any item in sample { item.0 == category }
+    :negative_amount(at, category) => at == position
+      and any item in sample { item.0 == category and item.1 < 0 }
+    :total_too_large(at) => at == position
+      and any last in 0..sample.size { total_of(sample[..last + 1]) >= 1 << 63 }
+    else => false
+  }
 }
 
 // What a sample's amounts are divided by.
