@@ -4,9 +4,12 @@ must not panic
 
 import big
 
+part proofs/fraction
+
 // A number that isn't negative. It's kept in lowest terms, so `==` compares values.
 pub type Fraction { pub readonly numerator: i128, pub readonly denominator: i128 }
   where numerator >= 0 and denominator > 0
+  claim common_divisor(@denominator, @numerator) == 1
 
 // Prints as "7" or "7/3".
 Fraction is Shown {
@@ -22,11 +25,17 @@ pub fn Fraction.new(numerator: i128, denominator: i128 = 1) -> Fraction {
 
   if denominator == 1 { return Fraction { numerator, denominator } }
   divisor = gcd(denominator, numerator)
+  proof common_factor(denominator / divisor, numerator / divisor, divisor)
   Fraction { numerator: numerator / divisor, denominator: denominator / divisor }
 }
 
 // Returns none unless the number is whole and fits in an Int.
 pub fn Fraction.to_int(self) -> Int? {
+  claim (result is not none)
+    == (@numerator % @denominator == 0 and @numerator / @denominator < 1 << 63)
+  claim if result is some(whole) { @equals(whole, 1) }
+
+  proof is_in_lowest_terms(self, @denominator)
   if @denominator == 1 { Int.of(@numerator) } else { none }
 }
 
@@ -35,6 +44,9 @@ pub fn Fraction.to_float(self) -> F64 { F64(@numerator) / F64(@denominator) }
 
 // Returns -1, 0 or 1, as this number is less than, equal to or greater than the other.
 pub fn Fraction.compare(self, other: Fraction) -> Int {
+  spec gap = @numerator * other.denominator - other.numerator * @denominator
+  claim result == if gap < 0 { -1 } else if gap == 0 { 0 } else { 1 }
+
   product(@numerator, other.denominator).compare(product(other.numerator, @denominator))
 }
 
@@ -82,10 +94,21 @@ spec fn common_divisor(a: Int, b: Int) -> Int {
   if a <= 0 or b <= 0 { a } else { common_divisor(b, a % b) }
 }
 
-proof fn divides_both(a: Int, b: Int) {
-  require a > 0, b >= 0
-  decreases b
-  claim common_divisor(a, b) > 0 and a % common_divisor(a, b) == 0 and b % common_divisor(a, b) == 0
+// Nothing but 1 divides both of a fraction's numbers.
+pub proof fn is_in_lowest_terms(value: Fraction, factor: Int) {
+  claim if factor > 1 {
+    value.numerator % factor != 0 or value.denominator % factor != 0
+  }
 
-  if b > 0 { divides_both(b, a % b) }
+  if factor > 1 and value.numerator % factor == 0 and value.denominator % factor == 0 {
+    common_factor(value.denominator / factor, value.numerator / factor, factor)
+  }
+}
+
+// Two fractions are `==` just when they're the same number.
+pub proof fn equal_numbers_are_equal(a: Fraction, b: Fraction) {
+  claim (a == b) == a.equals(b.numerator, b.denominator)
+
+  common_factor(a.denominator, a.numerator, b.denominator)
+  common_factor(b.denominator, b.numerator, a.denominator)
 }
