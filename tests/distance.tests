@@ -27,6 +27,9 @@ test "a bad sample is refused by its position" {
 test "each refusal says what's wrong" {
   expect "{CompareError.unknown_category(1, "a")}" == `sample 1 has "a", which isn't in the tree`
   expect "{CompareError.negative_amount(0, "a")}" == `sample 0 has a negative amount of "a"`
+  expect "{CompareError.total_too_large(1)}" == "the total of sample 1 is 2^63 or more"
+  expect "{CompareError.distance_too_large}"
+    == "the exact distance needs more than 127 bits, so use coarser units"
   expect "{CompareError.unequal_totals(1, 2, 3)}"
     == "sample 1 totals 2 but sample 0 totals 3, and scaling wasn't requested"
 }
@@ -40,6 +43,17 @@ test "the largest amounts are exact, or else refused" {
 
   expect chain.distance([("a", most)], [("c", most)]) == Fraction(2 * i128(most) * most)
   expect chain.distance([("a", most)], [("d", most)]) fails :distance_too_large
+}
+
+test "the largest distance is 2^127 - 1" {
+  lengths = [most, most, 2, 2]
+  var branches =
+    List.filled_by(4, n => Branch { category: "{n + 1}", parent: "{n}", length: lengths[n] })
+  branches.push(Branch { category: "one", parent: "4" })
+  branches.push(Branch { category: "two", parent: "4", length: 2 })
+  chain = Tree("0", branches)
+  expect chain.distance([("0", most)], [("4", most - 1), ("one", 1)]) == Fraction(i128.max_value())
+  expect chain.distance([("0", most)], [("4", most - 1), ("two", 1)]) fails :distance_too_large
 }
 
 test "it sums the surplus over each branch, either way round" (

@@ -1,4 +1,6 @@
 import earthmover { Branch, Fraction, Sample, Scaling, Tree }
+import sim
+import tasks
 import ./model { Amount, Model, shop, total }
 
 test "three shoppers at once" {
@@ -11,6 +13,13 @@ test "three shoppers at once" {
 expect shop().distances([]).size() == 0
 expect shop().distances([[]]).between(0, 0) == Fraction(0)
 expect shop().distances([[], [("gala", 0)], []]).between(1, 2) == Fraction(0)
+
+test "a position that's out of range panics" {
+  found = shop().distances([[("gala", 1)], [("fuji", 1)]])
+  (a, b) = each((2, 2), (-1, -1), (0, 2), (2, 0), (-1, 1), (1, -1))
+  sim.allow_panics(1)
+  expect tasks.isolated(() => found.between(a, b)) fails tasks.StopReport { .. }
+}
 
 test "the sample at fault is named" {
   one: Sample = [("gala", 1)]

@@ -1,4 +1,4 @@
-// The proofs don't rule out an overflow that panics, so this looks for one.
+// Runs every call on numbers near the limits.
 
 import big
 import earthmover { Branch, Fraction, Sample, Scaling, Tree }
