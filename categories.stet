@@ -43,10 +43,8 @@ pub fn Categories.new(root: Str, branches: [Branch]) -> Categories fails TreeErr
   claim if succeeds { result.is_made_of(root, branches) }
   claim if fails error { is_fault_of(error, root, branches) }
 
-  proof parents_are_named(root, branches)
   parents = parent_rows(root, branches)
   children = child_rows(parents)
-  proof children_by_name(root, branches, parents, children)
   tree = walk_down(root, branches, children)
   if branches.find_where(branch => not tree.nodes.has(branch.category)) is some(unreached) {
     proof is_cut_off(root, branches, tree, branches[unreached].category, branches.size)
@@ -75,7 +73,6 @@ fn walk_down(root: Str, branches: [Branch], children: [List<Int>]) -> Categories
 
   var waiting = List<Waiting>()
   wait_under(edit waiting, children[branches.size], 0)
-  proof walk_starts(root, branches, children, tree, waiting)
   for added in 0..branches.size {
     invariant tree.is_walking(root, branches, waiting)
     invariant branches.count(branch => not tree.nodes.has(branch.category)) <= branches.size - added
@@ -87,10 +84,6 @@ fn walk_down(root: Str, branches: [Branch], children: [List<Int>]) -> Categories
     node = tree.add(branches[next.row].category, next.parent, branches[next.row].length)
     wait_under(edit waiting, children[next.row], node)
     proof walk_goes_on(root, branches, children, before, waited, tree, waiting)
-  }
-
-  prove waiting.size == 0 by {
-    if waiting.size > 0 { prove not tree.nodes.has(branches[waiting[0].row].category) }
   }
 
   tree
@@ -130,7 +123,6 @@ fn parent_rows(root: Str, branches: [Branch]) -> List<Int> fails TreeError {
   var rows = Map<Text, Int>()
   rows[root] = branches.size
   for row, branch in branches {
-    invariant are_well_formed(root, branches[..row])
     invariant rows.get(root) == branches.size
       and every at in 0..row { rows.get(branches[at].category) == at }
     invariant every name, at in rows {
@@ -153,11 +145,7 @@ fn child_rows(parents: [Int]) -> List<List<Int>> {
   claim are_grouped(parents, parents.size, result)
 
   var children = List.filled(parents.size + 1, List<Int>())
-  for row, parent in parents {
-    invariant are_grouped(parents, row, children)
-
-    children[parent].push(row)
-  }
+  for row, parent in parents { children[parent].push(row) }
 
   children
 }

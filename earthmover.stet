@@ -242,7 +242,6 @@ fn Tree.distances_before(
       @distance(all[a], all[b], scaling)
     }
 
-    prove @accepts(all[a], all[b], scaling) and @is_distance(distance, all[a], all[b], scaling)
     row.push(distance)
   }
 

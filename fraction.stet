@@ -35,7 +35,6 @@ pub fn Fraction.to_int(self) -> Int? {
     == (@numerator % @denominator == 0 and @numerator / @denominator < 1 << 63)
   claim if result is some(whole) { @equals(whole, 1) }
 
-  proof is_in_lowest_terms(self, @denominator)
   if @denominator == 1 { Int.of(@numerator) } else { none }
 }
 

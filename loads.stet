@@ -73,11 +73,7 @@ fn lay_out(edit costs: List<Int>, loads: Loads) {
   proved require loads.fits(costs.size) and every cost in costs { cost == 0 }
   claim costs.size == old costs.size and every node, cost in costs { cost == loads.on(node) }
 
-  for at, load in loads.items {
-    invariant every node, cost in costs { cost == load_on(loads.items[..at], node) }
-
-    costs[load.node] = load.cost
-  }
+  for load in loads.items { costs[load.node] = load.cost }
 }
 
 // Returns the cost of turning the held sample into another, after each is multiplied by its factor.

@@ -32,8 +32,10 @@ pub fn cheapest_moves(shape: Shape, difference: [Entry], lots: ProofOnly<List<Lo
 
   var matching = Matching { lots }
   for at, entry in difference {
-    // Every subtree that has been visited is settled, and nothing has been lost on the way.
+    // Nothing has been lost on the way.
     invariant matching.is_sound(shape, node_at(shape, difference, at - 1))
+
+    // Every subtree that has been visited is settled.
     invariant matching.is_settled(shape, node_at(shape, difference, at - 1))
 
     matching.add(entry, proof_only(shape), proof_only(node_at(shape, difference, at - 1)))

@@ -23,8 +23,8 @@ pub fn profile_of(shape: Shape, take lots: List<Lot>) -> List<Entry> {
   lots.sort_by_int(lot => lot.node)
   totals = running_totals(lots)
   var entries = List<Entry>(), node = lots.last()?.node else -1, left = lots.size
-  proof climb_starts(shape, given, lots, node)
   for visited in 0..shape.nodes.size {
+    // The entries so far are right, and no lot or parent lies between the last one and `node`.
     invariant is_climbing(shape, given, lots, entries, node, left)
     invariant node < shape.nodes.size - visited
 
@@ -44,7 +44,6 @@ pub fn profile_of(shape: Shape, take lots: List<Lot>) -> List<Entry> {
     node = next
   }
 
-  proof climb_ends(shape, given, lots, entries, node, left)
   entries
 }
 

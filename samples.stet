@@ -3,7 +3,6 @@
 must not panic
 
 import ./categories { Categories }
-import ./shape { Shape }
 import ./profile { Lot, are_on, bulk, can_be_added, crossing_cost, held, surplus }
 
 part proofs/samples
@@ -87,7 +86,6 @@ fn read_sample(categories: Categories, sample: [(Text, Int)], position: Int) -> 
     lots.push(Lot { node, amount })
   }
 
-  proof bulk_of_sample(categories, sample, lots, 1)
   Stock { lots, total }
 }
 

@@ -2,24 +2,6 @@
 
 part of categories
 
-proof fn parents_are_named(root: Str, branches: [Branch]) {
-  claim if is_tree(root, branches) { have_parents(root, branches) }
-
-  if is_tree(root, branches) {
-    prove every row, branch in branches { is_named(root, branches, branch.parent) } by {
-      climbs_by(root, branches, row, root, branches.size)
-    }
-  }
-}
-
-// A climb from a branch's category starts with that branch, since there's no other.
-proof fn climbs_by(root: Str, branches: [Branch], row: Int, top: Str, steps: Int) {
-  require are_well_formed(root, branches), 0 <= row < branches.size
-  claim climbs_to(branches, branches[row].category, top, steps)
-    == (branches[row].category == top
-      or (steps > 0 and climbs_to(branches, branches[row].parent, top, steps - 1)))
-}
-
 // A category that the walk down didn't reach can't climb to the root.
 proof fn is_cut_off(root: Str, branches: [Branch], tree: Categories, category: Str, steps: Int) {
   require tree.nodes.has(root), tree.lacks_only(branches, []), not tree.nodes.has(category)
@@ -73,9 +55,6 @@ proof fn climb_follows_nodes(
     == climbs_to(branches, tree.names[node], tree.names[top], steps)
 
   if node > 0 {
-    row = row_of(branches, tree.names[node])
-    prove row < branches.size and tree.has_branch(branches[row])
-    climbs_by(root, branches, row, tree.names[top], steps)
     climb_follows_nodes(root, branches, tree, tree.shape.nodes[node].parent, top, steps - 1)
   }
 }
@@ -179,6 +158,5 @@ proof fn climb_follows_rows(
 
   if from < to {
     climb_follows_rows(root, branches, parents, start, from + 1, to, steps - 1)
-    climbs_by(root, branches, row_above(parents, start, from), top, steps)
   }
 }

@@ -43,12 +43,6 @@ spec fn are_rows_under(branches: [Branch], name: Str, rows: [Int]) -> Bool {
     }
 }
 
-proof fn children_by_name(root: Str, branches: [Branch], parents: [Int], children: [List<Int>]) {
-  require are_well_formed(root, branches), are_parents(root, branches, parents)
-  require are_grouped(parents, parents.size, children)
-  claim are_children(root, branches, children)
-}
-
 // Whether the tree has the root and some of the branches, and nothing else.
 spec fn Categories.is_part_of(self, root: Str, branches: [Branch]) -> Bool {
   @names[0] == root
@@ -111,22 +105,6 @@ spec fn Categories.is_grown_from(
     and @shape.is_grown_from(before.shape, parent, length)
 }
 
-proof fn walk_starts(
-  root: Str,
-  branches: [Branch],
-  children: [List<Int>],
-  tree: Categories,
-  waiting: [Waiting],
-) {
-  require are_well_formed(root, branches), are_children(root, branches, children)
-  require tree.names.size == 1,
-    tree.names[0] == root,
-    is_extended([], children[branches.size], 0, waiting)
-  claim tree.is_walking(root, branches, waiting)
-
-  prove are_rows_under(branches, root, children[branches.size])
-}
-
 proof fn walk_goes_on(
   root: Str,
   branches: [Branch],
@@ -150,9 +128,7 @@ proof fn walk_goes_on(
     < branches.count(branch => not before.nodes.has(branch.category))
 
   prove are_rows_under(branches, added.category, children[next.row])
-  prove tree.is_part_of(root, branches)
   prove tree.lacks_only(branches, waiting)
-  prove every row in children[next.row] { not tree.nodes.has(branches[row].category) }
   prove tree.has_room_for(branches, waiting)
 }
 
@@ -179,20 +155,6 @@ pub proof fn sum_by_branch(
       node => if tree.node(branch.category) == node { of_node(node) } else { 0 },
       _ => 0,
     )
-  }
-
-  prove every node in 0..tree.names.size {
-    of_node(node)
-      == branches.sum(branch => if tree.node(branch.category) == node { of_node(node) } else { 0 })
-  } by {
-    if node > 0 {
-      sum_differs_at(
-        branches,
-        row_of(branches, tree.names[node]),
-        branch => if tree.node(branch.category) == node { of_node(node) } else { 0 },
-        _ => 0,
-      )
-    }
   }
 
   sum_by_rows_or_columns(

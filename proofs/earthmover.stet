@@ -233,23 +233,7 @@ proof fn nothing_is_cheaper(
     }
   } by {
     plan_costs_at_least(tree, first, second, scaling, lots, rival.transfers, rival.whole)
-    same_order(
-      distance,
-      cost_between(tree.categories, first, second, scaling),
-      denominator_of(first, second, scaling),
-      tree.spent_by(rival.transfers, rival.whole),
-      rival.whole,
-    )
   }
-}
-
-// A fraction compares with another as the numbers that it was reduced from do.
-proof fn same_order(value: Fraction, parts: Int, whole: Int, other_parts: Int, other_whole: Int) {
-  require value.equals(parts, whole), whole > 0, parts * other_whole <= other_parts * whole
-  claim value.numerator * other_whole <= other_parts * value.denominator
-
-  prove parts * other_whole * value.denominator <= other_parts * whole * value.denominator
-  prove value.numerator * other_whole * whole <= other_parts * value.denominator * whole
 }
 
 proof fn is_a_cheapest_plan(
@@ -267,11 +251,12 @@ proof fn is_a_cheapest_plan(
   claim tree.is_cheapest(plan, first, second, scaling)
 
   whole = denominator_of(first, second, scaling)
-  prove whole > 0
   prove every transfer in plan.transfers {
     tree.categories.nodes.has(transfer.from) and tree.categories.nodes.has(transfer.to)
   } by {
     only_known_differ(tree.categories, first, second, scaling, transfer.from)
+
+    // Both ends have a gap.
     only_known_differ(tree.categories, first, second, scaling, transfer.to)
   }
 
@@ -279,9 +264,6 @@ proof fn is_a_cheapest_plan(
     transfer.cost.parts_of(whole)
       == transfer.amount.parts_of(whole) * tree.route(transfer.from, transfer.to)
   }
-
-  prove tree.spent_by(plan.transfers, whole)
-    == cost_between(tree.categories, first, second, scaling)
 }
 
 // A plan's transfers are flows that clear the difference between the samples, so the bound on
@@ -304,8 +286,6 @@ proof fn plan_costs_at_least(
   factor = denominator_of(first, second, scaling)
   flows = transfers.map(transfer => flow_of(tree, transfer, whole, factor))
   flows_add_up(tree, transfers, flows, whole, factor)
-  prove cost_of(tree.categories.shape, lots)
-    == cost_between(tree.categories, first, second, scaling)
   one_way_is_cheapest(tree.categories.shape, lots, whole, flows)
 }
 
@@ -334,7 +314,6 @@ proof fn flows_add_up(tree: Tree, transfers: [Transfer], flows: [Flow], whole: I
       net_flow(flows, node) == net_sent_by(transfers, name, whole) * factor
     } by {
       prove (flows[last].from == node) == (transfers[last].from == name)
-      prove (flows[last].to == node) == (transfers[last].to == name)
       prove net_flow(flows[..last], node) == net_sent_by(transfers[..last], name, whole) * factor
     }
   }

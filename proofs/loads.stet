@@ -95,8 +95,4 @@ proof fn overlap_fits(spread: Spread, factor: Int, other: Loads, other_factor: I
   prove every load in other.items {
     min(spread.loads.on(load.node) * factor, load.cost * other_factor) >= 0
   }
-
-  prove 0
-    <= overlap(spread, factor, other.items[..count], other_factor)
-    <= overlap(spread, factor, other.items, other_factor)
 }

@@ -104,8 +104,6 @@ proof fn taking_keeps_the_stack(shape: Shape, top: Int, before: [Lot], amount: I
   claim every branch in 0..shape.nodes.size {
     if is_outside(shape, before, branch) { is_outside(shape, after, branch) }
   }
-
-  prove after[..before.size - 1] == before[..before.size - 1]
 }
 
 // A move between the two top lots keeps a matching sound.
@@ -128,8 +126,6 @@ proof fn match_is_sound(shape: Shape, top: Int, before: Matching, after: Matchin
 
   taking_keeps_the_stack(shape, top, before.surpluses, move.amount, after.surpluses)
   taking_keeps_the_stack(shape, top, before.shortfalls, move.amount, after.shortfalls)
-  prove after.has_direct_moves(shape)
-  prove after.is_balanced(shape, top)
   prove every branch in 0..shape.nodes.size {
     (if goes_up(shape, move.from, move.to, branch) {
       branch > top and is_outside(shape, before.shortfalls, branch)

@@ -27,12 +27,6 @@ spec fn is_climbing(
     }
 }
 
-proof fn climb_starts(shape: Shape, given: [Lot], lots: [Lot], node: Int) {
-  require are_on(shape, given), is_permutation(lots, given), are_in_order(lots)
-  require node == (lots.last()?.node else -1)
-  claim is_climbing(shape, given, lots, [], node, lots.size)
-}
-
 proof fn climb_goes_on(
   shape: Shape,
   given: [Lot],
@@ -52,21 +46,6 @@ proof fn climb_goes_on(
   require next == if left > 0 { max(above, lots[left - 1].node) } else { above }
 
   claim next < entry.node and is_climbing(shape, given, lots, entries + [entry], next, left)
-
-  prove splits_at(lots, next + 1, left)
-  prove is_step(shape, given, entry.node, next)
-}
-
-proof fn climb_ends(
-  shape: Shape,
-  given: [Lot],
-  lots: [Lot],
-  entries: [Entry],
-  node: Int,
-  left: Int,
-) {
-  require are_on(shape, given), node < 0, is_climbing(shape, given, lots, entries, node, left)
-  claim is_profile(shape, given, entries)
 }
 
 // A node's own lots are the run from `from` to `own_end`, and those of its subtree go on to `end`.
@@ -89,13 +68,8 @@ proof fn runs_are_the_entry(
   claim -bulk(given) <= held(given, node) <= bulk(given)
   claim -bulk(given) <= surplus(shape, given, node) <= bulk(given)
 
-  prove from <= end by {
-    if end < from { prove lots[end].node < node }
-  }
-
   sum_of_run(given, lots, from, own_end, node, node + 1)
   sum_of_run(given, lots, from, end, node, shape.nodes[node].end)
-  sums_are_within_bulk(shape, given, node)
 }
 
 // If the lots whose nodes are in low..high are one run of a reordered list, they add up to the gap
@@ -182,24 +156,11 @@ proof fn covers_from(shape: Shape, lots: [Lot], entries: [Entry], count: Int) {
   }
 
   if count > 0 { covers_from(shape, lots, entries, count - 1) }
-  previous = node_at(shape, entries, count - 1)
-  next = node_at(shape, entries, count)
-  prove every node in next + 1..previous { surplus(shape, lots, node) == 0 } by {
-    skipped_is_empty(shape, lots, previous, next, node)
-  }
 }
 
 proof fn start_is_within_bulk(lots: [Lot], count: Int) {
   require 0 <= count <= lots.size
   claim -bulk(lots) <= lots[..count].sum(lot => lot.amount) <= bulk(lots)
-
-  prove -bulk(lots[..count]) <= lots[..count].sum(lot => lot.amount) <= bulk(lots[..count])
-  prove bulk(lots[..count]) <= bulk(lots)
-}
-
-proof fn sums_are_within_bulk(shape: Shape, lots: [Lot], node: Int) {
-  claim -bulk(lots) <= held(lots, node) <= bulk(lots)
-  claim -bulk(lots) <= surplus(shape, lots, node) <= bulk(lots)
 }
 
 pub proof fn no_entry_costs_more_than_all(shape: Shape, entries: [Entry]) {

@@ -29,7 +29,7 @@ proof fn costs_by_name(
         == cost_of_branch(branches, branch, first, second, scaling)
   } by {
     amount_by_name(root, branches, tree, first, branch.category)
-    amount_by_name(root, branches, tree, second, branch.category)
+    amount_by_name(root, branches, tree, second, branch.category)  // A surplus needs both samples.
   }
 
   sum_by_branch(

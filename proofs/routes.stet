@@ -36,8 +36,6 @@ pub proof fn one_way_costs_the_distance(shape: Shape, lots: [Lot], moves: [Move]
   claim cost_of_moves(shape, moves) == cost_of(shape, lots)
 
   flows = moves.map(move => Flow { from: move.from, to: move.to, amount: move.amount })
-  prove every node in 0..shape.nodes.size { net_flow(flows, node) == net_sent(moves, node) }
-  prove cost_of_flows(shape, flows) == cost_of_moves(shape, moves)
   one_way_is_cheapest(shape, lots, 1, flows)
 }
 
@@ -107,7 +105,6 @@ proof fn spent_on_branch(shape: Shape, lots: [Lot], scale: Int, flows: [Flow], b
   range_balances(shape, lots, scale, flows, branch, end)
   prove held_in(lots, branch, end) == surplus(shape, lots, branch)
   prove net_flow_in(flows, branch, end) == up - down
-  prove up - down == surplus(shape, lots, branch) * scale
   prove up >= 0 and down >= 0
   spent_by_amount(shape, flows, branch)
   prove if flows_one_way(shape, flows) { up == 0 or down == 0 }
@@ -130,8 +127,6 @@ proof fn range_balances(shape: Shape, lots: [Lot], scale: Int, flows: [Flow], lo
   if low < high {
     range_balances(shape, lots, scale, flows, low, high - 1)
     prove held_in(lots, low, high) == held_in(lots, low, high - 1) + held(lots, high - 1)
-    prove net_flow_in(flows, low, high)
-      == net_flow_in(flows, low, high - 1) + net_flow(flows, high - 1)
   } else {
     prove held_in(lots, low, high) == 0 and net_flow_in(flows, low, high) == 0
   }

@@ -38,6 +38,7 @@ proof fn lots_are_the_difference(
   claim can_be_added(plus + minus)
 
   prove can_be_added(plus + minus) by {
+    // Each side's bulk is at most the product of the totals, which is under 2^126.
     bulk_of_sample(categories, first, plus, second_whole)
     bulk_of_sample(categories, second, minus, -first_whole)
     prove bulk(plus + minus) == bulk(plus) + bulk(minus)
@@ -45,14 +46,6 @@ proof fn lots_are_the_difference(
 
   same_sums(categories, first, plus, second_whole)
   same_sums(categories, second, minus, -first_whole)
-  joined_sums(categories.shape, plus, minus)
-}
-
-proof fn joined_sums(shape: Shape, a: [Lot], b: [Lot]) {
-  claim every node in 0..shape.nodes.size {
-    held(a + b, node) == held(a, node) + held(b, node)
-      and surplus(shape, a + b, node) == surplus(shape, a, node) + surplus(shape, b, node)
-  }
 }
 
 pub proof fn never_negative(categories: Categories, sample: [(Text, Int)]) {
@@ -73,9 +66,6 @@ pub proof fn only_known_differ(
 ) {
   require is_valid(categories, first), is_valid(categories, second)
   claim categories.nodes.has(category) or gap_at(first, second, scaling, category) == 0
-
-  prove categories.nodes.has(category)
-    or (amount_at(first, category) == 0 and amount_at(second, category) == 0)
 }
 
 proof fn bulk_of_sample(categories: Categories, sample: [(Text, Int)], lots: [Lot], factor: Int) {
