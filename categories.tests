@@ -27,6 +27,12 @@ test "a cycle is reported by a category that's in it" {
   expect Categories("shop", branches) fails :cycle("loop")
 }
 
+test "a bad branch is reported before an unknown parent, and that before a cycle" {
+  branches = [under("a", "a"), under("b", "shpo"), under("c", "shop", -1), under("c", "shop")]
+  expect Categories("shop", branches) fails :negative_length("c")
+  expect Categories("shop", branches[..2]) fails :unknown_parent("b", "shpo")
+}
+
 test "each refusal says where the fault is" {
   expect "{TreeError.repeated_category("a")}" == `"a" is in the tree more than once`
   expect "{TreeError.unknown_parent("a", "b")}" == `"a" is under "b", which isn't in the tree`

@@ -24,6 +24,20 @@ test "a bad sample is refused by its position" {
   expect shop().distance(good, [("gala", 2)]) fails :unequal_totals(1, 2, 1)
 }
 
+test "of several faults, the first is reported" {
+  expect shop().distance([("fuji", -1), ("kiwi", 1)], [("plum", 1)]) fails :negative_amount(
+    0,
+    "fuji",
+  )
+  expect shop().distance([("gala", 1)], [("gala", 5), ("kiwi", 1)]) fails :unknown_category(
+    1,
+    "kiwi",
+  )
+  far: List<Sample> = [[("gala", most)], [("tires", most)], [("kiwi", 1)]]
+  expect shop().distances(far[..2], :proportions) fails :distance_too_large
+  expect shop().distances(far, :proportions) fails :unknown_category(2, "kiwi")
+}
+
 test "each refusal says what's wrong" {
   expect "{CompareError.unknown_category(1, "a")}" == `sample 1 has "a", which isn't in the tree`
   expect "{CompareError.negative_amount(0, "a")}" == `sample 0 has a negative amount of "a"`
