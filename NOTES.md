@@ -12,12 +12,17 @@
 5. The distance is the same either way round.
 6. Unequal totals are refused unless scaling was requested.
 7. Every call agrees on the distance: the contributions add up to it, and comparing many samples at once gives what comparing each pair does.
+8. Branches are accepted exactly when they form a tree, and every answer is over the parents and lengths that were given.
+9. The contributions are the costliest branches, in order, each listed once.
+10. A refusal names a fault that the input really has.
+11. Every call ends, and no branches or samples make one panic.
 
 ## Other rules
 - Contributions that cost the same are ordered by the bytes of their names.
 - A branch of length 0 is never a contribution, but the plan still has the transfers that cross it.
 - A category that isn't in the tree is refused even if its amount is 0, and a negative amount is refused even if a repeat would make up for it.
+- Of several faults, the first in the input is reported. But a repeated category or a negative length comes before an unknown parent, and that before a cycle. A sample's items come before its total, and every sample before a distance that's too large.
 - `:proportions` scales samples whose totals are equal too.
-- A plan has at most one transfer for each pair of categories, and fewer transfers than there are categories in the two samples. Where several plans are cheapest, which one is given may depend on the order of the branches.
+- A plan has at most one transfer for each pair of categories, and fewer transfers than there are categories in the two samples, if those have any. Where several plans are cheapest, which one is given may depend on the order of the branches.
 - One bad sample, or one pair whose distance is too large, refuses the whole call of `distances`.
 - `Distances.between` panics on a position that's out of range, as a list does.

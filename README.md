@@ -73,25 +73,47 @@ A comparison visits only the categories that its samples use and those above the
 | Job | Time |
 |-|-|
 | Building a tree of 1,000,000 categories | 0.5 s |
-| Two samples of 1,000,000 amounts in it | 0.6 s for the distance, 1 s for the plan, 1.5 s for the contributions |
+| Two samples of 1,000,000 amounts in it | 0.6 s for the distance, 1 s for the plan, 1 s for the contributions |
 | Every pair of 2,000 samples of 50 amounts, in 100,000 categories | 2 s |
 
 ## What's proved
-These hold for every tree and all samples, scaled or not, whenever a call gives an answer or a refusal:
-- The distance is exactly the sum, over the branches, of length times the surplus that must cross, and is the same either way round.
-- Carrying out the plan turns the first sample exactly into the second. A category only sends what it has too much of, or receives what it lacks.
-- Each transfer costs its amount times the length of its route, and those costs add up to the distance.
-- Nothing crosses a branch in both directions.
-- No other plan is cheaper, among those that move whole units. With `:proportions`, a unit is 1 over the product of the totals.
-- Unequal totals are refused unless scaling was requested. Samples are otherwise refused just for an unknown category, a negative amount, a total of 0 under `:proportions`, or a total or distance that's too large.
-- Each contribution has its branch's true amount, direction and cost. With no limit, the costs add up to the distance.
+These hold for every list of branches and all samples, scaled or not.
+
+**The tree**
+- Branches are accepted exactly when they form a tree: no category is repeated, no length is negative, and every category leads up to the root.
+- The tree has just the categories, parents and lengths that you gave. So the branches, routes and surpluses below are those of your own list.
+
+**The distance**
+- It's exactly the sum, over the branches, of length times the surplus that must cross, and is the same either way round.
+- No list of transfers that turns the first sample into the second costs less, whatever fractions it moves and whatever detours it takes.
 - `distances` gives each pair the same distance as `distance` does.
 
-## What's only tested
-- That the tree that's built has the parents and lengths that you gave, and that bad branches are refused. The proofs start from the built tree.
-- The order of the contributions, and which ones a limit keeps.
-- Which error a refusal gives, and its message.
-- That a `Fraction` is in lowest terms, and how it's printed, converted and compared.
-- That calls end and don't panic. Indexes and arithmetic are checked at run time, and tests try numbers near the limits.
+**The plan**
+- Carrying it out turns the first sample exactly into the second. A category only sends what it has too much of, or receives what it lacks.
+- Each transfer costs its amount times the length of its route, and those costs add up to the distance. So no other plan is cheaper.
+- Nothing crosses a branch in both directions.
 
-The tests also compare generated cases with a slow model that works from the names alone, and small ones with a search of every pairing.
+**The contributions**
+- Each has its branch's true amount, direction and cost. They come costliest first and then by name, and no branch is listed twice.
+- With no limit, every branch that adds anything is there, and the costs add up to the distance. With a limit, you get just the first that many of those.
+
+**Refusals**
+- Unequal totals are refused unless scaling was requested. Samples are otherwise refused just for an unknown category, a negative amount, a total of 0 under `:proportions`, or a total or distance that's too large.
+- An error names a fault that the input really has, with the right category or sample.
+
+**Fractions**
+- A `Fraction` is in lowest terms, so `==` compares values. `compare` and `to_int` are exact.
+
+**Panics and loops**
+- Every call ends, and none panics, unless memory runs out or you break one of two requirements, which are checked at run time. `between` needs positions that are in range, and `Fraction(n, d)` needs `n >= 0` and `d > 0`.
+- A program that says `must not panic` or `must terminate` can use the package.
+
+The proofs rely on the claims of Stet's own libraries, and say nothing of time or memory. The claims are at the top of the functions in earthmover.stet and fraction.stet, and proved.stet restates their terms over the branches that you give.
+
+## What's only tested
+- Which error is given when the input has several faults, and the wording of the messages.
+- How a `Fraction` is printed, and `to_float`.
+- That a plan has at most one transfer for each pair of categories, and how many it has in all.
+- That large trees are handled in reasonable time. test/large.stet runs the four comparing calls on a million categories, and bench/main.stet times them.
+
+The tests also compare generated cases with a slow model that works from the names alone, and small ones with a search of every pairing. test/importer.sh adds the package to a new project, and proves a program that uses it.
