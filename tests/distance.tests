@@ -38,6 +38,13 @@ test "of several faults, the first is reported" {
   expect shop().distances(far, :proportions) fails :unknown_category(2, "kiwi")
 }
 
+test "a bad item is reported even if the items before it add up to too much" {
+  good: Sample = [("gala", 1)]
+  full: Sample = [("gala", most), ("fuji", 1)]
+  expect shop().distance(full + [("fuji", -5)], good) fails :negative_amount(0, "fuji")
+  expect shop().distance(good, full + [("kiwi", 1)]) fails :unknown_category(1, "kiwi")
+}
+
 test "each refusal says what's wrong" {
   expect "{CompareError.unknown_category(1, "a")}" == `sample 1 has "a", which isn't in the tree`
   expect "{CompareError.negative_amount(0, "a")}" == `sample 0 has a negative amount of "a"`
