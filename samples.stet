@@ -166,9 +166,12 @@ pub spec fn amount_under(categories: Categories, sample: [(Text, Int)], top: Int
   })
 }
 
+pub spec fn has_good_items(categories: Categories, sample: [(Text, Int)]) -> Bool {
+  every item in sample { categories.nodes.has(item.0) and item.1 >= 0 }
+}
+
 pub spec fn is_valid(categories: Categories, sample: [(Text, Int)]) -> Bool {
-  (every item in sample { categories.nodes.has(item.0) and item.1 >= 0 })
-    and total_of(sample) < 1 << 63
+  has_good_items(categories, sample) and total_of(sample) < 1 << 63
 }
 
 pub spec fn is_comparable(sample: Sample, first: Sample, scaling: Scaling) -> Bool {
@@ -220,7 +223,8 @@ pub spec fn blames_items(
     :negative_amount(at, category) => at == position
       and any item in sample { item.0 == category and item.1 < 0 }
     :total_too_large(at) => at == position
-      and any last in 0..sample.size { total_of(sample[..last + 1]) >= 1 << 63 }
+      and has_good_items(categories, sample)
+      and total_of(sample) >= 1 << 63
     else => false
   }
 }
