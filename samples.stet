@@ -78,15 +78,15 @@ fn read_sample(categories: Categories, sample: [(Text, Int)], position: Int) -> 
   claim if succeeds { is_stock(categories, sample, result) }
   claim if fails error { blames_items(categories, error, position, sample) }
 
-  var lots = List<Lot>(), total = 0
+  var lots = List<Lot>(), total: i128 = 0
   for (category, amount) in sample {
     node = categories.nodes.get(category) else fail :unknown_category(position, category)
     if amount < 0 { fail :negative_amount(position, category) }
-    total = total.checked_add(amount) else fail :total_too_large(position)
+    total += amount
     lots.push(Lot { node, amount })
   }
 
-  Stock { lots, total }
+  Stock { lots, total: Int.of(total) else fail :total_too_large(position) }
 }
 
 // Refuses a total that can't be compared with that of the first sample.
@@ -222,9 +222,8 @@ pub spec fn blames_items(
       and any item in sample { item.0 == category }
     :negative_amount(at, category) => at == position
       and any item in sample { item.0 == category and item.1 < 0 }
-    :total_too_large(at) => at == position
-      and has_good_items(categories, sample)
-      and total_of(sample) >= 1 << 63
+    :total_too_large(at) =>
+      at == position and has_good_items(categories, sample) and total_of(sample) >= 1 << 63
     else => false
   }
 }
