@@ -29,6 +29,14 @@ test "the largest totals are scaled exactly, or else refused" {
   expect shop().distance(first, [("tires", most)], :proportions) fails :distance_too_large
 }
 
+test "a small distance between huge totals is refused for its true reason" {
+  tree = Tree("a", [Branch { category: "b", parent: "a", length: 1_000 }])
+  huge = 1_000_000_000_000_000_000
+  expect tree.distance([("a", 1)], [("b", 1)], :proportions) == Fraction(1_000)
+  expect tree.distance([("a", huge)], [("b", huge)], :proportions) fails refusal
+    and "{refusal}".contains("times both totals")
+}
+
 test "proportions agree with the model, either way round" (
   model: Model,
   a: List<(u8, Amount)>,
