@@ -3,6 +3,7 @@
 ## Open questions about the spec
 - **Can amounts and lengths be fractional?** The spec wants exact plans and costs, which floats can't give. So they're whole numbers, in a unit that the user picks, and answers are exact fractions.
 - **What are the proportions of a sample whose total is 0?** It has none, so scaling refuses it. Unscaled, two such samples are at distance 0.
+- **Should a small distance between huge totals be refused?** With `:proportions`, the limit of 2^127 is on the distance times both totals, before the fraction is reduced. So two samples of 10^18 that are 1,000 apart are refused, and the user has to pick coarser units. The alternative is arithmetic with no limit, which is slower, and changes the type of a `Fraction`'s fields.
 
 ## Rules that must always hold
 1. The distance is the earth mover's distance: the sum, over the branches, of length times the surplus that must cross. No plan is cheaper.

@@ -32,7 +32,8 @@ CompareError is Shown {
       :total_too_large(sample) => "the total of sample {sample} is 2^63 or more"
       :unequal_totals(sample, total, first_total) => "sample {sample} totals {total} but sample 0 totals {first_total}, and scaling wasn't requested"
       :empty_sample(sample) => "sample {sample} totals 0, so it has no proportions"
-      :distance_too_large => "the exact distance needs more than 127 bits, so use coarser units"
+      :distance_too_large =>
+        "the distance, times both totals if scaled, is 2^127 or more, so use coarser units"
     }
   }
 }

@@ -50,7 +50,7 @@ test "each refusal says what's wrong" {
   expect "{CompareError.negative_amount(0, "a")}" == `sample 0 has a negative amount of "a"`
   expect "{CompareError.total_too_large(1)}" == "the total of sample 1 is 2^63 or more"
   expect "{CompareError.distance_too_large}"
-    == "the exact distance needs more than 127 bits, so use coarser units"
+    == "the distance, times both totals if scaled, is 2^127 or more, so use coarser units"
   expect "{CompareError.unequal_totals(1, 2, 3)}"
     == "sample 1 totals 2 but sample 0 totals 3, and scaling wasn't requested"
 }
