@@ -1,23 +1,69 @@
 // Small samples have to stay cheap however deep the tree is. Each job has over ten times the CPU
-// time that it needs, and a small part of what it would take to climb to the root from every
-// amount.
+// time that it needs, and a small part of what it would take to climb from each amount to the root.
 
 import earthmover { Branch, CompareError, Fraction, Sample, Tree }
+import random
 import tasks
 
 const size = 1_000_000
 
-fn main() { try_neighbors() }
+type Form = chain | two_chains | comb | broom | vine
+
+fn main() {
+  try_neighbors()
+  for form in Form.all { try_small_samples(form) }
+}
 
 // The two deepest categories of a chain are one branch apart.
 fn try_neighbors() {
-  tree = Tree("0", List.filled_by(size, n => Branch { category: "{n + 1}", parent: "{n}" }))
+  tree = tree_of(:chain)
   first: Sample = [("{size}", 1)]
   second: Sample = [("{size - 1}", 1)]
   check_quickly("the distance between neighbors", () => {
     List.filled_by(20_000, _ => tree.distance(first, second)).all(each => each == Fraction(1))
   })
 }
+
+// Makes every call on samples that are drawn from all over the tree.
+fn try_small_samples(form: Form) {
+  tree = tree_of(form)
+  var rng = random.new(1)
+  picks = List.filled_by(4_000, _ => List.filled_by(5, _ => 1 + rng.below(size)))
+  all = picks.map(nodes => sample_of(nodes))
+
+  check_quickly("a plan in the {form}", () => {
+    all.all(sample => tree.plan(all[0], sample).cost == tree.distance(sample, all[0]))
+  })
+
+  check_quickly("the table in the {form}", () => {
+    tree.distances(all[..200]).between(7, 199) == tree.distance(all[7], all[199])
+  })
+
+  // A list of contributions is as long as the routes, so here each amount moves just one branch.
+  check_quickly("a list of contributions in the {form}", () => picks.all(nodes => {
+    raised = sample_of(nodes.map(node => parent_of(form, node)))
+    tree.contributions(sample_of(nodes), raised).size == Set.of(nodes).size
+  }))
+}
+
+fn tree_of(form: Form) -> Tree {
+  Tree("0", List.filled_by(size, n => Branch {
+    category: "{n + 1}",
+    parent: "{parent_of(form, n + 1)}",
+  }))
+}
+
+fn parent_of(form: Form, node: Int) -> Int {
+  match form {
+    :chain => node - 1
+    :two_chains => max(node - 2, 0)
+    :comb => (node - 1) / 2 * 2
+    :broom => min(node - 1, size / 2)
+    :vine => max(node - 1 - node * node % 7, 0)
+  }
+}
+
+fn sample_of(nodes: [Int]) -> Sample { nodes.map(node => ("{node}", 1)) }
 
 fn check_quickly(title: Str, is_right: fn() -> Bool fails CompareError) {
   limits = tasks.Limits { cpu: :total(5s), memory: 256 << 20 }
