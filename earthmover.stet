@@ -6,6 +6,10 @@ must not panic
 must terminate
 
 import ./categories { Categories, is_fault_of, is_tree }
+import ./crossings {
+  Crossing, are_crossings, branch_cost, cost_of_crossings, crossings_of,
+  no_crossing_costs_more_than_all,
+}
 import ./fraction
 import ./loads { Loads, Spread, gap, loads_of }
 import ./moves {
@@ -14,8 +18,7 @@ import ./moves {
   route_length,
 }
 import ./profile {
-  Entry, Lot, branch_cost, cost_of, cost_of_entries, crossing_cost, is_profile,
-  no_entry_costs_more_than_all, profile_covers, profile_has_whole_cost, profile_of, surplus,
+  Entry, Lot, cost_of, crossing_cost, is_profile, profile_has_whole_cost, profile_of, surplus,
   total_cost,
 }
 import ./ranking { costliest, is_top_of }
@@ -117,19 +120,20 @@ pub fn Tree.contributions(
 
   shape = @categories.shape
   comparison = @compare(first, second, scaling)
-  proof profile_has_whole_cost(shape, comparison.lots, comparison.entries)
-  proof profile_covers(shape, comparison.lots, comparison.entries)
-  proof no_entry_costs_more_than_all(shape, comparison.entries)
-  costly = costliest(@categories, comparison.entries, limit)
-  found = costly.map(entry => Contribution {
-    category: @categories.name(entry.node),
-    direction: if entry.within > 0 { :up } else { :down },
-    amount: Fraction(entry.within.abs(), comparison.denominator),
-    cost: Fraction(branch_cost(shape, entry), comparison.denominator),
+  crossings = crossings_of(shape, comparison.entries, comparison.lots)
+  proof no_crossing_costs_more_than_all(shape, crossings)
+  costly = costliest(@categories, crossings, limit)
+  found = costly.map(crossing => Contribution {
+    category: @categories.name(crossing.node),
+    direction: if crossing.within > 0 { :up } else { :down },
+    amount: Fraction(crossing.within.abs(), comparison.denominator),
+    cost: Fraction(branch_cost(shape, crossing), comparison.denominator),
   })
 
   proof contributions_add_up(shape, costly, found, comparison.denominator)
-  proof ranked_by_name(self, first, second, scaling, limit, comparison, costly, found)
+  proof ranked_by_name(
+    self, first, second, scaling, limit, comparison.lots, crossings, costly, found,
+  )
   found
 }
 

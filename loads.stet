@@ -6,10 +6,11 @@
 
 must not panic
 
+import ./crossings {
+  Crossing, are_crossings, branch_cost, crossings_of, no_crossing_costs_more_than_all,
+}
 import ./profile {
-  Entry, Lot, are_on, branch_cost, can_be_added, crossing_cost, is_profile,
-  no_entry_costs_more_than_all, node_at, profile_has_whole_cost, profile_of, skipped_is_empty,
-  surplus, total_cost,
+  Lot, are_on, can_be_added, crossing_cost, profile_has_whole_cost, profile_of, surplus, total_cost,
 }
 import ./shape { Shape }
 
@@ -31,10 +32,11 @@ pub fn loads_of(shape: Shape, lots: [Lot]) -> Loads? {
 
   entries = profile_of(shape, lots)
   total = try Int.of(try total_cost(shape, entries))
-  proof no_entry_costs_more_than_all(shape, entries)
-  items = entries.map(entry => Load { node: entry.node, cost: Int(branch_cost(shape, entry)) })
   proof profile_has_whole_cost(shape, lots, entries)
-  proof loads_follow_profile(shape, lots, entries, items, entries.size)
+  crossings = crossings_of(shape, entries, proof_only(lots))
+  proof no_crossing_costs_more_than_all(shape, crossings)
+  items = crossings.map(each => Load { node: each.node, cost: Int(branch_cost(shape, each)) })
+  proof loads_follow_crossings(shape, lots, crossings, items, crossings.size)
   Loads { items, total }
 }
 

@@ -6,10 +6,9 @@
 must not panic
 
 import ./profile {
-  Entry, Lot, are_on, cost_of, crossing_cost, held, is_entry, is_profile, is_step, node_at,
-  skipped_is_empty, surplus,
+  Entry, Lot, are_on, cost_of, crossing_cost, held, is_entry, is_profile, is_step, node_at, surplus,
 }
-import ./shape { Shape }
+import ./shape { Shape, climb_on, depth_is_climb }
 
 part proofs/matching, proofs/routes
 

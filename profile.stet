@@ -1,20 +1,21 @@
-// Adds amounts up a tree. Only the nodes at or above an amount are visited, so a small sample
-// costs little however large the tree is.
+// Adds amounts up a tree. Only the nodes that have an amount, and the forks where their ways to the
+// root meet, are visited. So a small sample costs little however large or deep the tree is.
 
 must not panic
 
-import ./shape { Shape }
+import ./shape { Shape, climb_on, depth_is_climb }
 
 part proofs/profile
 
 // An amount at a node. In the difference between two samples, it may be negative.
 pub data Lot { node: Int, amount: i128 }
 
-// What's at a node itself, and what's in its whole subtree.
-pub data Entry { node: Int, own: i128, within: i128 }
+// What's at a node itself, and what's in its whole subtree. Its *stretch* is the branches from the
+// node up to `top`, which all have just that below them.
+pub data Entry { node: Int, top: Int, own: i128, within: i128 }
 
-// Returns an entry for each node that has a lot in its subtree, highest number first, so that
-// children come before their parents.
+// Returns an entry for each node that has a lot, each fork above those and the root, highest number
+// first, so that children come before their parents.
 pub fn profile_of(shape: Shape, take lots: List<Lot>) -> List<Entry> {
   proved require are_on(shape, lots) and can_be_added(lots)
   claim is_profile(shape, old lots, result)
@@ -24,7 +25,7 @@ pub fn profile_of(shape: Shape, take lots: List<Lot>) -> List<Entry> {
   totals = running_totals(lots)
   var entries = List<Entry>(), node = lots.last()?.node else -1, left = lots.size
   for visited in 0..shape.nodes.size {
-    // The entries so far are right, and no lot or parent lies between the last one and `node`.
+    // The entries so far are right, and no lot or fork lies between the last one and `node`.
     invariant is_climbing(shape, given, lots, entries, node, left)
     invariant node < shape.nodes.size - visited
 
@@ -35,10 +36,16 @@ pub fn profile_of(shape: Shape, take lots: List<Lot>) -> List<Entry> {
     left = start_of_run(lots, node, own_end)
     end = end_of_run(lots, shape.nodes[node].end)
     proof runs_are_the_entry(shape, given, lots, node, left, own_end, end)
-    entry = Entry { node, own: totals[own_end] - totals[left], within: totals[end] - totals[left] }
 
-    above = if node == 0 { -1 } else { shape.nodes[node].parent }
-    next = if left > 0 { max(above, lots[left - 1].node) } else { above }
+    // The stretch ends where it meets the lot on either side of that run.
+    before = if left > 0 { lots[left - 1].node } else { 0 }
+    after = if end < lots.size { lots[end].node } else { Int.max_value() }
+    top = if node == 0 { 0 } else { shape.fork_above(node, before, after) }
+    own = totals[own_end] - totals[left]
+    entry = Entry { node, top, own, within: totals[end] - totals[left] }
+
+    next = if node == 0 { -1 } else { max(top, before) }
+    proof stretch_meets_no_lot(shape, given, lots, entry, left, end, next)
     proof climb_goes_on(shape, given, lots, entries, entry, own_end, next, left)
     entries.push(entry)
     node = next
@@ -91,18 +98,11 @@ pub fn total_cost(shape: Shape, difference: [Entry]) -> i128? {
     invariant total == cost_of_entries(shape, difference[..at])
 
     proof entries_cost_grows(shape, difference, at)
-    total =
-      try total.checked_add(try entry.within.abs().checked_mul(shape.nodes[entry.node].length))
+    length = shape.nodes[entry.node].depth - shape.nodes[entry.top].depth
+    total = try total.checked_add(try entry.within.abs().checked_mul(length))
   }
 
   total
-}
-
-// Returns one term of a total cost that's known to fit.
-pub fn branch_cost(shape: Shape, entry: Entry) -> i128 {
-  proved require has_cost(shape, entry)
-
-  entry.within.abs() * shape.nodes[entry.node].length
 }
 
 // The claims are written in terms of these definitions, which are never compiled.
@@ -138,13 +138,22 @@ pub spec fn cost_of(shape: Shape, lots: [Lot]) -> Int {
   range_list(0, shape.nodes.size).sum(top => crossing_cost(shape, top, surplus(shape, lots, top)))
 }
 
+pub spec fn stretch_cost(shape: Shape, entry: Entry) -> Int {
+  claim result >= 0
+
+  if not (entry.node < shape.nodes.size and shape.is_under(entry.node, entry.top)) { return 0 }
+  length = shape.nodes[entry.node].depth - shape.nodes[entry.top].depth
+  length * max(entry.within, -entry.within)
+}
+
 pub spec fn cost_of_entries(shape: Shape, entries: [Entry]) -> Int {
-  entries.sum(entry => crossing_cost(shape, entry.node, entry.within))
+  entries.sum(entry => stretch_cost(shape, entry))
 }
 
 pub spec fn is_profile(shape: Shape, lots: [Lot], entries: [Entry]) -> Bool {
   are_on(shape, lots)
     and (every entry in entries { is_entry(shape, lots, entry) })
+    and (every at, entry in entries { is_stretch(shape, entry, node_at(shape, entries, at + 1)) })
     and every at in 0..=entries.size {
       is_step(shape, lots, node_at(shape, entries, at - 1), node_at(shape, entries, at))
     }
@@ -158,18 +167,32 @@ pub spec fn is_entry(shape: Shape, lots: [Lot], entry: Entry) -> Bool {
 
 // Whether an entry is on the tree, and its amounts can be negated.
 pub spec fn is_in_range(shape: Shape, entry: Entry) -> Bool {
-  0 <= entry.node < shape.nodes.size and -entry.own < 1 << 127 and -entry.within < 1 << 127
+  0 <= entry.node < shape.nodes.size
+    and shape.is_under(entry.node, entry.top)
+    and -entry.own < 1 << 127
+    and -entry.within < 1 << 127
 }
 
-pub spec fn has_cost(shape: Shape, entry: Entry) -> Bool {
-  is_in_range(shape, entry) and crossing_cost(shape, entry.node, entry.within) <= i128.max_value()
+// Whether a branch is on the way from a node up to `top`.
+pub spec fn is_on_stretch(shape: Shape, node: Int, top: Int, branch: Int) -> Bool {
+  top < branch and shape.is_under(node, branch)
 }
 
-// Whether `next` may follow `node` in a profile, since no lot and no parent is skipped.
+// Whether an entry's stretch has just those of the branches above it that come after `next`.
+pub spec fn is_stretch(shape: Shape, entry: Entry, next: Int) -> Bool {
+  entry.top <= max(next, 0)
+    and every branch in entry.top + 1..=next { not shape.is_under(entry.node, branch) }
+}
+
+// Whether `next` may follow `node` in a profile. It doesn't skip the root or a lot, and the nodes
+// that it does skip have no lots below them but those of `node`.
 pub spec fn is_step(shape: Shape, lots: [Lot], node: Int, next: Int) -> Bool {
   next < node
-    and (if 0 < node < shape.nodes.size { shape.nodes[node].parent <= next })
-    and every lot in lots { not next < lot.node < node }
+    and (if 0 < node < shape.nodes.size { next >= 0 })
+    and (every lot in lots { not next < lot.node < node })
+    and every skipped in next + 1..node, lot in lots {
+      if shape.is_under(lot.node, skipped) { shape.is_under(lot.node, node) }
+    }
 }
 
 // An entry's node. Before the first entry it's above every node, and after the last it's below.

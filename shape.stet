@@ -3,6 +3,8 @@
 
 must not panic
 
+part proofs/shape
+
 // The end of a subtree that the next node could still join.
 const still_open = Int.max_value()
 
@@ -36,9 +38,11 @@ pub type Shape { pub readonly nodes: List<Node> }
     (top <= at < @nodes[top].end) == (top == at or top <= @nodes[at].parent < @nodes[top].end)
   }
 
-  // Subtrees nest.
+  // Subtrees nest, and no node is nearer the root than one that it's under.
   claim every at in 0..@nodes.size, top in 0..=at {
-    if at < @nodes[top].end { @nodes[at].end <= @nodes[top].end }
+    if at < @nodes[top].end {
+      @nodes[at].end <= @nodes[top].end and @nodes[top].depth <= @nodes[at].depth
+    }
   }
 
   claim every at, node in @nodes {

@@ -178,39 +178,53 @@ proof fn gap_of_loads(shape: Shape, node: Int, a: Int, a_factor: Int, b: Int, b_
     == gap(crossing_cost(shape, node, a) * a_factor, crossing_cost(shape, node, b) * b_factor)
 }
 
-// Contributions add up as the entries that they name do.
-proof fn contributions_add_up(shape: Shape, entries: [Entry], found: [Contribution], whole: Int) {
-  require found.size == entries.size
-  require every at, entry in entries {
-    found[at].cost.parts_of(whole) == crossing_cost(shape, entry.node, entry.within)
+// Contributions add up as the crossings that they name do.
+proof fn contributions_add_up(
+  shape: Shape,
+  crossings: [Crossing],
+  found: [Contribution],
+  whole: Int,
+) {
+  require found.size == crossings.size
+  require every at, crossing in crossings {
+    found[at].cost.parts_of(whole) == crossing_cost(shape, crossing.node, crossing.within)
   }
 
-  claim found.sum(each => each.cost.parts_of(whole)) == cost_of_entries(shape, entries)
+  claim found.sum(each => each.cost.parts_of(whole)) == cost_of_crossings(shape, crossings)
 }
 
-// Contributions rank as the entries that they name do.
+// Contributions rank as the crossings that they name do.
 proof fn ranked_by_name(
   tree: Tree,
   first: Sample,
   second: Sample,
   scaling: Scaling,
   limit: Size?,
-  comparison: Comparison,
-  costly: [Entry],
+  lots: [Lot],
+  crossings: [Crossing],
+  costly: [Crossing],
   found: [Contribution],
 ) {
-  require is_difference(tree.categories, first, second, scaling, comparison.lots),
-    is_profile(tree.categories.shape, comparison.lots, comparison.entries),
-    is_top_of(tree.categories, comparison.entries, limit, costly)
+  require is_difference(tree.categories, first, second, scaling, lots),
+    are_crossings(tree.categories.shape, lots, crossings, -1),
+    is_top_of(tree.categories, crossings, limit, costly)
   require found.size == costly.size,
-    every at, entry in costly { found[at].category == tree.categories.names[entry.node] }
+    every at, crossing in costly { found[at].category == tree.categories.names[crossing.node] }
   claim tree.is_ranked(found, first, second, scaling)
   claim tree.has_the_costliest(found, first, second, scaling, limit)
 
-  profile_covers(tree.categories.shape, comparison.lots, comparison.entries)
-  prove every entry in comparison.entries {
-    tree.cost_over(tree.categories.names[entry.node], first, second, scaling)
-      == crossing_cost(tree.categories.shape, entry.node, entry.within)
+  prove every crossing in crossings {
+    tree.cost_over(tree.categories.names[crossing.node], first, second, scaling)
+      == crossing_cost(tree.categories.shape, crossing.node, crossing.within)
+  }
+
+  prove every node, name in tree.categories.names {
+    tree.cost_over(name, first, second, scaling) == 0
+      or any crossing in crossings { crossing.node == node }
+  }
+
+  prove every crossing in costly {
+    any each in found { each.category == tree.categories.names[crossing.node] }
   }
 }
 

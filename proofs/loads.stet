@@ -1,31 +1,34 @@
 part of loads
 
-// The first `count` loads are those of every branch that the profile has reached by then.
-proof fn loads_follow_profile(
+// The first `count` loads are those of the first `count` crossings' branches.
+proof fn loads_follow_crossings(
   shape: Shape,
   lots: [Lot],
-  entries: [Entry],
+  crossings: [Crossing],
   items: [Load],
   count: Int,
 ) {
-  require is_profile(shape, lots, entries), items.size == entries.size, 0 <= count <= items.size
-  require every at, entry in entries {
-    items[at].node == entry.node
-      and items[at].cost == crossing_cost(shape, entry.node, entry.within)
+  require are_crossings(shape, lots, crossings, -1),
+    items.size == crossings.size,
+    0 <= count <= items.size
+  require every at, each in crossings {
+    items[at].node == each.node and items[at].cost == crossing_cost(shape, each.node, each.within)
   }
 
   decreases count
   claim every at in 0..count { load_on(items[..at], items[at].node) == 0 }
   claim every node in 0..shape.nodes.size {
     load_on(items[..count], node)
-      == if node > node_at(shape, entries, count) {
+      == if any at in 0..count { crossings[at].node == node } {
         crossing_cost(shape, node, surplus(shape, lots, node))
       } else {
         0
       }
   }
 
-  if count > 0 { loads_follow_profile(shape, lots, entries, items, count - 1) }
+  if count > 0 {
+    loads_follow_crossings(shape, lots, crossings, items, count - 1)
+  }
 }
 
 spec fn overlap(spread: Spread, factor: Int, items: [Load], other_factor: Int) -> Int {

@@ -22,6 +22,9 @@ spec fn is_climbing(
     and splits_at(lots, node + 1, left)
     and is_step(shape, given, node_at(shape, entries, entries.size - 1), node)
     and (every entry in entries { is_entry(shape, given, entry) })
+    and (every at, entry in entries {
+      is_stretch(shape, entry, if at + 1 < entries.size { entries[at + 1].node } else { node })
+    })
     and every at in 0..entries.size {
       is_step(shape, given, node_at(shape, entries, at - 1), entries[at].node)
     }
@@ -40,12 +43,40 @@ proof fn climb_goes_on(
   require are_on(shape, given), is_permutation(lots, given), are_in_order(lots)
   require is_climbing(shape, given, lots, entries, entry.node, own_end)
   require is_entry(shape, given, entry), splits_at(lots, entry.node, left)
+  require next >= -1, splits_at(lots, next + 1, left)
+  require is_stretch(shape, entry, next), is_step(shape, given, entry.node, next)
+  claim is_climbing(shape, given, lots, entries + [entry], next, left)
+}
 
-  spec above = if entry.node == 0 { -1 } else { shape.nodes[entry.node].parent }
+// A subtree that lies between the lots on either side of a run has no lots but those of the run.
+proof fn stretch_meets_no_lot(
+  shape: Shape,
+  given: [Lot],
+  lots: [Lot],
+  entry: Entry,
+  left: Int,
+  end: Int,
+  next: Int,
+) {
+  spec node = entry.node
 
-  require next == if left > 0 { max(above, lots[left - 1].node) } else { above }
+  require are_on(shape, given), is_permutation(lots, given), are_in_order(lots)
+  require 0 <= node < shape.nodes.size, shape.is_under(node, entry.top)
+  require splits_at(lots, node, left), splits_at(lots, shape.nodes[node].end, end)
 
-  claim next < entry.node and is_climbing(shape, given, lots, entries + [entry], next, left)
+  spec before = if left > 0 { lots[left - 1].node } else { 0 }
+  spec after = if end < lots.size { lots[end].node } else { (1 << 63) - 1 }
+
+  require node == 0
+    or (entry.top < node and shape.climb_lies_between(node, entry.top, before, after))
+  require next == if node == 0 { -1 } else { max(entry.top, before) }
+
+  claim splits_at(lots, next + 1, left)
+  claim is_stretch(shape, entry, next) and is_step(shape, given, node, next)
+
+  prove every lot in lots {
+    lot.node <= before or shape.is_under(lot.node, node) or lot.node >= after
+  }
 }
 
 // A node's own lots are the run from `from` to `own_end`, and those of its subtree go on to `end`.
@@ -90,17 +121,56 @@ proof fn entries_cost_grows(shape: Shape, entries: [Entry], at: Int) {
   require 0 <= at < entries.size
   claim 0 <= cost_of_entries(shape, entries[..at])
   claim cost_of_entries(shape, entries[..at + 1])
-    == cost_of_entries(shape, entries[..at])
-      + crossing_cost(shape, entries[at].node, entries[at].within)
+    == cost_of_entries(shape, entries[..at]) + stretch_cost(shape, entries[at])
   claim cost_of_entries(shape, entries[..at + 1]) <= cost_of_entries(shape, entries)
 }
 
-// A node that a profile skips has nothing at it or below it.
-pub proof fn skipped_is_empty(shape: Shape, lots: [Lot], node: Int, next: Int, skipped: Int) {
-  require are_on(shape, lots),
-    is_step(shape, lots, node, next),
-    -1 <= next < skipped < node <= shape.nodes.size
-  claim surplus(shape, lots, skipped) == 0 and held(lots, skipped) == 0
+// From an entry down to the next, the branches of its stretch have its surplus, and the others
+// none.
+pub proof fn stretch_has_the_surplus(shape: Shape, lots: [Lot], entries: [Entry], at: Int) {
+  require is_profile(shape, lots, entries), 0 <= at < entries.size
+
+  spec entry = entries[at]
+  spec next = node_at(shape, entries, at + 1)
+
+  claim -1 <= next < entry.node and is_in_range(shape, entry)
+  claim every branch in 1..shape.nodes.size {
+    if is_on_stretch(shape, entry.node, entry.top, branch) {
+      next < branch and surplus(shape, lots, branch) == entry.within
+    } else {
+      not next < branch <= entry.node or surplus(shape, lots, branch) == 0
+    }
+  }
+
+  prove is_step(shape, lots, entry.node, next) and is_stretch(shape, entry, next)
+  prove every branch in next + 1..entry.node {
+    surplus(shape, lots, branch)
+      == if shape.is_under(entry.node, branch) { entry.within } else { 0 }
+  } by {
+    skipped_surplus(shape, lots, entry.node, next, branch)
+  }
+}
+
+proof fn skipped_surplus(shape: Shape, lots: [Lot], node: Int, next: Int, skipped: Int) {
+  require are_on(shape, lots), is_step(shape, lots, node, next)
+  require -1 <= next < skipped < node <= shape.nodes.size
+  claim surplus(shape, lots, skipped)
+    == if shape.is_under(node, skipped) { surplus(shape, lots, node) } else { 0 }
+
+  prove every lot in lots {
+    shape.is_under(lot.node, skipped)
+      == (shape.is_under(node, skipped) and shape.is_under(lot.node, node))
+  }
+}
+
+// Nothing is below the nodes that come after the first entry.
+pub proof fn nothing_comes_first(shape: Shape, lots: [Lot], entries: [Entry]) {
+  require is_profile(shape, lots, entries)
+  claim every node in node_at(shape, entries, 0) + 1..shape.nodes.size {
+    surplus(shape, lots, node) == 0
+  }
+
+  prove is_step(shape, lots, node_at(shape, entries, -1), node_at(shape, entries, 0))
 }
 
 // So a sum over a profile's entries is the same as one over the whole tree.
@@ -108,63 +178,54 @@ pub proof fn profile_has_whole_cost(shape: Shape, lots: [Lot], entries: [Entry])
   require is_profile(shape, lots, entries)
   claim cost_of_entries(shape, entries) == cost_of(shape, lots)
 
-  cost_from(shape, lots, entries, entries.size, 0)
+  cost_from(shape, lots, entries, entries.size)
 }
 
-// The first `count` entries have the cost of the branches from `low` up.
-proof fn cost_from(shape: Shape, lots: [Lot], entries: [Entry], count: Int, low: Int) {
-  require is_profile(shape, lots, entries), 0 <= count <= entries.size
-  require node_at(shape, entries, count) < low <= node_at(shape, entries, count - 1)
-  decreases shape.nodes.size - low
-  claim cost_of_entries(shape, entries[..count]) == range_list(low, shape.nodes.size)
-    .sum(top => crossing_cost(shape, top, surplus(shape, lots, top)))
-
-  if low < node_at(shape, entries, count - 1) {
-    skipped_is_empty(
-      shape,
-      lots,
-      node_at(shape, entries, count - 1),
-      node_at(shape, entries, count),
-      low,
-    )
-    cost_from(shape, lots, entries, count, low + 1)
-  } else if count > 0 {
-    cost_from(shape, lots, entries, count - 1, low + 1)
-  }
+spec fn cost_if_after(shape: Shape, lots: [Lot], low: Int, branch: Int) -> Int {
+  if branch > low { crossing_cost(shape, branch, surplus(shape, lots, branch)) } else { 0 }
 }
 
-// A profile has just one entry for each node that has a surplus.
-pub proof fn profile_covers(shape: Shape, lots: [Lot], entries: [Entry]) {
-  require is_profile(shape, lots, entries)
-  claim entries.all_distinct(entry => entry.node)
-  claim every node in 0..shape.nodes.size {
-    surplus(shape, lots, node) == 0 or any entry in entries { entry.node == node }
-  }
-
-  covers_from(shape, lots, entries, entries.size)
+spec fn cost_after(shape: Shape, lots: [Lot], low: Int) -> Int {
+  range_list(0, shape.nodes.size).sum(branch => cost_if_after(shape, lots, low, branch))
 }
 
-proof fn covers_from(shape: Shape, lots: [Lot], entries: [Entry], count: Int) {
+// The first `count` entries have the cost of the branches after the next one.
+proof fn cost_from(shape: Shape, lots: [Lot], entries: [Entry], count: Int) {
   require is_profile(shape, lots, entries), 0 <= count <= entries.size
   decreases count
-  claim every later in 0..=count, earlier in 0..later {
-    node_at(shape, entries, later) < entries[earlier].node
-  }
+  claim cost_of_entries(shape, entries[..count])
+    == cost_after(shape, lots, node_at(shape, entries, count))
 
-  claim every node in node_at(shape, entries, count) + 1..shape.nodes.size {
-    surplus(shape, lots, node) == 0 or any entry in entries { entry.node == node }
+  if count == 0 {
+    nothing_comes_first(shape, lots, entries)
+  } else {
+    cost_from(shape, lots, entries, count - 1)
+    stretch_adds_its_cost(shape, lots, entries, count - 1)
   }
+}
 
-  if count > 0 { covers_from(shape, lots, entries, count - 1) }
+proof fn stretch_adds_its_cost(shape: Shape, lots: [Lot], entries: [Entry], at: Int) {
+  require is_profile(shape, lots, entries), 0 <= at < entries.size
+
+  spec entry = entries[at]
+  spec next = node_at(shape, entries, at + 1)
+
+  claim cost_after(shape, lots, next)
+    == cost_after(shape, lots, entry.node) + stretch_cost(shape, entry)
+
+  stretch_has_the_surplus(shape, lots, entries, at)
+  depth_is_climb(shape, entry.node)
+  depth_is_climb(shape, entry.top)
+  sum_scaled(
+    range_list(0, shape.nodes.size),
+    max(entry.within, -entry.within),
+    branch => climb_on(shape, entry.node, branch) - climb_on(shape, entry.top, branch),
+    branch => cost_if_after(shape, lots, next, branch)
+      - cost_if_after(shape, lots, entry.node, branch),
+  )
 }
 
 proof fn start_is_within_bulk(lots: [Lot], count: Int) {
   require 0 <= count <= lots.size
   claim -bulk(lots) <= lots[..count].sum(lot => lot.amount) <= bulk(lots)
-}
-
-pub proof fn no_entry_costs_more_than_all(shape: Shape, entries: [Entry]) {
-  claim every entry in entries {
-    crossing_cost(shape, entry.node, entry.within) <= cost_of_entries(shape, entries)
-  }
 }

@@ -175,25 +175,3 @@ pub proof fn length_by_depths(shape: Shape, from: Int, to: Int, top: Int) {
         - 2 * climb_on(shape, top, branch)
   }
 }
-
-spec fn climb_on(shape: Shape, node: Int, branch: Int) -> Int {
-  if shape.is_under(node, branch) { shape.length(branch) } else { 0 }
-}
-
-proof fn depth_is_climb(shape: Shape, node: Int) {
-  require 0 <= node < shape.nodes.size
-  decreases node
-  claim shape.nodes[node].depth
-    == range_list(0, shape.nodes.size).sum(branch => climb_on(shape, node, branch))
-
-  if node > 0 {
-    parent = shape.nodes[node].parent
-    depth_is_climb(shape, parent)
-    sum_differs_at(
-      range_list(0, shape.nodes.size),
-      node,
-      branch => climb_on(shape, node, branch),
-      branch => climb_on(shape, parent, branch),
-    )
-  }
-}

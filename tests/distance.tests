@@ -88,6 +88,14 @@ test "it sums the surplus over each branch, either way round" (
   expect model.tree().distance(second, first) == expected
 }
 
+test "routes may be longer than an Int, if little or nothing takes them" {
+  chain =
+    Tree("0", List.filled_by(9, n => Branch { category: "{n + 1}", parent: "{n}", length: most }))
+  expect chain.distance([("9", most)], [("9", most - 1), ("0", 1)]) == Fraction(9 * i128(most))
+  expect chain.distance([("9", most)], [("8", most)]) == Fraction(i128(most) * most)
+  expect chain.distance([("9", most)], [("0", most)]) fails :distance_too_large
+}
+
 test "it's the cost of the best pairing of units" (model: Model, picks: [(u8, u8); 4]) {
   first = model.sample(picks.map(((from, _)) => (from, Amount(1))))
   second = model.sample(picks.map(((_, to)) => (to, Amount(1))))
