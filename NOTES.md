@@ -17,6 +17,7 @@
 9. The contributions are the costliest branches, in order, each listed once.
 10. A refusal names a fault that the input really has.
 11. Every call ends, and no branches or samples make one panic.
+12. Small samples are cheap however deep the tree is. Only the contributions take longer for a longer route.
 
 ## Other rules
 - Contributions that cost the same are ordered by the bytes of their names.

@@ -68,13 +68,17 @@ That's demo/main.stet.
 - **Nothing is rounded to make it fit.** A sample's total has to be under 2^63, and the distance under 2^127. With `:proportions`, that's the distance times both totals, which leaves room for totals and routes of a trillion each.
 
 ## Speed
-A comparison visits only the categories that its samples use and those above them, so small samples are cheap in a tree of any size or depth. `distances` takes time and memory in proportion to the number of pairs. bench/main.stet measured these on one core:
+Small samples are cheap in a tree of any size or depth, since `distance` and `plan` visit only the categories that the samples use and the forks between them. `contributions` also visits each branch that a surplus crosses, even with a limit.
+
+`distances` takes time in proportion to the number of pairs times the size of a sample. It keeps a fraction for each pair, and while it runs, 8 bytes for each category. It's no faster than a call for each pair if the amounts are hundreds of branches deep, or if it would cost 2^63 or more to move a sample to the root.
+
+bench/main.stet measured these on one core:
 
 | Job | Time |
 |-|-|
 | Building a tree of 1,000,000 categories | 0.5 s |
 | Two samples of 1,000,000 amounts in it | 0.6 s for the distance, 1 s for the plan, 1 s for the contributions |
-| Every pair of 2,000 samples of 50 amounts, in 100,000 categories | 2 s |
+| Every pair of 2,000 samples of 50 amounts, in 100,000 categories | 2 s in a bushy tree, 45 s in a single chain |
 
 ## What's proved
 These hold for every list of branches and all samples, scaled or not.
@@ -114,6 +118,6 @@ The proofs rely on the claims of Stet's own libraries, and say nothing of time o
 - Which error is given when the input has several faults, and the wording of the messages.
 - How a `Fraction` is printed, and `to_float`.
 - That a plan has at most one transfer for each pair of categories, and how many it has in all.
-- That large trees are handled in reasonable time. test/large.stet runs the four comparing calls on a million categories, and bench/main.stet times them.
+- That large trees are handled in reasonable time. test/large.stet runs the four comparing calls on a million categories, test/deep.stet limits their time and memory for small samples in deep trees, and bench/main.stet times them.
 
 The tests also compare generated cases with a slow model that works from the names alone, and small ones with a search of every pairing. test/importer.sh adds the package to a new project, and proves a program that uses it.

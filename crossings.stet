@@ -54,6 +54,20 @@ fn add_stretch(edit crossings: List<Crossing>, shape: Shape, entry: Entry) {
   }
 }
 
+// Whether `crossings_of` would list more than so many branches. This doesn't visit them.
+pub fn crosses_more_than(shape: Shape, entries: [Entry], most: Int) -> Bool {
+  proved require most >= 0 and every entry in entries { is_in_range(shape, entry) }
+
+  var count: i128 = 0
+  for entry in entries {
+    if entry.within != 0 {
+      count += shape.nodes[entry.node].level - shape.nodes[entry.top].level
+    }
+  }
+
+  count > most
+}
+
 // Returns one term of a total cost that's known to fit.
 pub fn branch_cost(shape: Shape, crossing: Crossing) -> i128 {
   proved require has_cost(shape, crossing)

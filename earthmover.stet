@@ -24,8 +24,8 @@ import ./profile {
 import ./ranking { costliest, is_top_of }
 import ./samples {
   Stock, amount_under, blames, can_compare, cost_between, denominator_of, divisor, gap_at,
-  gap_under, is_comparable, is_difference, is_stock, is_valid, never_negative, only_known_differ,
-  read_samples, same_sums, total_of, whole_of,
+  gap_under, is_comparable, is_difference, is_stock, is_valid, mean_size, never_negative,
+  only_known_differ, read_samples, same_sums, total_of, whole_of,
 }
 import ./shape { Shape }
 
@@ -170,7 +170,8 @@ pub fn Tree.plan(self, first: Sample, second: Sample, scaling: Scaling = :unscal
   plan
 }
 
-// Returns the distance between every two samples. It's much faster than a call for each pair.
+// Returns the distance between every two samples. It's usually much faster than a call for each
+// pair.
 pub fn Tree.distances(self, all: [Sample], scaling: Scaling = :unscaled) -> Distances
     fails CompareError {
   claim succeeds == every first in all, second in all { @accepts(first, second, scaling) }
@@ -182,7 +183,8 @@ pub fn Tree.distances(self, all: [Sample], scaling: Scaling = :unscaled) -> Dist
   }
 
   stocks = read_samples(@categories, all, scaling)
-  loaded = stocks.map(stock => loads_of(@categories.shape, stock.lots))
+  usual_size = mean_size(all)
+  loaded = stocks.map(stock => loads_of(@categories.shape, stock.lots, usual_size))
   prove @are_loaded(all, stocks, loaded, scaling)
   var rows = List<List<Fraction>>(), spread = Spread(@categories.shape)
   for a in 0..all.size {
@@ -242,7 +244,7 @@ fn Tree.distances_before(
       prove denominator == denominator_of(all[a], all[b], scaling) and denominator > 0
       Fraction(cost, denominator)
     } else {
-      // One of them is too heavy for the quick way, though their distance may well fit.
+      // One of them is too deep or too heavy for the quick way.
       @distance(all[a], all[b], scaling)
     }
 

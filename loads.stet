@@ -3,11 +3,13 @@
 // A sample's load on a branch is the cost of carrying all that it has below there over it. The
 // branch costs the gap between two samples' loads, and |a - b| is a + b - 2 min(a, b). So each
 // sample is added up the tree once, and a pair only has to look at the branches that both use.
+// That's only quick if those are few, so a small sample that's deep in the tree is given no loads.
 
 must not panic
 
 import ./crossings {
-  Crossing, are_crossings, branch_cost, crossings_of, no_crossing_costs_more_than_all,
+  Crossing, are_crossings, branch_cost, crosses_more_than, crossings_of,
+  no_crossing_costs_more_than_all,
 }
 import ./profile {
   Lot, are_on, can_be_added, crossing_cost, profile_has_whole_cost, profile_of, surplus, total_cost,
@@ -16,13 +18,17 @@ import ./shape { Shape }
 
 part proofs/loads
 
+// About how many loads can be looked up in the time that it takes to compare one amount afresh.
+const loads_per_amount = 64
+
 data Load { node: Int, cost: Int }
 
 // A sample's loads on the branches that it uses, and their sum.
 pub type Loads { items: List<Load>, total: Int }
 
-// Returns none unless their sum fits in an Int, which is what keeps a pair from overflowing.
-pub fn loads_of(shape: Shape, lots: [Lot]) -> Loads? {
+// Returns none if it's quicker to compare the sample afresh with others of the `usual_size`, or if
+// the loads' sum doesn't fit in an Int, since a pair could then overflow.
+pub fn loads_of(shape: Shape, lots: [Lot], usual_size: Size) -> Loads? {
   proved require are_on(shape, lots) and can_be_added(lots)
   claim if result is some(loads) {
     loads.fits(shape.nodes.size) and every node in 0..shape.nodes.size {
@@ -31,6 +37,7 @@ pub fn loads_of(shape: Shape, lots: [Lot]) -> Loads? {
   }
 
   entries = profile_of(shape, lots)
+  if crosses_more_than(shape, entries, loads_per_amount * (lots.size + usual_size)) { return none }
   total = try Int.of(try total_cost(shape, entries))
   proof profile_has_whole_cost(shape, lots, entries)
   crossings = crossings_of(shape, entries, proof_only(lots))

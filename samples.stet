@@ -106,6 +106,12 @@ pub fn divisor(total: Int, scaling: Scaling) -> Int {
   }
 }
 
+// Returns how many items a sample has on average.
+pub fn mean_size(samples: [Sample]) -> Size {
+  total = samples.sum(sample => i128(sample.size))
+  Size(total / max(samples.size, 1))
+}
+
 // The first sample less the second. Its amounts are whole numbers, to be divided by `denominator`.
 pub data Difference { lots: List<Lot>, denominator: i128 }
 

@@ -7,8 +7,9 @@ fn main() {
   time_pair("bushy", 1_000_000, node => (node - 1) / 10)
   time_pair("chain", 1_000_000, node => node - 1)
   time_pair("star", 1_000_000, _ => 0)
-  time_many(categories: 100_000, count: 2_000, items: 50)
-  time_many(categories: 10_000, count: 200, items: 20_000)
+  time_many("bushy", 100_000, count: 2_000, items: 50, parent_of: node => (node - 1) / 10)
+  time_many("chain", 100_000, count: 2_000, items: 50, parent_of: node => node - 1)
+  time_many("bushy", 10_000, count: 200, items: 20_000, parent_of: node => (node - 1) / 10)
 }
 
 fn time_pair(title: Str, categories: Size, parent_of: fn(Int) -> Int) {
@@ -36,12 +37,12 @@ fn time_pair(title: Str, categories: Size, parent_of: fn(Int) -> Int) {
   }
 }
 
-fn time_many(categories: Size, count: Size, items: Size) {
+fn time_many(title: Str, categories: Size, count: Size, items: Size, parent_of: fn(Int) -> Int) {
   Console.print(
-    "{count.with_commas()} samples of {items.with_commas()} amounts, over {categories.with_commas()} categories"
+    "{count.with_commas()} samples of {items.with_commas()} amounts, over a {title} tree of {categories.with_commas()}"
   )
   var rng = random.new(1)
-  tree = Tree("0", random_branches(edit rng, categories, node => (node - 1) / 10))
+  tree = Tree("0", random_branches(edit rng, categories, parent_of))
   all = List.filled_by(count, _ => random_sample(edit rng, categories, items))
 
   var start = Clock.monotonic()

@@ -61,6 +61,18 @@ test "light and heavy samples can be mixed" {
   }
 }
 
+test "deep and shallow samples can be mixed" {
+  chain = Tree("0", List.filled_by(1_000, n => Branch { category: "{n + 1}", parent: "{n}" }))
+  places = [3, 1_000, 0, 999, 20, 500]
+  all: List<Sample> = places.map(place => [("{place}", 2)])
+  found = chain.distances(all)
+  for a, first in places {
+    for b, second in places {
+      expect found.between(a, b) == Fraction(2 * (first - second).abs())
+    }
+  }
+}
+
 test "each distance is that of its pair, and no detour is shorter" (
   model: Model,
   picks: [List<(u8, Amount)>; 4],
