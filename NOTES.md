@@ -24,6 +24,7 @@
 - A branch of length 0 is never a contribution, but the plan still has the transfers that cross it.
 - A category that isn't in the tree is refused even if its amount is 0, and a negative amount is refused even if a repeat would make up for it.
 - Of several faults, the first in the input is reported. But a repeated category or a negative length comes before an unknown parent, and that before a cycle. A sample's items come before its total, and every sample before a distance that's too large.
+- The cycle that's reported is the one above the first branch that doesn't lead to the root, and any of its categories may be named.
 - `:proportions` scales samples whose totals are equal too.
 - A plan has at most one transfer for each pair of categories, and fewer transfers than there are categories in the two samples, if those have any. Where several plans are cheapest, which one is given may depend on the order of the branches.
 - One bad sample, or one pair whose distance is too large, refuses the whole call of `distances`.

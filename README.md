@@ -65,7 +65,7 @@ That's demo/main.stet.
 - **Totals have to be equal,** unless you pass `:proportions` after the samples. Each amount then counts as a share of its sample's total, and a plan moves shares. A sample that totals 0 has no shares, and is refused.
 - **An answer is a `Fraction`,** in lowest terms, which prints as `21` or `6/5`. It has `numerator`, `denominator`, `to_int()`, `to_float()`, `==` and `compare(other)`.
 - **Bad input fails** with a `TreeError` or a `CompareError`, which names the category or sample at fault.
-- **Nothing is rounded to make it fit.** A sample's total has to be under 2^63, and the distance under 2^127. With `:proportions`, that's the distance times both totals, which leaves room for totals and routes of a trillion each.
+- **Nothing is rounded to make it fit.** A sample's total has to be under 2^63, and the distance under 2^127. With `:proportions`, that's the distance times both totals, which leaves room for totals and routes of a trillion each. Far larger totals can be refused even though their distance is small.
 
 ## Speed
 Small samples are cheap in a tree of any size or depth, since `distance` and `plan` visit only the categories that the samples use and the forks between them. `contributions` also visits each branch that a surplus crosses, even with a limit.
@@ -102,14 +102,14 @@ These hold for every list of branches and all samples, scaled or not.
 - With no limit, every branch that adds anything is there, and the costs add up to the distance. With a limit, you get just the first that many of those.
 
 **Refusals**
-- Unequal totals are refused unless scaling was requested. Samples are otherwise refused just for an unknown category, a negative amount, a total of 0 under `:proportions`, or a total or distance that's too large.
+- Unequal totals are refused unless scaling was requested. Samples are otherwise refused just for an unknown category, a negative amount, a total of 0 under `:proportions`, or passing the limits of 2^63 and 2^127 above.
 - An error names a fault that the input really has, with the right category or sample.
 
 **Fractions**
 - A `Fraction` is in lowest terms, so `==` compares values. `compare` and `to_int` are exact.
 
 **Panics and loops**
-- Every call ends, and none panics, unless memory runs out or you break one of two requirements, which are checked at run time. `between` needs positions that are in range, and `Fraction(n, d)` needs `n >= 0` and `d > 0`.
+- Every call ends, and none panics, unless memory runs out or you break one of three requirements, which are checked at run time. `between` needs positions that are in range, a `limit` has to be from 0 to 2^56, and `Fraction(n, d)` needs `n >= 0` and `d > 0`.
 - A program that says `must not panic` or `must terminate` can use the package.
 
 The proofs rely on the claims of Stet's own libraries, and say nothing of time or memory. The claims are at the top of the functions in earthmover.stet and fraction.stet, and proved.stet restates their terms over the branches that you give.

@@ -27,6 +27,12 @@ test "a cycle is reported by a category that's in it" {
   expect Categories("shop", branches) fails :cycle("loop")
 }
 
+test "of two cycles, the one above the first branch that's cut off is reported" {
+  expect Categories("shop", [under("leaf", "b"), under("a", "a"), under("b", "b")]) fails :cycle(
+    "b"
+  )
+}
+
 test "a bad branch is reported before an unknown parent, and that before a cycle" {
   branches = [under("a", "a"), under("b", "shpo"), under("c", "shop", -1), under("c", "shop")]
   expect Categories("shop", branches) fails :negative_length("c")
