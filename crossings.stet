@@ -4,8 +4,7 @@ must not panic
 
 import ./profile {
   Entry, Lot, cost_of, cost_of_entries, crossing_cost, is_in_range, is_on_stretch, is_profile,
-  node_at, nothing_comes_first, profile_has_whole_cost, stretch_cost, stretch_has_the_surplus,
-  surplus,
+  node_at, profile_has_whole_cost, stretch_cost, stretch_has_the_surplus, surplus,
 }
 import ./shape { Shape }
 
@@ -20,7 +19,6 @@ pub fn crossings_of(shape: Shape, entries: [Entry], lots: ProofOnly<List<Lot>>) 
   claim are_crossings(shape, lots, result, -1)
   claim cost_of_crossings(shape, result) == cost_of(shape, lots)
 
-  proof nothing_comes_first(shape, lots, entries)
   var crossings = List<Crossing>()
   for at, entry in entries {
     invariant are_crossings(shape, lots, crossings, node_at(shape, entries, at))

@@ -102,6 +102,8 @@ pub fn Shape.fork_above(self, node: Int, before: Int, after: Int) -> Int {
   var top = @nodes[node].parent
   for climbed in 0..node {
     invariant top <= max(node - 1 - climbed, 0) and @is_under(node, top)
+
+    // Subtrees nest, so a leap to one that lies between can't pass the fork.
     invariant @climb_lies_between(node, top, before, after)
 
     if not @lies_between(top, before, after) { break }

@@ -30,6 +30,7 @@ spec fn is_climbing(
     }
 }
 
+// A right entry and a right step keep the climb going.
 proof fn climb_goes_on(
   shape: Shape,
   given: [Lot],
@@ -143,34 +144,14 @@ pub proof fn stretch_has_the_surplus(shape: Shape, lots: [Lot], entries: [Entry]
   }
 
   prove is_step(shape, lots, entry.node, next) and is_stretch(shape, entry, next)
-  prove every branch in next + 1..entry.node {
-    surplus(shape, lots, branch)
-      == if shape.is_under(entry.node, branch) { entry.within } else { 0 }
-  } by {
-    skipped_surplus(shape, lots, entry.node, next, branch)
-  }
-}
-
-proof fn skipped_surplus(shape: Shape, lots: [Lot], node: Int, next: Int, skipped: Int) {
-  require are_on(shape, lots), is_step(shape, lots, node, next)
-  require -1 <= next < skipped < node <= shape.nodes.size
-  claim surplus(shape, lots, skipped)
-    == if shape.is_under(node, skipped) { surplus(shape, lots, node) } else { 0 }
-
-  prove every lot in lots {
-    shape.is_under(lot.node, skipped)
-      == (shape.is_under(node, skipped) and shape.is_under(lot.node, node))
-  }
 }
 
 // Nothing is below the nodes that come after the first entry.
-pub proof fn nothing_comes_first(shape: Shape, lots: [Lot], entries: [Entry]) {
+proof fn nothing_comes_first(shape: Shape, lots: [Lot], entries: [Entry]) {
   require is_profile(shape, lots, entries)
   claim every node in node_at(shape, entries, 0) + 1..shape.nodes.size {
     surplus(shape, lots, node) == 0
   }
-
-  prove is_step(shape, lots, node_at(shape, entries, -1), node_at(shape, entries, 0))
 }
 
 // So a sum over a profile's entries is the same as one over the whole tree.
