@@ -1,9 +1,7 @@
 # Notes
 
 ## Open questions about the spec
-- **Can amounts and lengths be fractional?** The spec wants exact plans and costs, which floats can't give. So they're whole numbers, in a unit that the user picks, and answers are exact fractions.
-- **What are the proportions of a sample whose total is 0?** It has none, so scaling refuses it. Unscaled, two such samples are at distance 0.
-- **Should a small distance between huge totals be refused?** With `:proportions`, the limit of 2^127 is on the distance times both totals, before the fraction is reduced. So two samples of 10^18 that are 1,000 apart are refused, and the user has to pick coarser units. The alternative is arithmetic with no limit, which is slower, and changes the type of a `Fraction`'s fields.
+None.
 
 ## Rules that must always hold
 1. The distance is the earth mover's distance: the sum, over the branches, of length times the surplus that must cross. No plan is cheaper.
@@ -17,7 +15,13 @@
 9. The contributions are the costliest branches, in order, each listed once.
 10. A refusal names a fault that the input really has.
 11. Every call ends, and no branches or samples make one panic.
-12. Small samples are cheap however deep the tree is. Only the contributions take longer for a longer route.
+12. Small samples are cheap however large or deep the tree is, in a collection too. Only the contributions take longer for a longer route.
+13. A search of a collection gives exactly what comparing with each present member in turn, sorting and cutting would, whatever changes came before.
+14. A refused change leaves the collection as it was.
+15. A distance that's too large refuses every search that covers its pair, whatever the limit or greatest distance. It never refuses a change.
+16. A change's usual cost depends on that member's size, and not on the number of members.
+17. Finding every member's nearest needs memory for the members and the results, and not for every pair.
+18. Among 100,000 members of 30 amounts, in a bushy tree of 100,000 categories, finding the ten nearest is at least five times as fast as comparing with each in turn.
 
 ## Other rules
 - Contributions that cost the same are ordered by the bytes of their names.
@@ -29,3 +33,6 @@
 - A plan has at most one transfer for each pair of categories, and fewer transfers than there are categories in the two samples, if those have any. Where several plans are cheapest, which one is given may depend on the order of the branches.
 - One bad sample, or one pair whose distance is too large, refuses the whole call of `distances`.
 - `Distances.between` panics on a position that's out of range, as a list does.
+- In a collection, a name that isn't a member is reported before any fault in the amounts that are added to it.
+- If a search covers several pairs whose distances are too large, the error names the first of them in byte order of the names.
+- Without scaling, a member may total 0, and then reads back as an empty sample.
