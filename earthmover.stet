@@ -66,7 +66,8 @@ pub fn Distances.between(self, a: Int, b: Int) -> Fraction {
   if a == b { Fraction(0) } else { @rows[max(a, b)][min(a, b)] }
 }
 
-pub type Tree { internal readonly categories: Categories }
+// Copies of a tree share its categories, so a copy is cheap however large the tree is.
+pub type Tree { internal readonly categories: Frozen<Categories> }
 
 // Builds a tree from the name of its root, and one branch for each other category, in any order.
 pub fn Tree.new(root: Str, branches: [Branch]) -> Tree fails TreeError {
@@ -74,7 +75,7 @@ pub fn Tree.new(root: Str, branches: [Branch]) -> Tree fails TreeError {
   claim if succeeds { result.categories.is_made_of(root, branches) }
   claim if fails error { is_fault_of(error, root, branches) }
 
-  Tree { categories: Categories(root, branches) }
+  Tree { categories: Frozen.of(Categories(root, branches)) }
 }
 
 pub fn Tree.has(self, category: Str) -> Bool { @categories.nodes.has(category) }
