@@ -6,6 +6,7 @@ must not panic
 must terminate
 
 import ./categories { Categories, is_fault_of, is_tree }
+import ./collection
 import ./crossings {
   Crossing, are_crossings, branch_cost, cost_of_crossings, crossings_of,
   no_crossing_costs_more_than_all,
@@ -37,6 +38,9 @@ pub type Sample = samples.Sample
 pub type Scaling = samples.Scaling
 pub type CompareError = samples.CompareError
 pub type Fraction = fraction.Fraction
+pub type Collection = collection.Collection
+pub type CollectionError = collection.CollectionError
+pub type Owner = collection.Owner
 
 // Which way a surplus crosses a branch. `up` is out of its category, toward the root.
 pub type Direction = up | down

@@ -73,7 +73,7 @@ pub fn read_samples(categories: Categories, samples: [Sample], scaling: Scaling)
   stocks
 }
 
-fn read_sample(categories: Categories, sample: [(Text, Int)], position: Int) -> Stock
+pub fn read_sample(categories: Categories, sample: [(Text, Int)], position: Int) -> Stock
     fails CompareError {
   claim succeeds == is_valid(categories, sample)
   claim if succeeds { is_stock(categories, sample, result) }

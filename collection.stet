@@ -1,0 +1,98 @@
+// Named samples over one tree, which can be searched for those that are nearest to another.
+
+must not panic
+
+import ./earthmover { Tree }
+import ./prepared { Prepared }
+import ./samples { Sample, Scaling }
+
+// Whose sample an error is about.
+pub type Owner = member(name: Text) | searched_sample
+
+Owner is Shown {
+  fn text(self) -> Text {
+    match self {
+      :member(name) => "member \"{name}\""
+      :searched_sample => "the searched sample"
+    }
+  }
+}
+
+// Why a collection refuses a call. A member's total is the one that it would have after the change.
+pub type CollectionError =
+  | not_a_member(name: Text)
+  | unknown_category(owner: Owner, category: Text)
+  | negative_amount(owner: Owner, category: Text)
+  | total_too_large(owner: Owner)
+  | unequal_totals(owner: Owner, total: Int, others_total: Int)
+  | empty_sample(owner: Owner)
+
+CollectionError is Shown {
+  fn text(self) -> Text {
+    match self {
+      :not_a_member(name) => "\"{name}\" isn't a member"
+      :unknown_category(owner, category) => "{owner} has \"{category}\", which isn't in the tree"
+      :negative_amount(owner, category) => "{owner} has a negative amount of \"{category}\""
+      :total_too_large(owner) => "the total of {owner} is 2^63 or more"
+      :unequal_totals(owner, total, others_total) =>
+        "{owner} totals {total} but the others total {others_total}, and scaling wasn't requested"
+      :empty_sample(owner) => "{owner} totals 0, so it has no proportions"
+    }
+  }
+}
+
+// `total` is that of the last sample to be put. Without scaling, it's every member's.
+pub type Collection { tree: Tree, scaling: Scaling, members: Map<Text, Prepared>, total: Int }
+
+// Returns an empty collection. It shares the tree, and doesn't copy it.
+pub fn Collection.new(tree: Tree, scaling: Scaling = :unscaled) -> Collection {
+  Collection { tree, scaling, members: Map(), total: 0 }
+}
+
+// Returns the number of members.
+pub fn Collection.size(self) -> Size { @members.size }
+
+pub fn Collection.has(self, name: Str) -> Bool { @members.has(name) }
+
+// Returns a member's amount for each category where it isn't 0, in byte order of the categories.
+pub fn Collection.sample(self, name: Str) -> Sample fails CollectionError { @member(name).sample }
+
+// Keeps a sample under a name, in place of any member that has that name.
+pub fn Collection.put(edit self, name: Str, sample: Sample) fails CollectionError {
+  member = @prepare(:member(name), sample)
+  @total = member.total
+  @members[name] = member
+}
+
+pub fn Collection.remove(edit self, name: Str) fails CollectionError {
+  if @members.swap_remove(name) is none { fail :not_a_member(name) }
+}
+
+fn Collection.member(self, name: Str) -> read Prepared fails CollectionError {
+  @members.get(name) else fail :not_a_member(name)
+}
+
+// Checks that a sample can be compared with every member but its owner.
+fn Collection.prepare(self, owner: Owner, sample: Sample) -> Prepared fails CollectionError {
+  prepared = Prepared(@tree.categories, sample) catch error {
+    fail match error {
+      :unknown_category(_, category) => CollectionError.unknown_category(owner, category)
+      :negative_amount(_, category) => CollectionError.negative_amount(owner, category)
+      :total_too_large(_) => CollectionError.total_too_large(owner)
+      else => never
+    }
+  }
+
+  match @scaling {
+    :unscaled => if prepared.total != @total and @has_others(owner) {
+      fail :unequal_totals(owner, prepared.total, @total)
+    }
+    :proportions => if prepared.total == 0 { fail :empty_sample(owner) }
+  }
+
+  prepared
+}
+
+fn Collection.has_others(self, owner: Owner) -> Bool {
+  @members.size > if owner is :member(name) and @has(name) { 1 } else { 0 }
+}
