@@ -64,6 +64,11 @@ pub fn Collection.put(edit self, name: Str, sample: Sample) fails CollectionErro
   @members[name] = member
 }
 
+// Adds further amounts to a member.
+pub fn Collection.add(edit self, name: Str, amounts: Sample) fails CollectionError {
+  @put(name, @member(name).sample + amounts)
+}
+
 pub fn Collection.remove(edit self, name: Str) fails CollectionError {
   if @members.swap_remove(name) is none { fail :not_a_member(name) }
 }

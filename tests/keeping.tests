@@ -70,3 +70,36 @@ test message {
   :empty_sample(:searched_sample)            => "the searched sample totals 0, so it has no proportions"
   :unequal_totals(:member("ed"), 4, 3)       => `member "ed" totals 4 but the others total 3, and scaling wasn't requested`
 }
+
+test "amounts are added to those that a member has" {
+  var shoppers = scaled_shoppers()
+  shoppers.add("cy", [("tires", 5)])
+  expect shoppers.sample("cy") == [("fuji", 6), ("gala", 4), ("tires", 5)]
+  shoppers.add("cy", [("gala", 1), ("apples", 2), ("gala", 1)])
+  expect shoppers.sample("cy") == [("apples", 2), ("fuji", 6), ("gala", 6), ("tires", 5)]
+}
+
+test "the rules on totals apply to the member, and not to what's added" {
+  var shoppers = scaled_shoppers()
+  shoppers.add("ann", [("gala", 0)])
+  expect shoppers.add("ann", [("gala", -1)]) fails :negative_amount(:member("ann"), "gala")
+  expect shoppers.add("ann", [("fuji", Int.max_value() - 2)]) fails :total_too_large(:member("ann"))
+  expect shoppers.sample("ann") == [("gala", 3)]
+  shoppers.add("ann", [("gala", Int.max_value() - 3)])
+  expect shoppers.sample("ann") == [("gala", Int.max_value())]
+}
+
+test "without scaling, only a lone member's total can grow" {
+  var shoppers = five_shoppers()
+  shoppers.add("ann", [])
+  expect shoppers.add("ann", [("gala", 1)]) fails :unequal_totals(:member("ann"), 4, 3)
+  for name in ["bo", "cy", "di", "Zed"] { shoppers.remove(name) }
+  shoppers.add("ann", [("gala", 1)])
+  expect shoppers.put("bo", [("gala", 3)]) fails :unequal_totals(:member("bo"), 3, 4)
+}
+
+test "only a member can be added to" {
+  var shoppers = five_shoppers()
+  expect shoppers.add("ed", [(each("gala", "pears"), 3)]) fails :not_a_member("ed")
+  expect not shoppers.has("ed")
+}
