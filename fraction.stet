@@ -46,7 +46,18 @@ pub fn Fraction.compare(self, other: Fraction) -> Int {
   spec gap = @numerator * other.denominator - other.numerator * @denominator
   claim result == if gap < 0 { -1 } else if gap == 0 { 0 } else { 1 }
 
-  product(@numerator, other.denominator).compare(product(other.numerator, @denominator))
+  compare_ratios(@numerator, @denominator, other.numerator, other.denominator)
+}
+
+// Compares a/b with c/d, which needn't be in lowest terms.
+pub fn compare_ratios(a: i128, b: i128, c: i128, d: i128) -> Int {
+  claim result == if a * d < c * b { -1 } else if a * d == c * b { 0 } else { 1 }
+
+  if a.checked_mul(d) is some(left) and c.checked_mul(b) is some(right) {
+    return if left < right { -1 } else if left == right { 0 } else { 1 }
+  }
+
+  product(a, d).compare(product(c, b))
 }
 
 fn product(a: i128, b: i128) -> big.Integer {

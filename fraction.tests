@@ -19,3 +19,9 @@ test "numbers that are the same as floats still compare exactly" {
   expect lower.to_float() == higher.to_float()
   expect lower.compare(higher) == -1 and higher.compare(lower) == 1 and lower.compare(lower) == 0
 }
+
+test "ratios compare alike whether or not their products fit" (a: u8, b: u8, c: u8, d: u8) {
+  scale = i128(1) << each(0, 60, 119)
+  expect compare_ratios(a * scale, b * scale, c * scale, d * scale)
+    == (Int(a) * d - Int(c) * b).sign()
+}
