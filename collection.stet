@@ -3,8 +3,10 @@
 must not panic
 
 import ./earthmover { Tree }
+import ./fraction { Fraction }
+import ./nearest { Candidate, nearest_of }
 import ./prepared { Prepared }
-import ./samples { Sample, Scaling }
+import ./samples { Sample, Scaling, divisor }
 
 // Whose sample an error is about.
 pub type Owner = member(name: Text) | searched_sample
@@ -18,6 +20,8 @@ Owner is Shown {
   }
 }
 
+fn Owner.is_member(self, name: Str) -> Bool { self is :member(own) and own == name }
+
 // Why a collection refuses a call. A member's total is the one that it would have after the change.
 pub type CollectionError =
   | not_a_member(name: Text)
@@ -26,6 +30,7 @@ pub type CollectionError =
   | total_too_large(owner: Owner)
   | unequal_totals(owner: Owner, total: Int, others_total: Int)
   | empty_sample(owner: Owner)
+  | distance_too_large(owner: Owner, other: Text)
 
 CollectionError is Shown {
   fn text(self) -> Text {
@@ -37,9 +42,13 @@ CollectionError is Shown {
       :unequal_totals(owner, total, others_total) =>
         "{owner} totals {total} but the others total {others_total}, and scaling wasn't requested"
       :empty_sample(owner) => "{owner} totals 0, so it has no proportions"
+      :distance_too_large(owner, other) => "the distance from {owner} to member \"{other}\", times both totals if scaled, is 2^127 or more, so use coarser units"
     }
   }
 }
+
+// A member that a search found.
+pub data Neighbor { name: Text, distance: Fraction }
 
 // `total` is that of the last sample to be put. Without scaling, it's every member's.
 pub type Collection { tree: Tree, scaling: Scaling, members: Map<Text, Prepared>, total: Int }
@@ -71,6 +80,58 @@ pub fn Collection.add(edit self, name: Str, amounts: Sample) fails CollectionErr
 
 pub fn Collection.remove(edit self, name: Str) fails CollectionError {
   if @members.swap_remove(name) is none { fail :not_a_member(name) }
+}
+
+// Lists the members that are nearest to a sample, nearest first, and by name where they tie. It
+// gives at most `limit` of them, and none that's farther than `max_distance`.
+pub fn Collection.nearest(
+  self,
+  sample: Sample,
+  limit: Size? = none,
+  max_distance: Fraction? = none,
+) -> List<Neighbor> fails CollectionError {
+  @search(:searched_sample, @prepare(:searched_sample, sample), limit, max_distance)
+}
+
+// Does the same for a member's sample, and leaves that member out.
+pub fn Collection.nearest_to_member(
+  self,
+  name: Str,
+  limit: Size? = none,
+  max_distance: Fraction? = none,
+) -> List<Neighbor> fails CollectionError {
+  @search(:member(name), @member(name), limit, max_distance)
+}
+
+fn Collection.search(
+  self,
+  owner: Owner,
+  searched: Prepared,
+  limit: Size?,
+  max_distance: Fraction?,
+) -> List<Neighbor> fails CollectionError {
+  nearest = nearest_of(@candidates(owner, searched), limit, max_distance)
+  nearest.map(each => Neighbor { name: each.name, distance: Fraction(each.cost, each.denominator) })
+}
+
+// Compares a sample with every member but its owner.
+fn Collection.candidates(self, owner: Owner, searched: Prepared) -> List<Candidate>
+    fails CollectionError {
+  // The members' order depends on the changes so far, so the error has the least name, and not the
+  // first that's met.
+  var candidates = List<Candidate>(), too_far: Str? = none
+  for name, member in @members {
+    if owner.is_member(name) { continue }
+    if searched.cost_to(member, @tree, @scaling) is some(cost) {
+      denominator = i128(divisor(searched.total, @scaling)) * divisor(member.total, @scaling)
+      candidates.push(Candidate { name, cost, denominator })
+    } else if name <= (too_far else name) {
+      too_far = name
+    }
+  }
+
+  if too_far is some(name) { fail :distance_too_large(owner, name) }
+  candidates
 }
 
 fn Collection.member(self, name: Str) -> read Prepared fails CollectionError {

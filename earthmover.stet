@@ -41,6 +41,7 @@ pub type Fraction = fraction.Fraction
 pub type Collection = collection.Collection
 pub type CollectionError = collection.CollectionError
 pub type Owner = collection.Owner
+pub type Neighbor = collection.Neighbor
 
 // Which way a surplus crosses a branch. `up` is out of its category, toward the root.
 pub type Direction = up | down
@@ -260,9 +261,14 @@ fn Tree.distances_before(
 }
 
 // The surplus of one sample over another, and its cost. Both are to be divided by `denominator`.
-type Comparison { entries: List<Entry>, cost: i128, denominator: i128, lots: ProofOnly<List<Lot>> }
+internal data Comparison {
+  entries: List<Entry>,
+  cost: i128,
+  denominator: i128,
+  lots: ProofOnly<List<Lot>>,
+}
 
-fn Tree.compare(self, first: Sample, second: Sample, scaling: Scaling) -> Comparison
+internal fn Tree.compare(self, first: Sample, second: Sample, scaling: Scaling) -> Comparison
     fails CompareError {
   claim succeeds == @accepts(first, second, scaling)
   claim if fails error { @is_why_refused(error, first, second, scaling) }

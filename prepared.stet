@@ -3,7 +3,8 @@
 must not panic
 
 import ./categories { Categories }
-import ./samples { CompareError, Sample, read_sample }
+import ./earthmover { Tree }
+import ./samples { CompareError, Sample, Scaling, read_sample }
 
 // The sample has one amount for each category where it isn't 0, in byte order of the categories.
 pub type Prepared { pub readonly sample: Sample, pub readonly total: Int }
@@ -11,6 +12,13 @@ pub type Prepared { pub readonly sample: Sample, pub readonly total: Int }
 pub fn Prepared.new(categories: Categories, given: Sample) -> Prepared fails CompareError {
   stock = read_sample(categories, given, 0)
   Prepared { sample: tidied(given), total: stock.total }
+}
+
+// Returns the distance to a sample that this one can be compared with, times both totals if scaled,
+// or none if that's too large.
+pub fn Prepared.cost_to(self, other: Prepared, tree: Tree, scaling: Scaling) -> i128? {
+  comparison = tree.compare(@sample, other.sample, scaling) catch _ { return none }
+  comparison.cost
 }
 
 fn tidied(given: Sample) -> Sample {

@@ -63,12 +63,13 @@ test "a total of 0 is only refused with scaling" {
 fn message(error: CollectionError) -> Text { "{error}" }
 
 test message {
-  :not_a_member("ed")                        => `"ed" isn't a member`
-  :unknown_category(:member("ann"), "pears") => `member "ann" has "pears", which isn't in the tree`
-  :negative_amount(:searched_sample, "gala") => `the searched sample has a negative amount of "gala"`
-  :total_too_large(:member("ann"))           => `the total of member "ann" is 2^63 or more`
-  :empty_sample(:searched_sample)            => "the searched sample totals 0, so it has no proportions"
-  :unequal_totals(:member("ed"), 4, 3)       => `member "ed" totals 4 but the others total 3, and scaling wasn't requested`
+  :not_a_member("ed")                         => `"ed" isn't a member`
+  :unknown_category(:member("ann"), "pears")  => `member "ann" has "pears", which isn't in the tree`
+  :negative_amount(:searched_sample, "gala")  => `the searched sample has a negative amount of "gala"`
+  :total_too_large(:member("ann"))            => `the total of member "ann" is 2^63 or more`
+  :empty_sample(:searched_sample)             => "the searched sample totals 0, so it has no proportions"
+  :unequal_totals(:member("ed"), 4, 3)        => `member "ed" totals 4 but the others total 3, and scaling wasn't requested`
+  :distance_too_large(:member("big"), "huge") => `the distance from member "big" to member "huge", times both totals if scaled, is 2^127 or more, so use coarser units`
 }
 
 test "amounts are added to those that a member has" {
