@@ -50,6 +50,9 @@ CollectionError is Shown {
 // A member that a search found.
 pub data Neighbor { name: Text, distance: Fraction }
 
+// A member, and those that are nearest to it.
+pub data Neighborhood { name: Text, nearest: List<Neighbor> }
+
 // `total` is that of the last sample to be put. Without scaling, it's every member's.
 pub type Collection { tree: Tree, scaling: Scaling, members: Map<Text, Prepared>, total: Int }
 
@@ -101,6 +104,21 @@ pub fn Collection.nearest_to_member(
   max_distance: Fraction? = none,
 ) -> List<Neighbor> fails CollectionError {
   @search(:member(name), @member(name), limit, max_distance)
+}
+
+// Does that for every member, in byte order of their names.
+pub fn Collection.nearest_to_each(
+  self,
+  limit: Size? = none,
+  max_distance: Fraction? = none,
+) -> List<Neighborhood> fails CollectionError {
+  var all = List<Neighborhood>()
+  for name in @members.keys().sorted() {
+    nearest = @search(:member(name), @members[name], limit, max_distance)
+    all.push(Neighborhood { name, nearest })
+  }
+
+  all
 }
 
 fn Collection.search(

@@ -42,6 +42,7 @@ pub type Collection = collection.Collection
 pub type CollectionError = collection.CollectionError
 pub type Owner = collection.Owner
 pub type Neighbor = collection.Neighbor
+pub type Neighborhood = collection.Neighborhood
 
 // Which way a surplus crosses a branch. `up` is out of its category, toward the root.
 pub type Direction = up | down

@@ -113,3 +113,29 @@ test "of several that are too far, the first in byte order is named" {
   for name in ["Big", "bigger"] { samples.put(name, [("x", quintillion)]) }
   expect samples.nearest([("r", quintillion)]) fails :distance_too_large(:searched_sample, "Big")
 }
+
+expect Collection(small_shop()).nearest_to_each().is_empty()
+
+test "every member's nearest, in byte order of the members" {
+  expect five_shoppers()
+      .nearest_to_each(limit: 1)
+      .map(each => "{each.name}: {listed(each.nearest)}")
+    == ["Zed: ann 0", "ann: Zed 0", "bo: cy 17", "cy: di 3", "di: Zed 3"]
+}
+
+test "a member with nothing near enough is still listed" {
+  found = five_shoppers().nearest_to_each(limit: 1, max_distance: Fraction(3))
+  expect found.map(each => "{each.name}: {listed(each.nearest)}")
+    == ["Zed: ann 0", "ann: Zed 0", "bo: ", "cy: di 3", "di: Zed 3"]
+}
+
+test "one pair that's too far apart refuses every member's nearest" {
+  var samples = big_and_small()
+  samples.put("huge", [("r", quintillion)])
+  expect samples.nearest_to_each(limit: each<Size?>(none, 0, 1)) fails :distance_too_large(
+    :member("big"),
+    "huge",
+  )
+  samples.remove("big")
+  expect samples.nearest_to_each().size == 2
+}
