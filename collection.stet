@@ -4,9 +4,14 @@ must not panic
 
 import ./earthmover { Tree }
 import ./fraction { Fraction }
+import ./loads { Spread }
 import ./nearest { Candidate, nearest_of }
 import ./prepared { Prepared }
 import ./samples { Sample, Scaling, divisor }
+
+// About how many nodes of a spread can be cleared in the time that it takes to compare one amount
+// afresh.
+const nodes_per_amount = 64
 
 // Whose sample an error is about.
 pub type Owner = member(name: Text) | searched_sample
@@ -93,7 +98,9 @@ pub fn Collection.nearest(
   limit: Size? = none,
   max_distance: Fraction? = none,
 ) -> List<Neighbor> fails CollectionError {
-  @search(:searched_sample, @prepare(:searched_sample, sample), limit, max_distance)
+  searched = @prepare(:searched_sample, sample)
+  var spread = @spread_for(searched.sample.size)
+  @search(:searched_sample, searched, limit, max_distance, edit spread)
 }
 
 // Does the same for a member's sample, and leaves that member out.
@@ -103,7 +110,9 @@ pub fn Collection.nearest_to_member(
   limit: Size? = none,
   max_distance: Fraction? = none,
 ) -> List<Neighbor> fails CollectionError {
-  @search(:member(name), @member(name), limit, max_distance)
+  searched = @member(name)
+  var spread = @spread_for(searched.sample.size)
+  @search(:member(name), searched, limit, max_distance, edit spread)
 }
 
 // Does that for every member, in byte order of their names.
@@ -112,13 +121,22 @@ pub fn Collection.nearest_to_each(
   limit: Size? = none,
   max_distance: Fraction? = none,
 ) -> List<Neighborhood> fails CollectionError {
-  var all = List<Neighborhood>()
+  amounts = @members.map((_, member) => member.sample.size).sum(size => i128(size))
+  var all = List<Neighborhood>(), spread = @spread_for(amounts)
   for name in @members.keys().sorted() {
-    nearest = @search(:member(name), @members[name], limit, max_distance)
+    nearest = @search(:member(name), @members[name], limit, max_distance, edit spread)
     all.push(Neighborhood { name, nearest })
   }
 
   all
+}
+
+// A spread is as large as the tree, so this only returns one if it would be slower to compare so
+// many amounts afresh with each member.
+fn Collection.spread_for(self, amounts: i128) -> Spread? {
+  shape = @tree.categories.shape
+  if shape.nodes.size / (nodes_per_amount * (@members.size + 1)) > amounts { return none }
+  Spread(shape)
 }
 
 fn Collection.search(
@@ -127,20 +145,22 @@ fn Collection.search(
   searched: Prepared,
   limit: Size?,
   max_distance: Fraction?,
+  edit spread: Spread?,
 ) -> List<Neighbor> fails CollectionError {
-  nearest = nearest_of(@candidates(owner, searched), limit, max_distance)
+  if edit spread is some(held) and searched.loads is some(loads) { held.hold(loads) }
+  nearest = nearest_of(@candidates(owner, searched, spread), limit, max_distance)
   nearest.map(each => Neighbor { name: each.name, distance: Fraction(each.cost, each.denominator) })
 }
 
 // Compares a sample with every member but its owner.
-fn Collection.candidates(self, owner: Owner, searched: Prepared) -> List<Candidate>
+fn Collection.candidates(self, owner: Owner, searched: Prepared, spread: Spread?) -> List<Candidate>
     fails CollectionError {
   // The members' order depends on the changes so far, so the error has the least name, and not the
   // first that's met.
   var candidates = List<Candidate>(), too_far: Str? = none
   for name, member in @members {
     if owner.is_member(name) { continue }
-    if searched.cost_to(member, @tree, @scaling) is some(cost) {
+    if searched.cost_to(member, @tree, @scaling, spread) is some(cost) {
       denominator = i128(divisor(searched.total, @scaling)) * divisor(member.total, @scaling)
       candidates.push(Candidate { name, cost, denominator })
     } else if name <= (too_far else name) {

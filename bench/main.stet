@@ -1,6 +1,6 @@
 // Times each call on large trees, and checks that the calls agree there.
 
-import earthmover { Branch, Sample, Tree }
+import earthmover { Branch, Collection, Sample, Tree }
 import random
 
 fn main() {
@@ -10,6 +10,9 @@ fn main() {
   time_many("bushy", 100_000, count: 2_000, items: 50, parent_of: node => (node - 1) / 10)
   time_many("chain", 100_000, count: 2_000, items: 50, parent_of: node => node - 1)
   time_many("bushy", 10_000, count: 200, items: 20_000, parent_of: node => (node - 1) / 10)
+  time_search("bushy", 100_000, count: 100_000, items: 30, parent_of: node => (node - 1) / 10)
+  time_search("chain", 100_000, count: 100_000, items: 30, parent_of: node => node - 1)
+  time_search("bushy", 100_000, count: 10_000, items: 30, parent_of: node => (node - 1) / 10)
 }
 
 fn time_pair(title: Str, categories: Size, parent_of: fn(Int) -> Int) {
@@ -50,6 +53,34 @@ fn time_many(title: Str, categories: Size, count: Size, items: Size, parent_of: 
   lap("distances", edit start)
   if distances.between(0, count - 1) != tree.distance(all[0], all[count - 1], :proportions) {
     panic("the calls disagree")
+  }
+}
+
+fn time_search(title: Str, categories: Size, count: Size, items: Size, parent_of: fn(Int) -> Int) {
+  Console.print(
+    "{count.with_commas()} members of {items.with_commas()} amounts, over a {title} tree of {categories.with_commas()}"
+  )
+  var rng = random.new(1)
+  tree = Tree("0", random_branches(edit rng, categories, parent_of))
+  all = List.filled_by(count, _ => random_sample(edit rng, categories, items))
+
+  var start = Clock.monotonic(), members = Collection(tree, :proportions)
+  for at, sample in all { members.put("{at}", sample) }
+  lap("putting them", edit start)
+  distances = all.map(sample => tree.distance(all[0], sample, :proportions))
+  lap("comparing with each in turn", edit start)
+  nearest = members.nearest(all[0], limit: 10)
+  lap("the ten nearest", edit start)
+  everyone = members.nearest(all[0])
+  lap("all in order", edit start)
+  if nearest != everyone[..10] or not distances.has(nearest[9].distance) {
+    panic("the calls disagree")
+  }
+
+  if count <= 10_000 {
+    neighborhoods = members.nearest_to_each(limit: 10)
+    lap("every member's ten nearest", edit start)
+    if neighborhoods[0].nearest[..9] != nearest[1..] { panic("the calls disagree") }
   }
 }
 
