@@ -1,7 +1,7 @@
 // Small samples have to stay cheap however deep the tree is. Each job has over ten times the CPU
 // time that it needs, and a small part of what it would take to climb from each amount to the root.
 
-import earthmover { Branch, CompareError, Fraction, Sample, Tree }
+import earthmover { Branch, Collection, CollectionError, CompareError, Fraction, Sample, Tree }
 import random
 import tasks
 
@@ -39,6 +39,25 @@ fn try_small_samples(form: Form) {
     tree.distances(all[..200]).between(7, 199) == tree.distance(all[7], all[199])
   })
 
+  check_quickly("a collection in the {form}", () => {
+    var members = Collection(tree)
+    for at, sample in all { members.put("{at}", sample) }
+    for at in 200..all.size { members.remove("{at}") }
+    first = members.nearest_to_each(limit: 1)[0].nearest[0]
+    first.distance == tree.distance(all[0], members.sample(first.name))
+  })
+
+  // Neither making a collection nor searching it may do anything for each category.
+  check_quickly("a tiny collection in the {form}", () => all.all(sample => {
+    var members = Collection(tree)
+    members.put("first", all[0])
+    members.put("other", sample)
+    distance = tree.distance(sample, all[0])
+    List.filled_by(4, _ => members.nearest(sample)[1].distance).all(each => each == distance)
+      and members.nearest_to_member("other")[0].distance == distance
+      and members.nearest_to_each()[0].nearest[0].distance == distance
+  }))
+
   // A list of contributions is as long as the routes, so here each amount moves just one branch.
   check_quickly("a list of contributions in the {form}", () => picks.all(nodes => {
     raised = sample_of(nodes.map(node => parent_of(form, node)))
@@ -65,7 +84,7 @@ fn parent_of(form: Form, node: Int) -> Int {
 
 fn sample_of(nodes: [Int]) -> Sample { nodes.map(node => ("{node}", 1)) }
 
-fn check_quickly(title: Str, is_right: fn() -> Bool fails CompareError) {
+fn check_quickly(title: Str, is_right: fn() -> Bool fails CompareError | CollectionError) {
   limits = tasks.Limits { cpu: :total(5s), memory: 256 << 20 }
   was_right = tasks.isolated(limits: limits, () => is_right()) catch tasks.StopReport(report) {
     panic("{title} was stopped: {report}")

@@ -1,7 +1,7 @@
 // Runs every call on trees of a million categories, whose answers are known in closed form. The
 // proofs don't speak of time or memory, so this is what notices a call that has become quadratic.
 
-import earthmover { Branch, Fraction, Sample, Tree }
+import earthmover { Branch, Collection, Fraction, Sample, Tree }
 
 const size = 1_000_000
 
@@ -27,6 +27,15 @@ fn try_a_chain() {
   check("the chain's plan", plan.transfers.size == size and plan.cost == expected)
   top = tree.contributions(spread, gathered, limit: 2)
   check("the chain's contributions", top.map(each => each.category) == ["1", "2"])
+
+  var members = Collection(tree)
+  members.put("spread", spread)
+  members.add("spread", [("0", 0)])
+  check("the chain's member", members.sample("spread") == spread.sorted())
+  check("the chain's search", members.nearest(gathered)[0].distance == expected)
+  members.put("gathered", gathered)
+  check("the chain's nearest", members.nearest_to_member("spread")[0].distance == expected)
+  check("the chain's members", members.nearest_to_each()[0].nearest[0].distance == expected)
 }
 
 // Small samples have to stay cheap in a large tree.

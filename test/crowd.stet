@@ -1,0 +1,106 @@
+// A collection has to stay quick and small when it has many members.
+
+import earthmover { Branch, Collection, Neighbor, Sample, Tree }
+import random
+import tasks
+
+const categories = 100_000
+const members = 100_000
+
+fn main() {
+  var rng = random.new(1)
+  tree = Tree("0", List.filled_by(categories - 1, n => Branch {
+    category: "{n + 1}",
+    parent: "{n / 10}",
+    length: 1 + rng.below(1000),
+  }))
+
+  all = List.filled_by(members, _ => random_sample(edit rng, 30))
+  var crowd = collection_of(tree, all)
+  try_the_ten_nearest(tree, all, crowd, random_sample(edit rng, 30))
+  try_changes(tree, all, edit crowd)
+  try_every_member(tree, List.filled_by(6_000, _ => random_sample(edit rng, 2)))
+}
+
+// It's usually about twenty times as fast.
+fn try_the_ten_nearest(tree: Tree, all: [Sample], crowd: Collection, searched: Sample) {
+  var expected = List<Neighbor>(), found = List<Neighbor>()
+  in_turn = best_time(() => {
+    expected = List.filled_by(members, at => Neighbor {
+      name: "{at}",
+      distance: tree.distance(searched, all[at], :proportions),
+    })
+  })
+
+  at_once = best_time(() => { found = crowd.nearest(searched, limit: 10) })
+  check("the search took {at_once}, against {in_turn}", at_once * 5 <= in_turn)
+
+  expected.sort_by(each => each.name[..])
+  expected.sort_with((a, b) => a.distance.compare(b.distance) < 0)
+  check("the ten nearest are wrong", found == expected[..10])
+  check("the whole list is wrong", crowd.nearest(searched) == expected)
+}
+
+// The same changes have to take about as long among a hundred members as among them all.
+fn try_changes(tree: Tree, all: [Sample], edit crowd: Collection) {
+  var few = collection_of(tree, all[..100])
+  among_few = best_time(() => change_a_hundred(edit few, all))
+  among_many = best_time(() => change_a_hundred(edit crowd, all))
+  check("changes took {among_many}, against {among_few}", among_many <= among_few * 4)
+}
+
+fn change_a_hundred(edit crowd: Collection, all: [Sample]) {
+  for _ in 0..20 {
+    for at in 0..100 {
+      crowd.add("{at}", all[at + 1])
+      crowd.remove("{at}")
+      crowd.put("{at}", all[at])
+    }
+  }
+}
+
+// There are 18 million pairs, so the limit is under two bytes for each.
+fn try_every_member(tree: Tree, all: [Sample]) {
+  crowd = collection_of(tree, all)
+  limits = tasks.Limits { memory: 32 << 20 }
+  found = tasks.isolated(
+    limits: limits,
+    () => crowd.nearest_to_each(limit: 3),
+  ) catch tasks.StopReport(report) {
+    panic("finding every member's nearest was stopped: {report}")
+  }
+
+  check("a member is missing", found.size == all.size)
+  for at in 0..found.size by 100 {
+    check(
+      "the nearest to {found[at].name} are wrong",
+      found[at].nearest == crowd.nearest_to_member(found[at].name, limit: 3),
+    )
+  }
+}
+
+fn collection_of(tree: Tree, all: [Sample]) -> Collection {
+  var crowd = Collection(tree, :proportions)
+  for at, sample in all { crowd.put("{at}", sample) }
+  crowd
+}
+
+fn random_sample(edit rng: random.Rng, items: Size) -> Sample {
+  List.filled_by(items, _ => ("{rng.below(categories)}", 1 + rng.below(100)))
+}
+
+// Other programs can slow a run down, but can't speed one up.
+fn best_time<E>(job: fn() fails E) -> Duration fails E {
+  var best = 24h
+  for _ in 0..5 {
+    start = Clock.monotonic()
+    job()
+    best = min(best, Clock.monotonic() - start)
+  }
+
+  best
+}
+
+fn check(complaint: Str, is_right: Bool) {
+  if not is_right { panic("{complaint}") }
+}
