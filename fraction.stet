@@ -2,9 +2,10 @@
 
 must not panic
 
-import big
-
 part proofs/fraction
+
+// Three digits in this base hold an i128, and a few products of two digits add up in one.
+const base = 1 << 43
 
 // A number that isn't negative. It's kept in lowest terms, so `==` compares values.
 pub type Fraction { pub readonly numerator: i128, pub readonly denominator: i128 }
@@ -51,17 +52,36 @@ pub fn Fraction.compare(self, other: Fraction) -> Int {
 
 // Compares a/b with c/d, which needn't be in lowest terms.
 pub fn compare_ratios(a: i128, b: i128, c: i128, d: i128) -> Int {
+  require a >= 0, b >= 0, c >= 0, d >= 0
   claim result == if a * d < c * b { -1 } else if a * d == c * b { 0 } else { 1 }
 
-  if a.checked_mul(d) is some(left) and c.checked_mul(b) is some(right) {
-    return if left < right { -1 } else if left == right { 0 } else { 1 }
-  }
-
-  product(a, d).compare(product(c, b))
+  left = product(a, d)
+  right = product(c, b)
+  if left < right { -1 } else if left == right { 0 } else { 1 }
 }
 
-fn product(a: i128, b: i128) -> big.Integer {
-  big.Integer.from_i128(a).mul(big.Integer.from_i128(b))
+// Returns a product in three parts, highest first. A search compares a ratio for every member, so
+// this doesn't allocate, as a big number would.
+fn product(a: i128, b: i128) -> (i128, i128, i128) {
+  require a >= 0, b >= 0
+  claim (result.0 * base * base + result.1) * base * base + result.2 == a * b
+  claim 0 <= result.1 < base * base and 0 <= result.2 < base * base
+
+  (a2, a1, a0) = digits(a)
+  (b2, b1, b0) = digits(b)
+  sum0 = a0 * b0
+  sum1 = a0 * b1 + a1 * b0 + sum0 / base
+  sum2 = a0 * b2 + a1 * b1 + a2 * b0 + sum1 / base
+  sum3 = a1 * b2 + a2 * b1 + sum2 / base
+  (a2 * b2 + sum3 / base, sum3 % base * base + sum2 % base, sum1 % base * base + sum0 % base)
+}
+
+fn digits(number: i128) -> (i128, i128, i128) {
+  require number >= 0
+  claim (result.0 * base + result.1) * base + result.2 == number
+  claim 0 <= result.0 < base and 0 <= result.1 < base and 0 <= result.2 < base
+
+  (number / base / base, number / base % base, number % base)
 }
 
 fn gcd(a: i128, b: i128) -> i128 {

@@ -1,0 +1,162 @@
+part of nearest
+
+// Whether `kept` has the nearest few of those that were seen, in any order.
+spec fn is_shortlist(
+  seen: [Candidate],
+  most: Int,
+  max_distance: Fraction?,
+  kept: [Candidate],
+) -> Bool {
+  kept.size <= most
+    and kept.all_distinct(each => each.name)
+    and (every each in kept { seen.has(each) and is_allowed(each, max_distance) })
+    and every candidate in seen {
+      not is_allowed(candidate, max_distance)
+        or kept.has(candidate)
+        or (kept.size == most and every each in kept { comes_before(each, candidate) })
+    }
+}
+
+// Whether a candidate was added, took the place of the farthest, or was rightly turned away.
+spec fn is_offered(
+  before: [Candidate],
+  candidate: Candidate,
+  most: Int,
+  after: [Candidate],
+) -> Bool {
+  if before.size < most { return is_permutation(after, before + [candidate]) }
+  if before.size == 0 { return after.size == 0 }
+  (every each in before { not comes_before(before[0], each) })
+    and if comes_before(candidate, before[0]) {
+      is_permutation(after, before.with_item_at(0, candidate))
+    } else {
+      identical(after, before)
+    }
+}
+
+proof fn one_comes_first(a: Candidate, b: Candidate) {
+  claim not (comes_before(a, b) and comes_before(b, a))
+  claim a.name == b.name or comes_before(a, b) or comes_before(b, a)
+}
+
+proof fn ratios_chain(a: Candidate, b: Candidate, c: Candidate) {
+  claim (a.cost * c.denominator - c.cost * a.denominator) * b.denominator
+    == (a.cost * b.denominator - b.cost * a.denominator) * c.denominator
+      + (b.cost * c.denominator - c.cost * b.denominator) * a.denominator
+}
+
+proof fn has_no_gap(a: Candidate, b: Candidate, c: Candidate) {
+  claim if comes_before(a, c) { comes_before(a, b) or comes_before(b, c) }
+
+  ratios_chain(a, b, c)
+}
+
+proof fn is_an_order(xs: [Candidate]) {
+  claim every a in xs, b in xs { not (comes_before(a, b) and comes_before(b, a)) }
+  claim every a in xs, b in xs { a.name == b.name or comes_before(a, b) or comes_before(b, a) }
+  claim every a in xs, b in xs, c in xs {
+    if comes_before(a, c) { comes_before(a, b) or comes_before(b, c) }
+  }
+
+  prove every a in xs, b in xs, c in xs {
+    if comes_before(a, c) { comes_before(a, b) or comes_before(b, c) }
+  } by {
+    has_no_gap(a, b, c)
+  }
+}
+
+proof fn can_be_sorted(xs: [Candidate]) {
+  claim is_strict_weak_order(xs, is_nearer) and is_strict_weak_order(xs, is_farther)
+
+  is_an_order(xs)
+  prove every a in xs, b in xs { is_nearer(a, b) returns _ }
+  prove every a in xs, b in xs { is_nearer(a, b) == comes_before(a, b) }
+  prove every a in xs, b in xs { is_farther(a, b) == comes_before(b, a) }
+}
+
+proof fn top_is_farthest(heap: [Candidate]) {
+  require is_heap(heap, is_farther)
+  claim every each in heap { not comes_before(heap[0], each) }
+
+  can_be_sorted(heap)
+  heap_root_is_minimum(heap, is_farther)
+}
+
+proof fn shortlist_goes_on(
+  candidates: [Candidate],
+  at: Int,
+  most: Int,
+  max_distance: Fraction?,
+  before: [Candidate],
+  after: [Candidate],
+) {
+  require 0 <= at < candidates.size, candidates.all_distinct(each => each.name)
+  require is_shortlist(candidates[..at], most, max_distance, before)
+  require if is_allowed(candidates[at], max_distance) {
+    is_offered(before, candidates[at], most, after)
+  } else {
+    identical(after, before)
+  }
+
+  claim is_shortlist(candidates[..at + 1], most, max_distance, after)
+
+  next = candidates[at]
+  seen = candidates[..at + 1]
+  prove every each in before { each.name != next.name }
+  if not is_allowed(next, max_distance) {
+    prove is_shortlist(seen, most, max_distance, before)
+  } else if before.size < most {
+    prove is_shortlist(seen, most, max_distance, before + [next])
+    order_is_ignored(seen, most, max_distance, before + [next], after)
+  } else if before.size > 0 {
+    farthest = before[0]
+    one_comes_first(next, farthest)
+    prove every each in before { each == farthest or comes_before(each, farthest) } by {
+      one_comes_first(each, farthest)
+    }
+
+    if comes_before(next, farthest) {
+      prove every other in seen {
+        if comes_before(farthest, other) { comes_before(next, other) }
+      } by {
+        has_no_gap(farthest, next, other)
+      }
+
+      prove is_shortlist(seen, most, max_distance, before.with_item_at(0, next))
+      order_is_ignored(seen, most, max_distance, before.with_item_at(0, next), after)
+    } else {
+      prove every each in before { comes_before(each, next) } by {
+        has_no_gap(each, next, farthest)
+      }
+    }
+  }
+}
+
+proof fn order_is_ignored(
+  seen: [Candidate],
+  most: Int,
+  max_distance: Fraction?,
+  kept: [Candidate],
+  shuffled: [Candidate],
+) {
+  require is_shortlist(seen, most, max_distance, kept), is_permutation(shuffled, kept)
+  claim is_shortlist(seen, most, max_distance, shuffled)
+}
+
+proof fn sorted_shortlist(
+  candidates: [Candidate],
+  limit: Size?,
+  max_distance: Fraction?,
+  kept: [Candidate],
+  nearest: [Candidate],
+) {
+  spec most = limit else Int.max_value()
+
+  require is_shortlist(candidates, most, max_distance, kept), kept.size <= 1 << 56
+  require is_permutation(nearest, kept), nearest.sorted(is_nearer)
+
+  claim are_nearest_of(candidates, limit, max_distance, nearest)
+
+  order_is_ignored(candidates, most, max_distance, kept, nearest)
+  is_an_order(nearest)
+}
