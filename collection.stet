@@ -5,9 +5,14 @@ must not panic
 import ./earthmover { Tree }
 import ./fraction { Fraction }
 import ./loads { Spread }
-import ./nearest { Candidate, nearest_of }
-import ./prepared { Prepared }
-import ./samples { Sample, Scaling, divisor }
+import ./nearest { Candidate, are_nearest_of, comes_before, is_allowed, nearest_of }
+import ./prepared { Prepared, has_same_amounts, is_tidied, same_amounts_are_as_far }
+import ./samples {
+  Sample, Scaling, can_compare, cost_between, denominator_of, divisor, has_good_items,
+  is_comparable, is_valid, total_of,
+}
+
+part proofs/collection
 
 // About how many nodes of a spread can be cleared in the time that it takes to compare one amount
 // afresh.
@@ -59,10 +64,21 @@ pub data Neighbor { name: Text, distance: Fraction }
 pub data Neighborhood { name: Text, nearest: List<Neighbor> }
 
 // `total` is that of the last sample to be put. Without scaling, it's every member's.
-pub type Collection { tree: Tree, scaling: Scaling, members: Map<Text, Prepared>, total: Int }
+pub type Collection {
+  internal readonly tree: Tree,
+  internal readonly scaling: Scaling,
+  members: Map<Text, Prepared>,
+  total: Int,
+}
+  claim every _, member in @members {
+    member.is_over(@tree)
+      and if @scaling is :unscaled { member.total == @total } else { member.total > 0 }
+  }
 
 // Returns an empty collection. It shares the tree, and doesn't copy it.
 pub fn Collection.new(tree: Tree, scaling: Scaling = :unscaled) -> Collection {
+  claim result.size() == 0 and result.scaling == scaling and identical(result.tree, tree)
+
   Collection { tree, scaling, members: Map(), total: 0 }
 }
 
@@ -72,10 +88,23 @@ pub fn Collection.size(self) -> Size { @members.size }
 pub fn Collection.has(self, name: Str) -> Bool { @members.has(name) }
 
 // Returns a member's amount for each category where it isn't 0, in byte order of the categories.
-pub fn Collection.sample(self, name: Str) -> Sample fails CollectionError { @member(name).sample }
+pub fn Collection.sample(self, name: Str) -> Sample fails CollectionError {
+  claim succeeds == @has(name)
+  claim if fails error { error == :not_a_member(name) }
+  claim if succeeds { result == @kept(name) }
+
+  @member(name).sample
+}
 
 // Keeps a sample under a name, in place of any member that has that name.
 pub fn Collection.put(edit self, name: Str, sample: Sample) fails CollectionError {
+  claim succeeds == (old self).admits(:member(name), sample)
+  claim if fails error {
+    identical(self, old self) and @is_why_refused(error, :member(name), sample)
+  }
+
+  claim if succeeds { @keeps(name, sample) and @differs_only_at(name, old self) }
+
   member = @prepare(:member(name), sample)
   @total = member.total
   @members[name] = member
@@ -83,10 +112,27 @@ pub fn Collection.put(edit self, name: Str, sample: Sample) fails CollectionErro
 
 // Adds further amounts to a member.
 pub fn Collection.add(edit self, name: Str, amounts: Sample) fails CollectionError {
+  spec sum = (old self).kept(name) + amounts
+  claim succeeds == ((old self).has(name) and (old self).admits(:member(name), sum))
+  claim if fails error {
+    identical(self, old self)
+      and if @has(name) {
+        @is_why_refused(error, :member(name), sum)
+      } else {
+        error == :not_a_member(name)
+      }
+  }
+
+  claim if succeeds { @keeps(name, sum) and @differs_only_at(name, old self) }
+
   @put(name, @member(name).sample + amounts)
 }
 
 pub fn Collection.remove(edit self, name: Str) fails CollectionError {
+  claim succeeds == (old self).has(name)
+  claim if fails error { identical(self, old self) and error == :not_a_member(name) }
+  claim if succeeds { not @has(name) and @differs_only_at(name, old self) }
+
   if @members.swap_remove(name) is none { fail :not_a_member(name) }
 }
 
@@ -98,9 +144,18 @@ pub fn Collection.nearest(
   limit: Size? = none,
   max_distance: Fraction? = none,
 ) -> List<Neighbor> fails CollectionError {
+  claim succeeds == (@admits(:searched_sample, sample) and @reaches_all(:searched_sample, sample))
+  claim if fails error {
+    @is_why_refused(error, :searched_sample, sample) or @is_too_far(error, :searched_sample, sample)
+  }
+
+  claim if succeeds {
+    @are_nearest(result, :searched_sample, sample, limit, max_distance)
+  }
+
   searched = @prepare(:searched_sample, sample)
   var spread = @spread_for(searched.sample.size)
-  @search(:searched_sample, searched, limit, max_distance, edit spread)
+  @search(:searched_sample, proof_only(sample), searched, limit, max_distance, edit spread)
 }
 
 // Does the same for a member's sample, and leaves that member out.
@@ -110,9 +165,22 @@ pub fn Collection.nearest_to_member(
   limit: Size? = none,
   max_distance: Fraction? = none,
 ) -> List<Neighbor> fails CollectionError {
+  claim succeeds == (@has(name) and @reaches_all(:member(name), @kept(name)))
+  claim if fails error {
+    if @has(name) {
+      @is_too_far(error, :member(name), @kept(name))
+    } else {
+      error == :not_a_member(name)
+    }
+  }
+
+  claim if succeeds {
+    @are_nearest(result, :member(name), @kept(name), limit, max_distance)
+  }
+
   searched = @member(name)
   var spread = @spread_for(searched.sample.size)
-  @search(:member(name), searched, limit, max_distance, edit spread)
+  @search(:member(name), proof_only(searched.sample), searched, limit, max_distance, edit spread)
 }
 
 // Does that for every member, in byte order of their names.
@@ -121,10 +189,37 @@ pub fn Collection.nearest_to_each(
   limit: Size? = none,
   max_distance: Fraction? = none,
 ) -> List<Neighborhood> fails CollectionError {
+  claim succeeds == every name, _ in @members { @reaches_all(:member(name), @kept(name)) }
+  claim if fails error {
+    any name, _ in @members { @is_too_far(error, :member(name), @kept(name)) }
+  }
+
+  claim if succeeds { result.map(each => each.name) == @members.keys().sorted() }
+  claim if succeeds {
+    every each in result {
+      @are_nearest(each.nearest, :member(each.name), @kept(each.name), limit, max_distance)
+    }
+  }
+
   amounts = @members.map((_, member) => member.sample.size).sum(size => i128(size))
   var all = List<Neighborhood>(), spread = @spread_for(amounts)
-  for name in @members.keys().sorted() {
-    nearest = @search(:member(name), @members[name], limit, max_distance, edit spread)
+  names = @members.keys().sorted()
+  for at, name in names {
+    invariant all.map(each => each.name) == names[..at] and @fits(spread)
+    invariant every done in names[..at] { @reaches_all(:member(done), @kept(done)) }
+    invariant every each in all {
+      @are_nearest(each.nearest, :member(each.name), @kept(each.name), limit, max_distance)
+    }
+
+    searched = @members[name]
+    nearest = @search(
+      :member(name),
+      proof_only(searched.sample),
+      searched,
+      limit,
+      max_distance,
+      edit spread,
+    )
     all.push(Neighborhood { name, nearest })
   }
 
@@ -134,6 +229,8 @@ pub fn Collection.nearest_to_each(
 // A spread is as large as the tree, so this only returns one if it would be slower to compare so
 // many amounts afresh with each member.
 fn Collection.spread_for(self, amounts: i128) -> Spread? {
+  claim @fits(result)
+
   shape = @tree.categories.shape
   if shape.nodes.size / (nodes_per_amount * (@members.size + 1)) > amounts { return none }
   Spread(shape)
@@ -142,24 +239,65 @@ fn Collection.spread_for(self, amounts: i128) -> Spread? {
 fn Collection.search(
   self,
   owner: Owner,
+  given: ProofOnly<Sample>,
   searched: Prepared,
   limit: Size?,
   max_distance: Fraction?,
   edit spread: Spread?,
 ) -> List<Neighbor> fails CollectionError {
+  proved require @admits(owner, given) and @is_prepared(searched, given) and @fits(spread)
+  claim succeeds == @reaches_all(owner, given)
+  claim if fails error { @is_too_far(error, owner, given) }
+  claim if succeeds { @are_nearest(result, owner, given, limit, max_distance) }
+  claim @fits(spread)
+
   if edit spread is some(held) and searched.loads is some(loads) { held.hold(loads) }
-  nearest = nearest_of(@candidates(owner, searched, spread), limit, max_distance)
-  nearest.map(each => Neighbor { name: each.name, distance: Fraction(each.cost, each.denominator) })
+  candidates = @candidates(owner, given, searched, spread)
+  nearest = nearest_of(candidates, limit, max_distance)
+  found = nearest.map(each => Neighbor {
+    name: each.name,
+    distance: Fraction(each.cost, each.denominator),
+  })
+
+  proof neighbors_follow_candidates(
+    self, owner, given, limit, max_distance, candidates, nearest, found,
+  )
+  found
 }
 
 // Compares a sample with every member but its owner.
-fn Collection.candidates(self, owner: Owner, searched: Prepared, spread: Spread?) -> List<Candidate>
-    fails CollectionError {
+fn Collection.candidates(
+  self,
+  owner: Owner,
+  given: ProofOnly<Sample>,
+  searched: Prepared,
+  spread: Spread?,
+) -> List<Candidate> fails CollectionError {
+  proved require @admits(owner, given) and @is_prepared(searched, given)
+  proved require searched.is_held_by(spread, @tree)
+  claim succeeds == @reaches_all(owner, given)
+  claim if fails error { @is_too_far(error, owner, given) }
+  claim if succeeds { @are_candidates(result, owner, given) }
+
   // The members' order depends on the changes so far, so the error has the least name, and not the
   // first that's met.
   var candidates = List<Candidate>(), too_far: Str? = none
   for name, member in @members {
+    invariant candidates.all_distinct(each => each.name)
+    invariant every each in candidates {
+      not _rest.has(each.name) and @is_candidate(each, owner, given)
+    }
+
+    invariant if too_far is some(far) {
+      @covers(owner, far) and @tree.is_too_far(given, @kept(far), @scaling)
+    } else {
+      every done, _ in @members {
+        _rest.has(done) or not @covers(owner, done) or any each in candidates { each.name == done }
+      }
+    }
+
     if owner.is_member(name) { continue }
+    proof stands_for_the_given(self, owner, given, searched, name)
     if searched.cost_to(member, @tree, @scaling, spread) is some(cost) {
       denominator = i128(divisor(searched.total, @scaling)) * divisor(member.total, @scaling)
       candidates.push(Candidate { name, cost, denominator })
@@ -178,7 +316,13 @@ fn Collection.member(self, name: Str) -> read Prepared fails CollectionError {
 
 // Checks that a sample can be compared with every member but its owner.
 fn Collection.prepare(self, owner: Owner, sample: Sample) -> Prepared fails CollectionError {
-  prepared = Prepared(@tree.categories, sample) catch error {
+  claim succeeds == @admits(owner, sample)
+  claim if fails error { @is_why_refused(error, owner, sample) }
+  claim if succeeds {
+    @is_prepared(result, sample) and is_tidied(@tree.categories, sample, result.sample)
+  }
+
+  prepared = Prepared(@tree, sample) catch error {
     fail match error {
       :unknown_category(_, category) => CollectionError.unknown_category(owner, category)
       :negative_amount(_, category) => CollectionError.negative_amount(owner, category)
@@ -198,5 +342,143 @@ fn Collection.prepare(self, owner: Owner, sample: Sample) -> Prepared fails Coll
 }
 
 fn Collection.has_others(self, owner: Owner) -> Bool {
+  claim result == any name, _ in @members { @covers(owner, name) }
+
+  proof one_of_two_is_another(self, owner)
   @members.size > if owner is :member(name) and @has(name) { 1 } else { 0 }
+}
+
+// The claims are written in terms of these definitions, which are never compiled.
+
+// A member's sample, as it's read back.
+pub spec fn Collection.kept(self, name: Str) -> Sample {
+  if @members.get(name) is some(member) { member.sample } else { [] }
+}
+
+// Whether a name is a member's, and it has a sample's amounts, in order and without zeros.
+pub spec fn Collection.keeps(self, name: Str, sample: [(Text, Int)]) -> Bool {
+  @members.has(name) and is_tidied(@tree.categories, sample, @kept(name))
+}
+
+pub spec fn Collection.differs_only_at(self, name: Str, before: Collection) -> Bool {
+  identical(@tree, before.tree) and @scaling == before.scaling and every other: Text {
+    other == name
+      or (@members.has(other) == before.members.has(other) and @kept(other) == before.kept(other))
+  }
+}
+
+// Whether a name is that of a member other than the owner.
+pub spec fn Collection.covers(self, owner: Owner, name: Str) -> Bool {
+  @members.has(name) and not (owner is :member(own) and own == name)
+}
+
+// Whether a sample is valid, and has a total that can be compared with the other members'.
+pub spec fn Collection.admits(self, owner: Owner, sample: [(Text, Int)]) -> Bool {
+  is_valid(@tree.categories, sample)
+    and if @scaling is :unscaled {
+      every name, _ in @members {
+        if @covers(owner, name) { total_of(@kept(name)) == total_of(sample) }
+      }
+    } else {
+      total_of(sample) > 0
+    }
+}
+
+// Whether `Tree.distance` would compare a sample with each of the other members.
+pub spec fn Collection.reaches_all(self, owner: Owner, sample: Sample) -> Bool {
+  every name, _ in @members {
+    if @covers(owner, name) { @tree.accepts(sample, @kept(name), @scaling) }
+  }
+}
+
+// Whether an error names a sample's owner, and a fault that the sample really has.
+pub spec fn Collection.is_why_refused(
+  self,
+  error: CollectionError,
+  owner: Owner,
+  sample: [(Text, Int)],
+) -> Bool {
+  match error {
+    :unknown_category(whose, category) => whose == owner
+      and not @tree.categories.nodes.has(category)
+      and any item in sample { item.0 == category }
+    :negative_amount(whose, category) => whose == owner
+      and any item in sample { item.0 == category and item.1 < 0 }
+    :total_too_large(whose) =>
+      whose == owner and has_good_items(@tree.categories, sample) and total_of(sample) >= 1 << 63
+    :unequal_totals(whose, total, others_total) => whose == owner
+      and @scaling is :unscaled
+      and total == total_of(sample)
+      and total != others_total
+      and any name, _ in @members {
+        @covers(owner, name) and total_of(@kept(name)) == others_total
+      }
+    :empty_sample(whose) => whose == owner and @scaling is :proportions and total_of(sample) == 0
+    :not_a_member(_) | :distance_too_large(..) => false
+  }
+}
+
+// Whether an error names a sample's owner, and another member that's too far from it.
+pub spec fn Collection.is_too_far(
+  self,
+  error: CollectionError,
+  owner: Owner,
+  sample: Sample,
+) -> Bool {
+  error is :distance_too_large(whose, other)
+    and whose == owner
+    and @covers(owner, other)
+    and @tree.is_too_far(sample, @kept(other), @scaling)
+}
+
+// Whether the neighbors have their true distances, are in order and keep to both bounds. A member
+// that's near enough is only left out when the list is full of those that come before it.
+pub spec fn Collection.are_nearest(
+  self,
+  listed: [Neighbor],
+  owner: Owner,
+  sample: Sample,
+  limit: Size?,
+  max_distance: Fraction?,
+) -> Bool {
+  opaque
+
+  (if limit is some(most) { listed.size <= most })
+    and (every each in listed {
+      @covers(owner, each.name)
+        and @tree.is_distance(each.distance, sample, @kept(each.name), @scaling)
+        and @is_within(each.name, sample, max_distance)
+    })
+    and (every later in 0..listed.size, earlier in 0..later {
+      @is_nearer(listed[earlier].name, listed[later].name, sample)
+    })
+    and every name, _ in @members {
+      not (@covers(owner, name) and @is_within(name, sample, max_distance))
+        or (any each in listed { each.name == name })
+        or (limit is some(most)
+          and listed.size == most
+          and every each in listed { @is_nearer(each.name, name, sample) })
+    }
+}
+
+pub spec fn Collection.is_within(self, name: Str, sample: Sample, max_distance: Fraction?) -> Bool {
+  if max_distance is some(most) {
+    @cost_to(name, sample) * most.denominator <= most.numerator * @denominator_to(name, sample)
+  }
+}
+
+// Whether one member is nearer to a sample than another is, or as near and has an earlier name.
+pub spec fn Collection.is_nearer(self, a: Str, b: Str, sample: Sample) -> Bool {
+  a_side = @cost_to(a, sample) * @denominator_to(b, sample)
+  b_side = @cost_to(b, sample) * @denominator_to(a, sample)
+  a_side < b_side or (a_side == b_side and a < b)
+}
+
+// The distance from a sample to a member is this over `denominator_to`.
+pub spec fn Collection.cost_to(self, name: Str, sample: Sample) -> Int {
+  cost_between(@tree.categories, sample, @kept(name), @scaling)
+}
+
+pub spec fn Collection.denominator_to(self, name: Str, sample: Sample) -> Int {
+  denominator_of(sample, @kept(name), @scaling)
 }

@@ -3,9 +3,14 @@
 must not panic
 
 import ./categories { Categories }
-import ./earthmover { Tree }
+import ./earthmover { Tree, gaps_are_the_distance }
 import ./loads { Loads, Spread, loads_of }
-import ./samples { CompareError, Sample, Scaling, divisor, read_sample }
+import ./samples {
+  CompareError, Sample, Scaling, Stock, amount_at, amount_under, blames_items, can_compare,
+  cost_between, denominator_of, divisor, has_good_items, is_valid, read_sample, total_of,
+}
+
+part proofs/prepared
 
 // The sample has one amount for each category where it isn't 0, in byte order of the categories. It
 // has no loads if it's too deep or too heavy for them.
@@ -13,19 +18,26 @@ pub type Prepared {
   pub readonly sample: Sample,
   pub readonly total: Int,
   pub readonly loads: Loads?,
+  stock: ProofOnly<Stock>,
 }
 
-pub fn Prepared.new(categories: Categories, given: Sample) -> Prepared fails CompareError {
+pub fn Prepared.new(tree: Tree, given: Sample) -> Prepared fails CompareError {
+  claim succeeds == is_valid(tree.categories, given)
+  claim if fails error { blames_items(tree.categories, error, 0, given) }
+  claim if succeeds {
+    result.is_over(tree) and is_tidied(tree.categories, given, result.sample)
+  }
+
   // Tidying could hide a bad item, so the sample is checked as it was given. It's read again so
   // that zeros and repeats don't make a deep sample seem large enough to have loads.
-  _ = read_sample(categories, given, 0)
-  sample = tidied(given)
-  stock = read_sample(categories, sample, 0)
-  Prepared { sample, total: stock.total, loads: loads_of(categories.shape, stock.lots, 0) }
+  _ = read_sample(tree.categories, given, 0)
+  sample = tidied(given, proof_only(tree.categories.value))
+  stock = read_sample(tree.categories, sample, 0)
+  loads = loads_of(tree.categories.shape, stock.lots, 0)
+  Prepared { sample, total: stock.total, loads, stock: proof_only(stock) }
 }
 
-// Returns the distance to a sample that this one can be compared with, times both totals if scaled,
-// or none if that's too large. If there's a spread, it has to hold any loads that this sample has.
+// Returns the distance to another sample, times both totals if scaled, or none if that's too large.
 pub fn Prepared.cost_to(
   self,
   other: Prepared,
@@ -33,7 +45,17 @@ pub fn Prepared.cost_to(
   scaling: Scaling,
   spread: Spread?,
 ) -> i128? {
+  proved require @is_over(tree) and other.is_over(tree) and @is_held_by(spread, tree)
+  proved require can_compare(tree.categories, @sample, other.sample, scaling)
+  claim (result is not none) == tree.accepts(@sample, other.sample, scaling)
+  claim if result is some(cost) {
+    cost == cost_between(tree.categories, @sample, other.sample, scaling) and cost >= 0
+  }
+
   if spread is some(held) and @loads is not none and other.loads is some(loads) {
+    proof gaps_are_the_distance(
+      tree, @sample, @stock, held.loads, other.sample, other.stock, loads, scaling,
+    )
     return held.cost_to(divisor(other.total, scaling), loads, divisor(@total, scaling))
   }
 
@@ -41,13 +63,69 @@ pub fn Prepared.cost_to(
   comparison.cost
 }
 
-fn tidied(given: Sample) -> Sample {
+fn tidied(given: Sample, categories: ProofOnly<Categories>) -> Sample {
+  proved require is_valid(categories, given)
+  claim is_tidied(categories, given, result)
+
   var items = given.filter(item => item.1 != 0), tidy = Sample()
+  proof zeros_add_nothing(categories, given)
+  spec unsorted = items
   items.sort_by(item => item.0[..])
-  for item in items {
+  proof order_is_ignored(categories, unsorted, items)
+  for at, item in items {
+    invariant is_tidied(categories, items[..at], tidy)
+    invariant if at == 0 {
+      tidy.size == 0
+    } else {
+      tidy.size > 0 and tidy[tidy.size - 1].0 == items[at - 1].0
+    }
+
+    spec before = tidy
     last = tidy.size - 1
+    proof next_item_fits(categories, items, at, tidy)
     if last >= 0 and tidy[last].0 == item.0 { tidy[last].1 += item.1 } else { tidy.push(item) }
+    proof tidying_goes_on(categories, items, at, before, tidy)
   }
 
   tidy
+}
+
+// The claims are written in terms of these definitions, which are never compiled.
+
+// Whether the sample is a good one for a tree, and all that's kept beside it is right.
+pub spec fn Prepared.is_over(self, tree: Tree) -> Bool {
+  is_valid(tree.categories, @sample)
+    and is_tidy(@sample)
+    and @total == total_of(@sample)
+    and @total >= 0
+    and if @loads is some(loads) {
+      loads.fits(tree.categories.names.size) and tree.has_loads(@sample, @stock, loads)
+    }
+}
+
+// Whether any spread has any loads that the sample has.
+pub spec fn Prepared.is_held_by(self, spread: Spread?, tree: Tree) -> Bool {
+  if spread is some(held) {
+    held.costs.size == tree.categories.names.size
+      and if @loads is some(loads) { held.loads == loads }
+  }
+}
+
+// Whether the categories are in byte order, with no repeats, and no amount is 0.
+pub spec fn is_tidy(sample: [(Text, Int)]) -> Bool {
+  (every item in sample { item.1 > 0 })
+    and every later in 0..sample.size, earlier in 0..later { sample[earlier].0 < sample[later].0 }
+}
+
+pub spec fn is_tidied(categories: Categories, given: [(Text, Int)], tidy: [(Text, Int)]) -> Bool {
+  is_tidy(tidy) and has_good_items(categories, tidy) and has_same_amounts(categories, given, tidy)
+}
+
+// Whether two samples have as much as each other at every category, under it, and in all.
+pub spec fn has_same_amounts(categories: Categories, a: [(Text, Int)], b: [(Text, Int)]) -> Bool {
+  total_of(a) == total_of(b)
+    and (every name in categories.names { amount_at(a, name) == amount_at(b, name) })
+    and every top in 0..categories.names.size {
+      amount_under(categories, a, top) == amount_under(categories, b, top)
+    }
 }

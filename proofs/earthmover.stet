@@ -114,7 +114,7 @@ spec fn Tree.are_loaded(
   }
 }
 
-spec fn Tree.has_loads(self, sample: Sample, stock: Stock, loads: Loads) -> Bool {
+internal spec fn Tree.has_loads(self, sample: Sample, stock: Stock, loads: Loads) -> Bool {
   is_valid(@categories, sample)
     and is_stock(@categories, sample, stock)
     and every node in 0..@categories.names.size {
@@ -124,7 +124,7 @@ spec fn Tree.has_loads(self, sample: Sample, stock: Stock, loads: Loads) -> Bool
 }
 
 // The gap between two samples' loads on a branch is the cost of the surplus that crosses it.
-proof fn gaps_are_the_distance(
+internal proof fn gaps_are_the_distance(
   tree: Tree,
   first: Sample,
   first_stock: Stock,
