@@ -3,8 +3,9 @@
 import ./categories {
   Categories, is_below, is_named, is_tree, subtrees_follow_parents, sum_by_branch,
 }
-import ./earthmover { Branch, Fraction, Sample, Scaling, Tree }
+import ./earthmover { Branch, Collection, Fraction, Sample, Scaling, Tree }
 import ./moves { length_on }
+import ./prepared { same_amounts_are_as_far }
 import ./profile { crossing_cost }
 import ./samples { amount_under, cost_between, denominator_of, gap_under, is_valid, whole_of }
 
@@ -21,6 +22,44 @@ pub fn is_the_same_either_way(tree: Tree, first: Sample, second: Sample, scaling
 
 fn distance_if_any(tree: Tree, first: Sample, second: Sample, scaling: Scaling) -> Fraction? {
   tree.distance(first, second, scaling) catch _ { return none }
+}
+
+// A member is never found at a stale or a tidied distance. It's at the one that `distance` gives
+// for the sample as it was put, whatever that replaced.
+pub fn is_found_as_it_was_put(
+  take members: Collection,
+  name: Str,
+  given: Sample,
+  searched: Sample,
+) -> Bool {
+  claim result
+
+  members.put(name, given) catch _ { return true }
+  found = members.nearest(searched) catch _ { return true }
+  proof same_amounts_are_as_far(
+    members.tree.categories,
+    given,
+    members.kept(name),
+    searched,
+    members.scaling,
+  )
+  distance = members.tree.distance(searched, given, members.scaling) catch _ { return false }
+  found.any(each => each.name == name and each.distance == distance)
+}
+
+// Someone who was removed is never found again.
+pub fn is_not_found_once_removed(
+  take members: Collection,
+  name: Str,
+  searched: Sample,
+  limit: Size?,
+  max_distance: Fraction?,
+) -> Bool {
+  claim result
+
+  members.remove(name) catch _ {}
+  found = members.nearest(searched, limit, max_distance) catch _ { return true }
+  found.all(each => each.name != name)
 }
 
 // The distance in terms of the user's own branches and samples, with no word of the built tree.

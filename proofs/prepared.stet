@@ -119,4 +119,5 @@ pub proof fn same_amounts_are_as_far(
   claim cost_between(categories, a, other, scaling) == cost_between(categories, b, other, scaling)
   claim cost_between(categories, other, a, scaling) == cost_between(categories, other, b, scaling)
   claim denominator_of(a, other, scaling) == denominator_of(b, other, scaling)
+  claim denominator_of(other, a, scaling) == denominator_of(other, b, scaling)
 }
