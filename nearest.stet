@@ -24,7 +24,7 @@ pub fn nearest_of(
   // The farthest is on top, so one comparison turns most candidates away.
   var kept = Heap<Candidate>()
   for at, candidate in candidates {
-    invariant is_heap(kept.items(), is_farther) and kept.size <= at
+    invariant is_in_heap_order(kept.items()) and kept.size <= at
     invariant is_shortlist(candidates[..at], most, max_distance, kept.items())
 
     spec before = kept.items()
@@ -43,10 +43,11 @@ pub fn nearest_of(
 fn offer(edit kept: Heap<Candidate>, candidate: Candidate, most: Int) {
   from candidate
 
-  proved require is_heap(kept.items(), is_farther)
-  claim is_heap(kept.items(), is_farther) and kept.size <= old kept.size + 1
+  proved require is_in_heap_order(kept.items())
+  claim is_in_heap_order(kept.items()) and kept.size <= old kept.size + 1
   claim is_offered(old kept.items(), candidate, most, kept.items())
 
+  proof heap_orders_agree(kept.items())
   proof top_is_farthest(kept.items())
   if kept.size < most {
     proof can_be_sorted(kept.items() + [candidate])
@@ -55,6 +56,8 @@ fn offer(edit kept: Heap<Candidate>, candidate: Candidate, most: Int) {
     proof can_be_sorted(kept.items().with_item_at(0, candidate))
     kept.replace_first(candidate, is_farther)
   }
+
+  proof heap_orders_agree(kept.items())
 }
 
 fn is_within(candidate: Candidate, max_distance: Fraction?) -> Bool {

@@ -74,6 +74,16 @@ proof fn can_be_sorted(xs: [Candidate]) {
   prove every a in xs, b in xs { is_farther(a, b) == comes_before(b, a) }
 }
 
+// This is `is_heap` without a call of ordinary code, which a `proved require` mustn't have.
+spec fn is_in_heap_order(heap: [Candidate]) -> Bool { is_heap(heap, (a, b) => comes_before(b, a)) }
+
+proof fn heap_orders_agree(heap: [Candidate]) {
+  claim is_in_heap_order(heap) == is_heap(heap, is_farther)
+
+  prove every a in heap, b in heap { is_nearer(a, b) returns _ }
+  prove every a in heap, b in heap { is_farther(a, b) == comes_before(b, a) }
+}
+
 proof fn top_is_farthest(heap: [Candidate]) {
   require is_heap(heap, is_farther)
   claim every each in heap { not comes_before(heap[0], each) }

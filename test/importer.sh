@@ -17,7 +17,7 @@ cat > src/main.stet <<'END'
 must not panic
 must terminate
 
-import local/earthmover { Branch, Sample, Tree }
+import local/earthmover { Branch, Collection, Fraction, Sample, Tree }
 
 fn main() {
   // The numbers come from outside, so that the proof can't just work the answers out.
@@ -31,9 +31,19 @@ fn main() {
   Console.print("{shop.contributions(ann, bo).size} {shop.has("food")}")
   distances = shop.distances([ann, bo], :proportions)
   if distances.size() == 2 { Console.print("{distances.between(0, 1).to_float()}") }
+
+  var shoppers = Collection(shop, :proportions)
+  shoppers.put("ann", ann)
+  shoppers.put("bo", bo)
+  shoppers.add("bo", ann)
+  for each in shoppers.nearest(bo, limit: 1) { Console.print("{each.name} {each.distance}") }
+  near = shoppers.nearest_to_member("ann", max_distance: Fraction(3))
+  Console.print("{near.size} {shoppers.nearest_to_each().size} {shoppers.sample("bo").size}")
+  shoppers.remove("ann")
+  Console.print("{shoppers.size()} {shoppers.has("ann")}")
 }
 END
 
 stet prove
-test "$(stet run src/main.stet)" = "$(printf '15 0\n1 true\n5')"
+test "$(stet run src/main.stet)" = "$(printf '15 0\n1 true\n5\nbo 5/2\n1 2 2\n1 false')"
 echo "importer: passed"
