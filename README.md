@@ -1,5 +1,5 @@
 # earthmover
-A Stet package that measures how far apart two distributions over a category tree are, and gives the moves that turn one into the other. Two shoppers who buy different kinds of apples come out nearer than two who buy apples and tires.
+A Stet package that measures how far apart two distributions over a category tree are, and gives the moves that turn one into the other. Two shoppers who buy different kinds of apples come out nearer than two who buy apples and tires. It can also keep named samples, and find those that are most like another.
 
 The measure is the earth mover's distance. Moving an amount costs that amount times the length of its route through the tree, and the distance is the least that it can cost to turn one sample into the other. Every answer is exact.
 
@@ -7,7 +7,7 @@ The measure is the earth mover's distance. Moving an amount costs that amount ti
 In your project, run `stet add PATH/TO/THIS/FOLDER local/earthmover`. Then:
 
 ```stet
-import local/earthmover { Branch, Sample, Tree }
+import local/earthmover { Branch, Collection, Sample, Tree }
 
 fn main() {
   shop = Tree("shop", [
@@ -37,6 +37,20 @@ fn main() {
   distances = shop.distances([ann, bo, cy], :proportions)
   Console.print("Cy to Ann: {distances.between(2, 0)}")
   Console.print("Cy to Bo: {distances.between(2, 1).to_float().to_fixed(2)}")
+
+  // A collection keeps samples under names, and finds those that are most like another.
+  var shoppers = Collection(shop, :proportions)
+  shoppers.put("Ann", ann)
+  shoppers.put("Bo", bo)
+  shoppers.put("Cy", cy)
+  shoppers.add("Cy", [("tires", 5)])
+  for neighbor in shoppers.nearest([("fuji", 1)], limit: 2) {
+    Console.print("Near to a fuji buyer: {neighbor.name} at {neighbor.distance}")
+  }
+
+  for each in shoppers.nearest_to_each(limit: 1) {
+    Console.print("Nearest to {each.name}: {each.nearest[0].name}")
+  }
 }
 ```
 ```text
@@ -47,6 +61,11 @@ Ann to Bo: 21
   move 1 from gala to tires for 17
 Cy to Ann: 6/5
 Cy to Bo: 5.80
+Near to a fuji buyer: Ann at 2
+Near to a fuji buyer: Bo at 17/3
+Nearest to Ann: Cy
+Nearest to Bo: Cy
+Nearest to Cy: Bo
 ```
 That's demo/main.stet.
 
@@ -67,10 +86,32 @@ That's demo/main.stet.
 - **Bad input fails** with a `TreeError` or a `CompareError`, which names the category or sample at fault.
 - **Nothing is rounded to make it fit.** A sample's total has to be under 2^63, and the distance under 2^127. With `:proportions`, that's the distance times both totals, which leaves room for totals and routes of a trillion each. Far larger totals can be refused even though their distance is small.
 
+## Collections
+A collection keeps named samples, its members, over one tree. A name is any text, compared byte for byte.
+
+| Call | What it does |
+|-|-|
+| `Collection(tree)` | Makes an empty collection. To compare proportions, pass `:proportions` after the tree. |
+| `members.put(name, sample)` | Keeps a sample, in place of any member of that name. |
+| `members.add(name, amounts)` | Adds further amounts to a member. |
+| `members.remove(name)` | Removes a member. |
+| `members.size()`, `members.has(name)` | Say how many members there are, and whether a name is one. |
+| `members.sample(name)` | Reads a member back: one amount for each category where it isn't 0, in byte order. |
+| `members.nearest(sample)` | Lists the members nearest to a sample, each as a `Neighbor` with a `name` and a `distance`. |
+| `members.nearest_to_member(name)` | Does the same for a member, which is left out. |
+| `members.nearest_to_each()` | Does that for every member, in byte order, each as a `Neighborhood` with a `name` and its `nearest`. |
+
+- **Results come nearest first,** and in byte order of names where they tie. Each search takes a `limit` on how many are listed, and a `max_distance`, which is a `Fraction` and is itself allowed. With neither, all are listed.
+- **The rules on totals** apply to a searched sample, and to a member as it would be after a change. Without scaling, that total has to equal the other members', if there are any.
+- **A distance that's too large** refuses every search that covers that pair, whatever its `limit` or `max_distance`. It never refuses a change.
+- **Bad input fails** with a `CollectionError`, and changes nothing. It gives the name that isn't a member, or else the `Owner` of the sample at fault, which is `:member(name)` or `:searched_sample`.
+
 ## Speed
 Small samples are cheap in a tree of any size or depth, since `distance` and `plan` visit only the categories that the samples use and the forks between them. `contributions` also visits each branch that a surplus crosses, even with a limit.
 
 `distances` takes time in proportion to the number of pairs times the size of a sample. It keeps a fraction for each pair, and while it runs, 8 bytes for each category. It's no faster than a call for each pair if the amounts are hundreds of branches deep, or if it would cost 2^63 or more to move a sample to the root.
+
+A change to a collection takes time for that member alone. A search visits every member, but is many times as fast as a call of `distance` for each, unless the amounts are over about 64 branches deep, or are as heavy as above. `nearest_to_each` is a search for each member, so its time grows with the square of their number, but its memory is only for the members and the results. Collections share their tree, and a search only spends 8 bytes on each category when the members are enough to repay that.
 
 bench/main.stet measured these on one core:
 
@@ -79,6 +120,9 @@ bench/main.stet measured these on one core:
 | Building a tree of 1,000,000 categories | 0.5 s |
 | Two samples of 1,000,000 amounts in it | 0.6 s for the distance, 1 s for the plan, 1 s for the contributions |
 | Every pair of 2,000 samples of 50 amounts, in 100,000 categories | 2 s in a bushy tree, 45 s in a single chain |
+| Putting 100,000 members of 30 amounts, in 100,000 categories | 1 s |
+| The ten nearest of those | 0.05 s in a bushy tree, against 0.8 s for comparing with each. Both take 1 s in a single chain |
+| Every member's ten nearest, for 10,000 of those in a bushy tree | 40 s |
 
 ## What's proved
 These hold for every list of branches and all samples, scaled or not.
@@ -105,6 +149,11 @@ These hold for every list of branches and all samples, scaled or not.
 - Unequal totals are refused unless scaling was requested. Samples are otherwise refused just for an unknown category, a negative amount, a total of 0 under `:proportions`, or passing the limits of 2^63 and 2^127 above.
 - An error names a fault that the input really has, with the right category or sample.
 
+**Collections,** after any changes
+- A search lists just the present members that comparing with each, sorting and cutting would, in that order, and with the distances that `distance` gives. `nearest_to_each` has that list for every member, in byte order.
+- A member has exactly the amounts that were put and added, and reads back in byte order, without repeats or zeros. A change leaves the other members alone, and one that's refused leaves the whole collection as it was.
+- A call is refused just for the reasons under Collections and Refusals above. Its error names a fault that's really there, with the right member or sample, and for too large a distance, both sides of such a pair.
+
 **Fractions**
 - A `Fraction` is in lowest terms, so `==` compares values. `compare` and `to_int` are exact.
 
@@ -112,12 +161,13 @@ These hold for every list of branches and all samples, scaled or not.
 - Every call ends, and none panics, unless memory runs out or you break one of three requirements, which are checked at run time. `between` needs positions that are in range, a `limit` has to be from 0 to 2^56, and `Fraction(n, d)` needs `n >= 0` and `d > 0`.
 - A program that says `must not panic` or `must terminate` can use the package.
 
-The proofs rely on the claims of Stet's own libraries, and say nothing of time or memory. The claims are at the top of the functions in earthmover.stet and fraction.stet, and proved.stet restates their terms over the branches that you give.
+The proofs rely on the claims of Stet's own libraries, and say nothing of time or memory. The claims are at the top of the functions in earthmover.stet, collection.stet and fraction.stet, and proved.stet restates their terms over the branches that you give.
 
 ## What's only tested
 - Which error is given when the input has several faults, and the wording of the messages.
 - How a `Fraction` is printed, and `to_float`.
 - That a plan has at most one transfer for each pair of categories, and how many it has in all.
-- That large trees are handled in reasonable time. test/large.stet runs the four comparing calls on a million categories, test/deep.stet limits their time and memory for small samples in deep trees, and bench/main.stet times them.
+- That large trees are handled in reasonable time. test/large.stet runs the comparing calls and the searches on a million categories, test/deep.stet limits their time and memory for small samples in deep trees, and bench/main.stet times them.
+- That a collection is quick and small. test/crowd.stet checks that finding the ten nearest of 100,000 is at least five times as fast as comparing with each, that a change costs little more among them than among 100, and that `nearest_to_each` keeps nothing for each pair.
 
-The tests also compare generated cases with a slow model that works from the names alone, and small ones with a search of every pairing. test/importer.sh adds the package to a new project, and proves a program that uses it.
+The tests also compare generated cases with a slow model that works from the names alone, and small ones with a search of every pairing. They take a collection and a slow model of one through the same generated changes. test/importer.sh adds the package to a new project, and proves a program that uses it.

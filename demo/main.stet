@@ -1,6 +1,6 @@
 // A program that uses the package. It compares what three shoppers bought.
 
-import earthmover { Branch, Sample, Tree }
+import earthmover { Branch, Collection, Sample, Tree }
 
 fn main() {
   shop = Tree("shop", [
@@ -30,4 +30,18 @@ fn main() {
   distances = shop.distances([ann, bo, cy], :proportions)
   Console.print("Cy to Ann: {distances.between(2, 0)}")
   Console.print("Cy to Bo: {distances.between(2, 1).to_float().to_fixed(2)}")
+
+  // A collection keeps samples under names, and finds those that are most like another.
+  var shoppers = Collection(shop, :proportions)
+  shoppers.put("Ann", ann)
+  shoppers.put("Bo", bo)
+  shoppers.put("Cy", cy)
+  shoppers.add("Cy", [("tires", 5)])
+  for neighbor in shoppers.nearest([("fuji", 1)], limit: 2) {
+    Console.print("Near to a fuji buyer: {neighbor.name} at {neighbor.distance}")
+  }
+
+  for each in shoppers.nearest_to_each(limit: 1) {
+    Console.print("Nearest to {each.name}: {each.nearest[0].name}")
+  }
 }

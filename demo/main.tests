@@ -12,5 +12,10 @@ test "the demo prints what the README shows" {
     "  move 1 from gala to tires for 17",
     "Cy to Ann: 6/5",
     "Cy to Bo: 5.80",
+    "Near to a fuji buyer: Ann at 2",
+    "Near to a fuji buyer: Bo at 17/3",
+    "Nearest to Ann: Cy",
+    "Nearest to Bo: Cy",
+    "Nearest to Cy: Bo",
   ]
 }
