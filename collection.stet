@@ -5,7 +5,7 @@ must not panic
 import ./earthmover { Tree }
 import ./fraction { Fraction }
 import ./loads { Spread }
-import ./nearest { Candidate, are_nearest_of, comes_before, is_allowed, nearest_of }
+import ./nearest { Candidate, are_nearest_of, comes_before, nearest_of }
 import ./prepared { Prepared, has_same_amounts, is_tidied, same_amounts_are_as_far }
 import ./samples {
   Sample, Scaling, can_compare, cost_between, denominator_of, divisor, has_good_items,
@@ -344,7 +344,6 @@ fn Collection.prepare(self, owner: Owner, sample: Sample) -> Prepared fails Coll
 fn Collection.has_others(self, owner: Owner) -> Bool {
   claim result == any name, _ in @members { @covers(owner, name) }
 
-  proof one_of_two_is_another(self, owner)
   @members.size > if owner is :member(name) and @has(name) { 1 } else { 0 }
 }
 

@@ -25,6 +25,8 @@ pub fn nearest_of(
   var kept = Heap<Candidate>()
   for at, candidate in candidates {
     invariant is_in_heap_order(kept.items()) and kept.size <= at
+
+    // The heap has the nearest few of the candidates so far.
     invariant is_shortlist(candidates[..at], most, max_distance, kept.items())
 
     spec before = kept.items()

@@ -73,6 +73,7 @@ fn tidied(given: Sample, categories: ProofOnly<Categories>) -> Sample {
   items.sort_by(item => item.0[..])
   proof order_is_ignored(categories, unsorted, items)
   for at, item in items {
+    // The items so far are merged, and only the last category can be added to.
     invariant is_tidied(categories, items[..at], tidy)
     invariant if at == 0 {
       tidy.size == 0

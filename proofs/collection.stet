@@ -32,15 +32,6 @@ spec fn Collection.are_candidates(
     }
 }
 
-proof fn one_of_two_is_another(collection: Collection, owner: Owner) {
-  spec names = collection.members.keys()
-
-  claim if names.size > 0 { collection.members.has(names[0]) }
-  claim if names.size > 1 {
-    collection.covers(owner, names[0]) or collection.covers(owner, names[1])
-  }
-}
-
 // A prepared sample can be compared with a member in place of the one that was given.
 proof fn stands_for_the_given(
   collection: Collection,
@@ -86,10 +77,6 @@ proof fn neighbors_follow_candidates(
 
   claim collection.are_nearest(found, owner, sample, limit, max_distance)
 
-  prove every each in candidates {
-    is_allowed(each, max_distance) == collection.is_within(each.name, sample, max_distance)
-  }
-
   prove every a in candidates, b in candidates {
     comes_before(a, b) == collection.is_nearer(a.name, b.name, sample)
   }
@@ -115,13 +102,5 @@ proof fn neighbors_follow_candidates(
     collection.is_nearer(found[earlier].name, found[later].name, sample)
   } by {
     prove comes_before(nearest[earlier], nearest[later])
-  }
-
-  prove every candidate in candidates {
-    not collection.is_within(candidate.name, sample, max_distance)
-      or (any each in found { each.name == candidate.name })
-      or (limit is some(most)
-        and found.size == most
-        and every each in found { collection.is_nearer(each.name, candidate.name, sample) })
   }
 }

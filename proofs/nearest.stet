@@ -34,34 +34,11 @@ spec fn is_offered(
     }
 }
 
-proof fn one_comes_first(a: Candidate, b: Candidate) {
-  claim not (comes_before(a, b) and comes_before(b, a))
-  claim a.name == b.name or comes_before(a, b) or comes_before(b, a)
-}
-
-proof fn ratios_chain(a: Candidate, b: Candidate, c: Candidate) {
-  claim (a.cost * c.denominator - c.cost * a.denominator) * b.denominator
-    == (a.cost * b.denominator - b.cost * a.denominator) * c.denominator
-      + (b.cost * c.denominator - c.cost * b.denominator) * a.denominator
-}
-
-proof fn has_no_gap(a: Candidate, b: Candidate, c: Candidate) {
-  claim if comes_before(a, c) { comes_before(a, b) or comes_before(b, c) }
-
-  ratios_chain(a, b, c)
-}
-
 proof fn is_an_order(xs: [Candidate]) {
   claim every a in xs, b in xs { not (comes_before(a, b) and comes_before(b, a)) }
   claim every a in xs, b in xs { a.name == b.name or comes_before(a, b) or comes_before(b, a) }
   claim every a in xs, b in xs, c in xs {
     if comes_before(a, c) { comes_before(a, b) or comes_before(b, c) }
-  }
-
-  prove every a in xs, b in xs, c in xs {
-    if comes_before(a, c) { comes_before(a, b) or comes_before(b, c) }
-  } by {
-    has_no_gap(a, b, c)
   }
 }
 
@@ -79,9 +56,6 @@ spec fn is_in_heap_order(heap: [Candidate]) -> Bool { is_heap(heap, (a, b) => co
 
 proof fn heap_orders_agree(heap: [Candidate]) {
   claim is_in_heap_order(heap) == is_heap(heap, is_farther)
-
-  prove every a in heap, b in heap { is_nearer(a, b) returns _ }
-  prove every a in heap, b in heap { is_farther(a, b) == comes_before(b, a) }
 }
 
 proof fn top_is_farthest(heap: [Candidate]) {
@@ -89,7 +63,6 @@ proof fn top_is_farthest(heap: [Candidate]) {
   claim every each in heap { not comes_before(heap[0], each) }
 
   can_be_sorted(heap)
-  heap_root_is_minimum(heap, is_farther)
 }
 
 proof fn shortlist_goes_on(
@@ -111,46 +84,7 @@ proof fn shortlist_goes_on(
   claim is_shortlist(candidates[..at + 1], most, max_distance, after)
 
   next = candidates[at]
-  seen = candidates[..at + 1]
   prove every each in before { each.name != next.name }
-  if not is_allowed(next, max_distance) {
-    prove is_shortlist(seen, most, max_distance, before)
-  } else if before.size < most {
-    prove is_shortlist(seen, most, max_distance, before + [next])
-    order_is_ignored(seen, most, max_distance, before + [next], after)
-  } else if before.size > 0 {
-    farthest = before[0]
-    one_comes_first(next, farthest)
-    prove every each in before { each == farthest or comes_before(each, farthest) } by {
-      one_comes_first(each, farthest)
-    }
-
-    if comes_before(next, farthest) {
-      prove every other in seen {
-        if comes_before(farthest, other) { comes_before(next, other) }
-      } by {
-        has_no_gap(farthest, next, other)
-      }
-
-      prove is_shortlist(seen, most, max_distance, before.with_item_at(0, next))
-      order_is_ignored(seen, most, max_distance, before.with_item_at(0, next), after)
-    } else {
-      prove every each in before { comes_before(each, next) } by {
-        has_no_gap(each, next, farthest)
-      }
-    }
-  }
-}
-
-proof fn order_is_ignored(
-  seen: [Candidate],
-  most: Int,
-  max_distance: Fraction?,
-  kept: [Candidate],
-  shuffled: [Candidate],
-) {
-  require is_shortlist(seen, most, max_distance, kept), is_permutation(shuffled, kept)
-  claim is_shortlist(seen, most, max_distance, shuffled)
 }
 
 proof fn sorted_shortlist(
@@ -166,7 +100,4 @@ proof fn sorted_shortlist(
   require is_permutation(nearest, kept), nearest.sorted(is_nearer)
 
   claim are_nearest_of(candidates, limit, max_distance, nearest)
-
-  order_is_ignored(candidates, most, max_distance, kept, nearest)
-  is_an_order(nearest)
 }

@@ -54,9 +54,6 @@ proof fn next_item_fits(
   require 0 <= at < items.size, is_tidied(categories, items[..at], tidy)
   require every item in items { item.1 > 0 }
   claim if tidy.size > 0 { tidy[tidy.size - 1].1 + items[at].1 <= total_of(items) }
-
-  prove total_of(items[..at + 1]) <= total_of(items)
-  prove if tidy.size > 0 { tidy[tidy.size - 1].1 <= total_of(tidy) }
 }
 
 proof fn tidying_goes_on(
