@@ -111,7 +111,7 @@ Small samples are cheap in a tree of any size or depth, since `distance` and `pl
 
 `distances` takes time in proportion to the number of pairs times the size of a sample. It keeps a fraction for each pair, and while it runs, 8 bytes for each category. It's no faster than a call for each pair if the amounts are hundreds of branches deep, or if it would cost 2^63 or more to move a sample to the root.
 
-A change to a collection takes time for that member alone. A search visits every member, but is many times as fast as a call of `distance` for each, unless the amounts are over about 64 branches deep, or are as heavy as above. `nearest_to_each` is a search for each member, so its time grows with the square of their number, but its memory is only for the members and the results. Collections share their tree, and a search only spends 8 bytes on each category when the members are enough to repay that.
+A change to a collection takes time for that member alone. A member keeps its sample, and 16 bytes for each branch between its amounts and the root, up to 1 KB for each amount. A search visits every member, but in a bushy tree it's over ten times as fast as a call of `distance` for each. The gain shrinks with depth, and there's none if the amounts are over about 64 branches deep, or are as heavy as above. `nearest_to_each` is a search for each member, so its time grows with the square of their number, but its memory is only for the members and the results. Collections share their tree, and a search only spends 8 bytes on each category when the members are enough to repay that.
 
 bench/main.stet measured these on one core:
 
