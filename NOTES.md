@@ -1,7 +1,8 @@
 # Notes
 
 ## Open questions about the spec
-None.
+- **Should a shopper be able to return everything?** Asking to take away too much is no error, and the member stays a member. But with `:proportions`, a member that's left with nothing has no shares, so no search could compare with it (rule 13). For now that change is refused with `:empty_sample`, as putting an empty sample is, and the caller can `remove` the member instead. To allow it, we'd need to know what a search should do with an empty member.
+- **Should taking away work among several members without scaling?** Taking anything from one would leave the totals unequal (rule 6). For now that's refused with `:unequal_totals`, as adding is. So without scaling, only a lone member can lose anything.
 
 ## Rules that must always hold
 1. The distance is the earth mover's distance: the sum, over the branches, of length times the surplus that must cross. No plan is cheaper.
@@ -22,6 +23,9 @@ None.
 16. A change's usual cost depends on that member's size, and not on the number of members.
 17. Finding every member's nearest needs memory for the members and the results, and not for every pair.
 18. Among 100,000 members of 30 amounts, in a bushy tree of 100,000 categories, finding the ten nearest is at least five times as fast as comparing with each in turn.
+19. After amounts are taken away, what the member has left and what was given back add up, in every category, to exactly what it had.
+20. Taking amounts away changes no other member.
+21. Taking amounts away is about as quick as adding them.
 
 ## Other rules
 - Contributions that cost the same are ordered by the bytes of their names.
@@ -33,6 +37,6 @@ None.
 - A plan has at most one transfer for each pair of categories, and fewer transfers than there are categories in the two samples, if those have any. Where several plans are cheapest, which one is given may depend on the order of the branches.
 - One bad sample, or one pair whose distance is too large, refuses the whole call of `distances`.
 - `Distances.between` panics on a position that's out of range, as a list does.
-- In a collection, a name that isn't a member is reported before any fault in the amounts that are added to it.
+- In a collection, a name that isn't a member is reported before any fault in the amounts that are added to it or taken from it. A fault in those amounts comes before one in the member's new total.
 - If a search covers several pairs whose distances are too large, the error names the first of them in byte order of the names.
 - Without scaling, a member may total 0, and then reads back as an empty sample.
