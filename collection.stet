@@ -6,7 +6,7 @@ import ./earthmover { Tree }
 import ./fraction { Fraction }
 import ./loads { Spread }
 import ./nearest { Candidate, are_nearest_of, comes_before, nearest_of }
-import ./prepared { Prepared, has_same_amounts, is_tidied, same_amounts_are_as_far }
+import ./prepared { Prepared, has_same_amounts, is_tidied, same_amounts_are_as_far, split }
 import ./samples {
   Sample, Scaling, can_compare, cost_between, denominator_of, divisor, has_good_items,
   is_comparable, is_valid, total_of,
@@ -126,6 +126,16 @@ pub fn Collection.add(edit self, name: Str, amounts: Sample) fails CollectionErr
   claim if succeeds { @keeps(name, sum) and @differs_only_at(name, old self) }
 
   @put(name, @member(name).sample + amounts)
+}
+
+// Takes amounts away from a member, or as much of each as it has. Returns what was taken, in the
+// form in which a member is read back. What's left has to keep to the rules on totals.
+pub fn Collection.take_away(edit self, name: Str, amounts: Sample) -> Sample fails CollectionError {
+  member = @member(name)
+  @check_items(:member(name), amounts)
+  (left, taken) = split(member.sample, amounts)
+  @put(name, left)
+  taken
 }
 
 pub fn Collection.remove(edit self, name: Str) fails CollectionError {
@@ -312,6 +322,14 @@ fn Collection.candidates(
 
 fn Collection.member(self, name: Str) -> read Prepared fails CollectionError {
   @members.get(name) else fail :not_a_member(name)
+}
+
+// Checks amounts that aren't to be kept, and so may have any total.
+fn Collection.check_items(self, owner: Owner, amounts: Sample) fails CollectionError {
+  for (category, amount) in amounts {
+    if not @tree.has(category) { fail :unknown_category(owner, category) }
+    if amount < 0 { fail :negative_amount(owner, category) }
+  }
 }
 
 // Checks that a sample can be compared with every member but its owner.

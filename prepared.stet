@@ -91,6 +91,22 @@ fn tidied(given: Sample, categories: ProofOnly<Categories>) -> Sample {
   tidy
 }
 
+// Returns what's left of a tidy sample once amounts are taken from it, and what was really taken.
+pub fn split(tidy: Sample, amounts: Sample) -> (Sample, Sample) {
+  // Repeats can add up to more than an Int holds.
+  var asked = Map<Str, i128>()
+  for (category, amount) in amounts { asked.get_or_insert(category, 0) += amount }
+
+  var left = Sample(), taken = Sample()
+  for (category, amount) in tidy {
+    lost = Int(min(i128(amount), asked.get(category) else 0))
+    left.push((category, amount - lost))
+    if lost > 0 { taken.push((category, lost)) }
+  }
+
+  (left, taken)
+}
+
 // The claims are written in terms of these definitions, which are never compiled.
 
 // Whether the sample is a good one for a tree, and all that's kept beside it is right.

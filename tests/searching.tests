@@ -1,9 +1,7 @@
-import earthmover { Branch, Collection, Fraction, Neighbor, Tree }
-import ./shoppers { five_shoppers, scaled_shoppers, small_shop }
+import earthmover { Branch, Collection, Fraction, Tree }
+import ./shoppers { five_shoppers, listed, scaled_shoppers, small_shop }
 
 const quintillion = 1_000_000_000_000_000_000
-
-fn listed(found: [Neighbor]) -> Text { found.map(each => "{each.name} {each.distance}").join(", ") }
 
 test "results come nearest first, and in byte order where they tie" {
   expect listed(five_shoppers().nearest([("gala", 3)])) == "Zed 0, ann 0, di 3, cy 6, bo 21"

@@ -1,6 +1,6 @@
-// The collections that several tests start from.
+// The collections that several tests start from, and a short way to write what they find.
 
-import earthmover { Branch, Collection, Tree }
+import earthmover { Branch, Collection, Neighbor, Tree }
 
 pub fn small_shop() -> Tree {
   Tree("shop", [
@@ -28,4 +28,8 @@ pub fn scaled_shoppers() -> Collection {
   shoppers.put("bo", [("fuji", 2), ("tires", 1)])
   shoppers.put("cy", [("gala", 4), ("fuji", 6)])
   shoppers
+}
+
+pub fn listed(found: [Neighbor]) -> Text {
+  found.map(each => "{each.name} {each.distance}").join(", ")
 }
