@@ -19,12 +19,17 @@ test "a collection agrees with its model after every change" (seed: u16, scaling
   var rng = random.new(seed)
   tree = world.tree(edit rng)
   var real = Collection(tree, scaling), model = Ledger { tree, scaling }
-  for _ in 0..24 {
+  for _ in 0..32 {
     name = names[rng.below(names.size)]
     sample = world.sample(edit rng)
-    match rng.below(6) {
+    match rng.below(8) {
       0 => expect outcome(() => real.remove(name)) == outcome(() => model.remove(name))
       1 => expect outcome(() => real.add(name, sample)) == outcome(() => model.add(name, sample))
+      2 | 3 => {
+        asked = sample + returns(model, name, edit rng)
+        expect outcome(() => real.take_away(name, asked))
+          == outcome(() => model.take_away(name, asked))
+      }
       else => expect outcome(() => real.put(name, sample)) == outcome(() => model.put(name, sample))
     }
 
@@ -33,6 +38,17 @@ test "a collection agrees with its model after every change" (seed: u16, scaling
     expect model.names().all(each => real.sample(each) == model.sample(each))
     compare_searches(real, model, world, edit rng)
   }
+}
+
+// A random sample seldom meets a member in a large tree, so these are drawn from what it has. They
+// may repeat, and be less than is there, just that or more.
+fn returns(model: Ledger, name: Str, edit rng: random.Rng) -> Sample {
+  held = model.sample(name) catch :not_a_member(_) { return [] }
+  if held.is_empty() { return [] }
+  List.filled_by(rng.below(4), _ => {
+    (category, amount) = held[rng.below(held.size)]
+    (category, [1, amount / 2, amount, Int.max_value()][rng.below(4)])
+  })
 }
 
 fn compare_searches(real: Collection, model: Ledger, world: World, edit rng: random.Rng) {

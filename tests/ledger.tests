@@ -18,14 +18,37 @@ pub fn Ledger.add(edit self, name: Str, amounts: Sample) fails CollectionError {
   @put(name, @given(name) + amounts)
 }
 
+// Each amount in turn is taken from each of the member's items that has its category.
+pub fn Ledger.take_away(edit self, name: Str, amounts: Sample) -> Sample fails CollectionError {
+  var left = @given(name), taken = Sample()
+  for (category, amount) in amounts {
+    if not @tree.has(category) { fail :unknown_category(:member(name), category) }
+    if amount < 0 { fail :negative_amount(:member(name), category) }
+
+    var owed = amount
+    for edit item in left {
+      if item.0 != category { continue }
+      paid = min(item.1, owed)
+      item.1 -= paid
+      owed -= paid
+      taken.push((category, paid))
+    }
+  }
+
+  @put(name, left)
+  merged(taken)
+}
+
 pub fn Ledger.remove(edit self, name: Str) fails CollectionError {
   _ = @given(name)
   @members = @others(:member(name))
 }
 
-pub fn Ledger.sample(self, name: Str) -> Sample fails CollectionError {
+pub fn Ledger.sample(self, name: Str) -> Sample fails CollectionError { merged(@given(name)) }
+
+fn merged(sample: Sample) -> Sample {
   var amounts = Map<Text, Int>()
-  for (category, amount) in @given(name) { amounts.get_or_insert(category, 0) += amount }
+  for (category, amount) in sample { amounts.get_or_insert(category, 0) += amount }
   amounts.into_list().filter(((_, amount)) => amount != 0).sorted()
 }
 
