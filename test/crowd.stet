@@ -19,6 +19,7 @@ fn main() {
   var crowd = collection_of(tree, all)
   try_the_ten_nearest(tree, all, crowd, random_sample(edit rng, 30))
   try_changes(tree, all, edit crowd)
+  try_taking_away(all[..2_000], edit crowd)
   try_every_member(tree, List.filled_by(6_000, _ => random_sample(edit rng, 2)))
 }
 
@@ -57,6 +58,22 @@ fn change_a_hundred(edit crowd: Collection, all: [Sample]) {
       crowd.put("{at}", all[at])
     }
   }
+}
+
+// Taking amounts away has to be about as quick as adding the same ones. Each round adds a member's
+// amounts to it and then takes them off again.
+fn try_taking_away(all: [Sample], edit crowd: Collection) {
+  var adding = 24h, taking = 24h
+  for _ in 0..5 {
+    start = Clock.monotonic()
+    for at, sample in all { crowd.add("{at}", sample) }
+    middle = Clock.monotonic()
+    for at, sample in all { _ = crowd.take_away("{at}", sample) }
+    adding = min(adding, middle - start)
+    taking = min(taking, Clock.monotonic() - middle)
+  }
+
+  check("taking away took {taking}, against {adding}", taking <= adding * 2)
 }
 
 // There are 18 million pairs, so the limit is under two bytes for each.

@@ -31,6 +31,8 @@ fn try_a_chain() {
   var members = Collection(tree)
   members.put("spread", spread)
   members.add("spread", [("0", 0)])
+  members.add("spread", spread)
+  check("the chain's returns", members.take_away("spread", spread) == spread.sorted())
   check("the chain's member", members.sample("spread") == spread.sorted())
   check("the chain's search", members.nearest(gathered)[0].distance == expected)
   members.put("gathered", gathered)
