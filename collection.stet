@@ -6,9 +6,11 @@ import ./earthmover { Tree }
 import ./fraction { Fraction }
 import ./loads { Spread }
 import ./nearest { Candidate, are_nearest_of, comes_before, nearest_of }
-import ./prepared { Prepared, has_same_amounts, is_tidied, same_amounts_are_as_far, split }
+import ./prepared {
+  Prepared, has_same_amounts, is_tidied, is_tidy, left_of, same_amounts_are_as_far, split,
+}
 import ./samples {
-  Sample, Scaling, can_compare, cost_between, denominator_of, divisor, has_good_items,
+  Sample, Scaling, amount_at, can_compare, cost_between, denominator_of, divisor, has_good_items,
   is_comparable, is_valid, total_of,
 }
 
@@ -131,6 +133,41 @@ pub fn Collection.add(edit self, name: Str, amounts: Sample) fails CollectionErr
 // Takes amounts away from a member, or as much of each as it has. Returns what was taken, in the
 // form in which a member is read back. What's left has to keep to the rules on totals.
 pub fn Collection.take_away(edit self, name: Str, amounts: Sample) -> Sample fails CollectionError {
+  spec had = (old self).kept(name)
+  spec are_good = has_good_items((old self).tree.categories, amounts)
+  claim succeeds
+    == ((old self).has(name)
+      and are_good
+      and (old self).admits(:member(name), left_of(had, amounts)))
+  claim if fails error {
+    identical(self, old self)
+      and if not @has(name) {
+        error == :not_a_member(name)
+      } else if not are_good {
+        @is_why_refused(error, :member(name), amounts)
+          and error is :unknown_category(..) | :negative_amount(..)
+      } else {
+        @is_why_refused(error, :member(name), left_of(had, amounts))
+      }
+  }
+
+  claim if succeeds {
+    @has(name) and @differs_only_at(name, old self) and is_tidy(result)
+  }
+
+  claim if succeeds {
+    every category: Text {
+      amount_at(result, category) == min(amount_at(had, category), amount_at(amounts, category))
+    }
+  }
+
+  // Nothing is lost, and nothing is made up.
+  claim if succeeds {
+    every category: Text {
+      amount_at(@kept(name), category) + amount_at(result, category) == amount_at(had, category)
+    }
+  }
+
   member = @member(name)
   @check_items(:member(name), amounts)
   (left, taken) = split(member.sample, amounts)
@@ -326,6 +363,11 @@ fn Collection.member(self, name: Str) -> read Prepared fails CollectionError {
 
 // Checks amounts that aren't to be kept, and so may have any total.
 fn Collection.check_items(self, owner: Owner, amounts: Sample) fails CollectionError {
+  claim succeeds == has_good_items(@tree.categories, amounts)
+  claim if fails error {
+    @is_why_refused(error, owner, amounts) and error is :unknown_category(..) | :negative_amount(..)
+  }
+
   for (category, amount) in amounts {
     if not @tree.has(category) { fail :unknown_category(owner, category) }
     if amount < 0 { fail :negative_amount(owner, category) }

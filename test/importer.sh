@@ -39,11 +39,15 @@ fn main() {
   for each in shoppers.nearest(bo, limit: 1) { Console.print("{each.name} {each.distance}") }
   near = shoppers.nearest_to_member("ann", max_distance: Fraction(3))
   Console.print("{near.size} {shoppers.nearest_to_each().size} {shoppers.sample("bo").size}")
+  for (category, taken) in shoppers.take_away("bo", [("food", amount + 1)]) {
+    Console.print("{category} {taken}")
+  }
+
   shoppers.remove("ann")
   Console.print("{shoppers.size()} {shoppers.has("ann")}")
 }
 END
 
 stet prove
-test "$(stet run src/main.stet)" = "$(printf '15 0\n1 true\n5\nbo 5/2\n1 2 2\n1 false')"
+test "$(stet run src/main.stet)" = "$(printf '15 0\n1 true\n5\nbo 5/2\n1 2 2\nfood 3\n1 false')"
 echo "importer: passed"
