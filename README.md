@@ -94,6 +94,7 @@ A collection keeps named samples, its members, over one tree. A name is any text
 | `Collection(tree)` | Makes an empty collection. To compare proportions, pass `:proportions` after the tree. |
 | `members.put(name, sample)` | Keeps a sample, in place of any member of that name. |
 | `members.add(name, amounts)` | Adds further amounts to a member. |
+| `members.take_away(name, amounts)` | Takes amounts away from a member, and returns what was really taken, in the form that `sample` gives. |
 | `members.remove(name)` | Removes a member. |
 | `members.size()`, `members.has(name)` | Say how many members there are, and whether a name is one. |
 | `members.sample(name)` | Reads a member back: one amount for each category where it isn't 0, in byte order. |
@@ -103,6 +104,7 @@ A collection keeps named samples, its members, over one tree. A name is any text
 
 - **Results come nearest first,** and in byte order of names where they tie. Each search takes a `limit` on how many are listed, and a `max_distance`, which is a `Fraction` and is itself allowed. With neither, all are listed.
 - **The rules on totals** apply to a searched sample, and to a member as it would be after a change. Without scaling, that total has to equal the other members', if there are any.
+- **Taking away** takes each amount from just the category that it names, and repeats add up. If you ask for more than is there, however much more, it takes what's there. The rules on totals apply to what's left. So with `:proportions` a member can't be left with nothing (`remove` it instead), and without scaling only a lone member can lose anything.
 - **A distance that's too large** refuses every search that covers that pair, whatever its `limit` or `max_distance`. It never refuses a change.
 - **Bad input fails** with a `CollectionError`, and changes nothing. It gives the name that isn't a member, or else the `Owner` of the sample at fault, which is `:member(name)` or `:searched_sample`.
 
@@ -111,7 +113,7 @@ Small samples are cheap in a tree of any size or depth, since `distance` and `pl
 
 `distances` takes time in proportion to the number of pairs times the size of a sample. It keeps a fraction for each pair, and while it runs, 8 bytes for each category. It's no faster than a call for each pair if the amounts are hundreds of branches deep, or if it would cost 2^63 or more to move a sample to the root.
 
-A change to a collection takes time for that member alone. A member keeps its sample, and 16 bytes for each branch between its amounts and the root, up to 1 KB for each amount. A search visits every member, but in a bushy tree it's over ten times as fast as a call of `distance` for each. The gain shrinks with depth, and there's none if the amounts are over about 64 branches deep, or are as heavy as above. `nearest_to_each` is a search for each member, so its time grows with the square of their number, but its memory is only for the members and the results. Collections share their tree, and a search only spends 8 bytes on each category when the members are enough to repay that.
+A change to a collection takes time for that member alone, and taking amounts away is about as quick as adding them. A member keeps its sample, and 16 bytes for each branch between its amounts and the root, up to 1 KB for each amount. A search visits every member, but in a bushy tree it's over ten times as fast as a call of `distance` for each. The gain shrinks with depth, and there's none if the amounts are over about 64 branches deep, or are as heavy as above. `nearest_to_each` is a search for each member, so its time grows with the square of their number, but its memory is only for the members and the results. Collections share their tree, and a search only spends 8 bytes on each category when the members are enough to repay that.
 
 bench/main.stet measured these on one core:
 
@@ -151,7 +153,8 @@ These hold for every list of branches and all samples, scaled or not.
 
 **Collections,** after any changes
 - A search lists just the present members that comparing with each, sorting and cutting would, in that order, and with the distances that `distance` gives. `nearest_to_each` has that list for every member, in byte order.
-- A member has exactly the amounts that were put and added, and reads back in byte order, without repeats or zeros. A change leaves the other members alone, and one that's refused leaves the whole collection as it was.
+- A member has exactly the amounts that were put and added, less those that were taken away, and reads back in byte order, without repeats or zeros. A change leaves the other members alone, and one that's refused leaves the whole collection as it was.
+- In each category, `take_away` takes the total that was asked for there, or all that the member has there if that's less. What it returns and what the member has left add up to exactly what it had. What it returns is in byte order, without repeats or zeros, and the member stays a member.
 - A call is refused just for the reasons under Collections and Refusals above. Its error names a fault that's really there, with the right member or sample, and for too large a distance, both sides of such a pair.
 
 **Fractions**
@@ -168,6 +171,6 @@ The proofs rely on the claims of Stet's own libraries, and say nothing of time o
 - How a `Fraction` is printed, and `to_float`.
 - That a plan has at most one transfer for each pair of categories, and how many it has in all.
 - That large trees are handled in reasonable time. test/large.stet runs the comparing calls and the searches on a million categories, test/deep.stet limits their time and memory for small samples in deep trees, and bench/main.stet times them.
-- That a collection is quick and small. test/crowd.stet checks that finding the ten nearest of 100,000 is at least five times as fast as comparing with each, that a change costs little more among them than among 100, and that `nearest_to_each` keeps nothing for each pair.
+- That a collection is quick and small. test/crowd.stet checks that finding the ten nearest of 100,000 is at least five times as fast as comparing with each, that a change costs little more among them than among 100, that taking away takes at most twice as long as adding, and that `nearest_to_each` keeps nothing for each pair.
 
 The tests also compare generated cases with a slow model that works from the names alone, and small ones with a search of every pairing. They take a collection and a slow model of one through the same generated changes. test/importer.sh adds the package to a new project, and proves a program that uses it.
