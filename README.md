@@ -145,24 +145,24 @@ These hold for every list of branches and all samples, scaled or not.
 
 **The contributions**
 - Each has its branch's true amount, direction and cost. They come costliest first and then by name, and no branch is listed twice.
-- With no limit, every branch that adds anything is there, and the costs add up to the distance. With a limit, you get just the first that many of those.
+- With no limit, every branch that adds anything is there, and the costs add up to the distance. With a limit of n, you get the first n of that list.
 
 **Refusals**
-- Unequal totals are refused unless scaling was requested. Samples are otherwise refused just for an unknown category, a negative amount, a total of 0 under `:proportions`, or passing the limits of 2^63 and 2^127 above.
-- An error names a fault that the input really has, with the right category or sample.
+- Samples are refused exactly when they have an unknown category, a negative amount, unequal totals without scaling, a total of 0 with `:proportions`, or a total or distance that's too large (see Calls).
+- An error names a fault that the input really has, with the right category or sample. The exception is a distance that's too large, where `distances` doesn't say which pair it's between.
 
 **Collections,** after any changes
-- A search lists just the present members that comparing with each, sorting and cutting would, in that order, and with the distances that `distance` gives. `nearest_to_each` has that list for every member, in byte order.
+- A search gives exactly what you'd get by calling `distance` for each present member, sorting the results and applying `limit` and `max_distance`. `nearest_to_each` has that list for every member, in byte order.
 - A member has exactly the amounts that were put and added, less those that were taken away, and reads back in byte order, without repeats or zeros. A change leaves the other members alone, and one that's refused leaves the whole collection as it was.
-- In each category, `take_away` takes the total that was asked for there, or all that the member has there if that's less. What it returns and what the member has left add up to exactly what it had. What it returns is in byte order, without repeats or zeros, and the member stays a member.
-- A call is refused just for the reasons under Collections and Refusals above. Its error names a fault that's really there, with the right member or sample, and for too large a distance, both sides of such a pair.
+- Unless it's refused, `take_away` takes what you asked for in each category, or all that's there if that's less, and the member stays a member. What it returns and what's left add up to exactly what the member had. It returns the amounts in byte order, without repeats or zeros.
+- A call is refused exactly when it needs a member that isn't there, is given an unknown category or a negative amount, breaks the rules on totals, or is a search that covers too large a distance. Those rules refuse a `take_away` that would leave a member empty with `:proportions`, or with less than the others without scaling.
+- An error names a fault that's really there, with the right member or sample. If a distance is too large, it names both sides.
 
 **Fractions**
 - A `Fraction` is in lowest terms, so `==` compares values. `compare` and `to_int` are exact.
 
 **Panics and loops**
 - Every call ends, and none panics, unless memory runs out or you break one of three requirements, which are checked at run time. `between` needs positions that are in range, a `limit` has to be from 0 to 2^56, and `Fraction(n, d)` needs `n >= 0` and `d > 0`.
-- A program that says `must not panic` or `must terminate` can use the package.
 
 The proofs rely on the claims of Stet's own libraries, and say nothing of time or memory. The claims are at the top of the functions in earthmover.stet, collection.stet and fraction.stet, and proved.stet restates their terms over the branches that you give.
 
@@ -170,7 +170,8 @@ The proofs rely on the claims of Stet's own libraries, and say nothing of time o
 - Which error is given when the input has several faults, and the wording of the messages.
 - How a `Fraction` is printed, and `to_float`.
 - That a plan has at most one transfer for each pair of categories, and how many it has in all.
+- That a program that says `must not panic` and `must terminate` can use the package. Your machine has to find the package's proofs again, which can take minutes the first time. test/importer.sh tries that with one program, in a new project.
 - That large trees are handled in reasonable time. test/large.stet runs the comparing calls and the searches on a million categories, test/deep.stet limits their time and memory for small samples in deep trees, and bench/main.stet times them.
 - That a collection is quick and small. test/crowd.stet checks that finding the ten nearest of 100,000 is at least five times as fast as comparing with each, that a change costs little more among them than among 100, that taking away takes at most twice as long as adding, and that `nearest_to_each` keeps nothing for each pair.
 
-The tests also compare generated cases with a slow model that works from the names alone, and small ones with a search of every pairing. They take a collection and a slow model of one through the same generated changes. test/importer.sh adds the package to a new project, and proves a program that uses it.
+The tests also compare generated cases with a slow model that works from the names alone, and small ones with a search of every pairing. They take a collection and a slow model of one through the same generated changes.
