@@ -1,9 +1,5 @@
 # Notes
 
-## Open questions about the spec
-- **Should a shopper be able to return everything?** Asking to take away too much is no error, and the member stays a member. But with `:proportions`, a member that's left with nothing has no shares, so no search could compare with it (rule 13). For now that change is refused with `:empty_sample`, as putting an empty sample is, and the caller can `remove` the member instead. To allow it, we'd need to know what a search should do with an empty member.
-- **Should taking away work among several members without scaling?** Taking anything from one would leave the totals unequal (rule 6). For now that's refused with `:unequal_totals`, as adding is. So without scaling, only a lone member can lose anything.
-
 ## Rules that must always hold
 1. The distance is the earth mover's distance: the sum, over the branches, of length times the surplus that must cross. No plan is cheaper.
 2. Carrying out the plan turns the first distribution exactly into the second.
@@ -26,6 +22,8 @@
 19. After amounts are taken away, what the member has left and what was given back add up, in every category, to exactly what it had.
 20. Taking amounts away changes no other member.
 21. Taking amounts away is about as quick as adding them.
+22. With proportions, taking all that a member has is refused. The caller can remove the member instead.
+23. Without scaling, a take that would leave a member with less than the others is refused.
 
 ## Other rules
 - Contributions that cost the same are ordered by the bytes of their names.

@@ -1,4 +1,4 @@
-import earthmover { Collection, Sample }
+import earthmover { Branch, Collection, Sample, Scaling, Tree }
 import ./shoppers { five_shoppers, listed, scaled_shoppers, small_shop }
 
 const most = Int.max_value()
@@ -88,4 +88,31 @@ test "without scaling, a lone member can lose all that it has, and stays a membe
   expect shoppers.sample("ann") == Sample()
   expect shoppers.take_away("ann", [("gala", 1)]) == Sample()
   expect listed(shoppers.nearest([])) == "ann 0"
+}
+
+fn ann_and_bo(scaling: Scaling) -> Collection {
+  tree = Tree("shop", [
+    Branch { category: "apples", parent: "shop" },
+    Branch { category: "gala", parent: "apples" },
+    Branch { category: "fuji", parent: "apples" },
+  ])
+
+  var shoppers = Collection(tree, scaling)
+  shoppers.put("ann", [("gala", 3)])
+  shoppers.put("bo", [("fuji", 3)])
+  shoppers
+}
+
+test "a shopper who can't return everything is still found with all of it" {
+  var shoppers = ann_and_bo(:proportions)
+  expect shoppers.take_away("ann", [("gala", 5)]) fails :empty_sample(:member("ann"))
+  expect shoppers.sample("ann") == [("gala", 3)]
+  expect listed(shoppers.nearest_to_member("bo")) == "ann 2"
+}
+
+test "without scaling, one of two shoppers can only return what she doesn't have" {
+  var shoppers = ann_and_bo(:unscaled)
+  expect shoppers.take_away("ann", [("gala", 1)]) fails :unequal_totals(:member("ann"), 2, 3)
+  expect shoppers.take_away("ann", [("fuji", 1)]) == Sample()
+  expect listed(shoppers.nearest_to_member("bo")) == "ann 6"
 }
