@@ -1,0 +1,16 @@
+// Runs one check of what tables and searches cost. With no arguments, it lists the checks.
+
+import ./searches
+
+type Check = small_search
+
+fn main() {
+  [name] = Env.args() else {
+    for check in Check.all { Console.print(check.name) }
+    return
+  }
+
+  match Check.from_name("{name}") else panic("there's no such check") {
+    :small_search => searches.try_a_small_sample()
+  }
+}
