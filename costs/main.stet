@@ -2,7 +2,7 @@
 
 import ./searches
 
-type Check = small_search
+type Check = small_search | sizes_of_sample
 
 fn main() {
   [name] = Env.args() else {
@@ -12,5 +12,6 @@ fn main() {
 
   match Check.from_name("{name}") else panic("there's no such check") {
     :small_search => searches.try_a_small_sample()
+    :sizes_of_sample => searches.try_sizes_of_sample()
   }
 }

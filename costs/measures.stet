@@ -1,6 +1,7 @@
 // The trees that the checks use, and how they measure.
 
 import earthmover { Branch, Collection, Sample, Tree }
+import random
 import unix { Process }
 
 // Categories are named by their numbers. A stem of so many more may be above category 0.
@@ -11,6 +12,10 @@ pub fn bushy(size: Size, stem: Size = 0) -> Tree {
   }
 
   Tree(if stem == 0 { "0" } else { "s0" }, branches)
+}
+
+pub fn random_sample(edit rng: random.Rng, categories: Size, items: Size) -> Sample {
+  List.filled_by(items, _ => ("{rng.below(categories)}", 1 + rng.below(100)))
 }
 
 pub fn collection_of(tree: Tree, all: [Sample]) -> Collection {

@@ -1,7 +1,8 @@
 // What searches of a collection may cost.
 
 import earthmover { Neighbor, Sample }
-import ./measures { best_time, bushy, check, collection_of }
+import random
+import ./measures { best_time, bushy, check, collection_of, random_sample }
 
 // One shopper among large stores, as a sample and then as a member.
 pub fn try_a_small_sample() {
@@ -21,6 +22,32 @@ pub fn try_a_small_sample() {
   stores.put("shopper", shopper)
   by_name = best_time(() => check_nearest(stores.nearest_to_member("shopper", limit: 3), expected))
   check("the search by name took {by_name}, against {in_turn}", by_name * 5 <= in_turn)
+}
+
+// Whatever the tree and the members, a search is about as quick as any for a larger sample.
+pub fn try_sizes_of_sample() {
+  var rng = random.new(1)
+  for (categories, stem) in [(1_000_000, 0), (1_000_000, 500), (30_000, 0), (1_000, 3_000)] {
+    tree = bushy(categories, stem)
+    for _ in 0..6 {
+      items = 16 << rng.below(11)
+      all = List.filled_by(1 + rng.below(200_000 / items), _ => {
+        random_sample(edit rng, categories, items)
+      })
+
+      title = "among {all.size} of {items} amounts, in {categories} under a stem of {stem},"
+      var members = collection_of(tree, all), quickest = 24h
+      for size in [256, 64, 16, 4, 1] {
+        sample = random_sample(edit rng, categories, size)
+        by_sample = best_time(() => { _ = members.nearest(sample, limit: 3) })
+        members.put("searched", sample)
+        by_name = best_time(() => { _ = members.nearest_to_member("searched", limit: 3) })
+        taken = max(by_sample, by_name)
+        check("{title} {size} took {taken}, and more {quickest}", taken <= quickest * 3 + 2ms)
+        quickest = min(quickest, taken)
+      }
+    }
+  }
 }
 
 fn check_nearest(found: [Neighbor], expected: Str) {
