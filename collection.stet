@@ -4,7 +4,6 @@ must not panic
 
 import ./earthmover { Tree }
 import ./fraction { Fraction }
-import ./loads { Spread }
 import ./nearest { Candidate, are_nearest_of, comes_before, nearest_of }
 import ./prepared {
   Prepared, has_same_amounts, is_tidied, is_tidy, left_of, same_amounts_are_as_far, split,
@@ -13,12 +12,9 @@ import ./samples {
   Sample, Scaling, amount_at, can_compare, cost_between, denominator_of, divisor, has_good_items,
   is_comparable, is_valid, total_of,
 }
+import ./yardstick { Yardstick, saving }
 
 part proofs/collection
-
-// About how many nodes of a spread can be cleared in the time that it takes to compare one amount
-// afresh.
-const nodes_per_amount = 64
 
 // Whose sample an error is about.
 pub type Owner = member(name: Text) | searched_sample
@@ -74,7 +70,11 @@ pub type Collection {
 }
   claim every _, member in @members {
     member.is_over(@tree)
-      and if @scaling is :unscaled { member.total == @total } else { member.total > 0 }
+      and if @scaling is :unscaled {
+        member.summary.total == @total
+      } else {
+        member.summary.total > 0
+      }
   }
 
 // Returns an empty collection. It shares the tree, and doesn't copy it.
@@ -108,7 +108,7 @@ pub fn Collection.put(edit self, name: Str, sample: Sample) fails CollectionErro
   claim if succeeds { @keeps(name, sample) and @differs_only_at(name, old self) }
 
   member = @prepare(:member(name), sample)
-  @total = member.total
+  @total = member.summary.total
   @members[name] = member
 }
 
@@ -201,8 +201,8 @@ pub fn Collection.nearest(
   }
 
   searched = @prepare(:searched_sample, sample)
-  var spread = @spread_for(searched.sample.size)
-  @search(:searched_sample, proof_only(sample), searched, limit, max_distance, edit spread)
+  var yardstick = Yardstick(@tree)
+  @search(:searched_sample, proof_only(sample), searched, limit, max_distance, edit yardstick)
 }
 
 // Does the same for a member's sample, and leaves that member out.
@@ -226,8 +226,8 @@ pub fn Collection.nearest_to_member(
   }
 
   searched = @member(name)
-  var spread = @spread_for(searched.sample.size)
-  @search(:member(name), proof_only(searched.sample), searched, limit, max_distance, edit spread)
+  var yardstick = Yardstick(@tree)
+  @search(:member(name), proof_only(searched.sample), searched, limit, max_distance, edit yardstick)
 }
 
 // Does that for every member, in byte order of their names.
@@ -248,11 +248,10 @@ pub fn Collection.nearest_to_each(
     }
   }
 
-  amounts = @members.map((_, member) => member.sample.size).sum(size => i128(size))
-  var all = List<Neighborhood>(), spread = @spread_for(amounts)
+  var all = List<Neighborhood>(), yardstick = Yardstick(@tree)
   names = @members.keys().sorted()
   for at, name in names {
-    invariant all.map(each => each.name) == names[..at] and @fits(spread)
+    invariant all.map(each => each.name) == names[..at] and yardstick.fits(@tree)
     invariant every done in names[..at] { @reaches_all(:member(done), @kept(done)) }
     invariant every each in all {
       @are_nearest(each.nearest, :member(each.name), @kept(each.name), limit, max_distance)
@@ -265,22 +264,12 @@ pub fn Collection.nearest_to_each(
       searched,
       limit,
       max_distance,
-      edit spread,
+      edit yardstick,
     )
     all.push(Neighborhood { name, nearest })
   }
 
   all
-}
-
-// A spread is as large as the tree, so this only returns one if it would be slower to compare so
-// many amounts afresh with each member.
-fn Collection.spread_for(self, amounts: i128) -> Spread? {
-  claim @fits(result)
-
-  shape = @tree.categories.shape
-  if shape.nodes.size / (nodes_per_amount * (@members.size + 1)) > amounts { return none }
-  Spread(shape)
 }
 
 fn Collection.search(
@@ -290,16 +279,23 @@ fn Collection.search(
   searched: Prepared,
   limit: Size?,
   max_distance: Fraction?,
-  edit spread: Spread?,
+  edit yardstick: Yardstick,
 ) -> List<Neighbor> fails CollectionError {
-  proved require @admits(owner, given) and @is_prepared(searched, given) and @fits(spread)
+  proved require @admits(owner, given) and @is_prepared(searched, given) and yardstick.fits(@tree)
   claim succeeds == @reaches_all(owner, given)
   claim if fails error { @is_too_far(error, owner, given) }
   claim if succeeds { @are_nearest(result, owner, given, limit, max_distance) }
-  claim @fits(spread)
+  claim yardstick.fits(@tree)
 
-  if edit spread is some(held) and searched.loads is some(loads) { held.hold(loads) }
-  candidates = @candidates(owner, given, searched, spread)
+  var saved: i128 = 0
+  for name, member in @members {
+    if not owner.is_member(name) {
+      saved += saving(searched.sample, member.sample, member.summary)
+    }
+  }
+
+  yardstick.prepare(@tree, searched.sample, searched.summary, saved)
+  candidates = @candidates(owner, given, searched, yardstick)
   nearest = nearest_of(candidates, limit, max_distance)
   found = nearest.map(each => Neighbor {
     name: each.name,
@@ -318,10 +314,10 @@ fn Collection.candidates(
   owner: Owner,
   given: ProofOnly<Sample>,
   searched: Prepared,
-  spread: Spread?,
+  yardstick: Yardstick,
 ) -> List<Candidate> fails CollectionError {
   proved require @admits(owner, given) and @is_prepared(searched, given)
-  proved require searched.is_held_by(spread, @tree)
+  proved require yardstick.is_ready(@tree, searched.sample)
   claim succeeds == @reaches_all(owner, given)
   claim if fails error { @is_too_far(error, owner, given) }
   claim if succeeds { @are_candidates(result, owner, given) }
@@ -345,8 +341,12 @@ fn Collection.candidates(
 
     if owner.is_member(name) { continue }
     proof stands_for_the_given(self, owner, given, searched, name)
-    if searched.cost_to(member, @tree, @scaling, spread) is some(cost) {
-      denominator = i128(divisor(searched.total, @scaling)) * divisor(member.total, @scaling)
+    found = yardstick.cost_between(
+      @tree, searched.sample, searched.summary, member.sample, member.summary, @scaling,
+    )
+    if found is some(cost) {
+      denominator =
+        i128(divisor(searched.summary.total, @scaling)) * divisor(member.summary.total, @scaling)
       candidates.push(Candidate { name, cost, denominator })
     } else if name <= (too_far else name) {
       too_far = name
@@ -392,10 +392,10 @@ fn Collection.prepare(self, owner: Owner, sample: Sample) -> Prepared fails Coll
   }
 
   match @scaling {
-    :unscaled => if prepared.total != @total and @has_others(owner) {
-      fail :unequal_totals(owner, prepared.total, @total)
+    :unscaled => if prepared.summary.total != @total and @has_others(owner) {
+      fail :unequal_totals(owner, prepared.summary.total, @total)
     }
-    :proportions => if prepared.total == 0 { fail :empty_sample(owner) }
+    :proportions => if prepared.summary.total == 0 { fail :empty_sample(owner) }
   }
 
   prepared

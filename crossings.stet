@@ -53,8 +53,8 @@ fn add_stretch(edit crossings: List<Crossing>, shape: Shape, entry: Entry) {
 }
 
 // Whether `crossings_of` would list more than so many branches. This doesn't visit them.
-pub fn crosses_more_than(shape: Shape, entries: [Entry], most: Int) -> Bool {
-  proved require most >= 0 and every entry in entries { is_in_range(shape, entry) }
+pub fn crosses_more_than(shape: Shape, entries: [Entry], most: i128) -> Bool {
+  proved require every entry in entries { is_in_range(shape, entry) }
 
   var count: i128 = 0
   for entry in entries {

@@ -12,7 +12,7 @@ import ./crossings {
   no_crossing_costs_more_than_all,
 }
 import ./fraction
-import ./loads { Loads, Spread, gap, loads_of }
+import ./loads { Loads, Spread, gap, loads_of, loads_per_amount }
 import ./moves {
   Flow, Move, cheapest_moves, clears, cost_of_flows, cost_of_moves, goes_up, is_direct, is_one_way,
   net_flow, net_sent, no_move_costs_more_than_all, one_way_costs_the_distance, one_way_is_cheapest,
@@ -191,7 +191,13 @@ pub fn Tree.distances(self, all: [Sample], scaling: Scaling = :unscaled) -> Dist
 
   stocks = read_samples(@categories, all, scaling)
   usual_size = mean_size(all)
-  loaded = stocks.map(stock => loads_of(@categories.shape, stock.lots, usual_size))
+  loaded = stocks.map(
+    stock => loads_of(
+      @categories.shape,
+      stock.lots,
+      loads_per_amount * (stock.lots.size + usual_size),
+    )
+  )
   prove @are_loaded(all, stocks, loaded, scaling)
   var rows = List<List<Fraction>>(), spread = Spread(@categories.shape)
   for a in 0..all.size {
@@ -233,16 +239,7 @@ fn Tree.distances_before(
     invariant row.size == b and @is_row(row, all[a], all, scaling)
 
     distance = if loaded[a] is not none and loaded[b] is some(other) {
-      proof gaps_are_the_distance(
-        self,
-        all[a],
-        stocks[a],
-        spread.loads,
-        all[b],
-        stocks[b],
-        other,
-        scaling,
-      )
+      proof gaps_are_the_distance(self, all[a], spread.loads, all[b], other, scaling)
       a_divisor = divisor(stocks[a].total, scaling)
       b_divisor = divisor(stocks[b].total, scaling)
       cost = spread.cost_to(b_divisor, other, a_divisor)

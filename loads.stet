@@ -19,16 +19,18 @@ import ./shape { Shape }
 part proofs/loads
 
 // About how many loads can be looked up in the time that it takes to compare one amount afresh.
-const loads_per_amount = 64
+pub const loads_per_amount = 64
 
 data Load { node: Int, cost: Int }
 
 // A sample's loads on the branches that it uses, and their sum.
 pub type Loads { items: List<Load>, total: Int }
 
-// Returns none if it's quicker to compare the sample afresh with others of the `usual_size`, or if
-// the loads' sum doesn't fit in an Int, since a pair could then overflow.
-pub fn loads_of(shape: Shape, lots: [Lot], usual_size: Size) -> Loads? {
+pub fn Loads.size(self) -> Size { @items.size }
+
+// Returns none if there would be more loads than `most`, or if their sum doesn't fit in an Int,
+// since a pair could then overflow.
+pub fn loads_of(shape: Shape, lots: [Lot], most: i128) -> Loads? {
   proved require are_on(shape, lots) and can_be_added(lots)
   claim if result is some(loads) {
     loads.fits(shape.nodes.size) and every node in 0..shape.nodes.size {
@@ -37,7 +39,7 @@ pub fn loads_of(shape: Shape, lots: [Lot], usual_size: Size) -> Loads? {
   }
 
   entries = profile_of(shape, lots)
-  if crosses_more_than(shape, entries, loads_per_amount * (lots.size + usual_size)) { return none }
+  if crosses_more_than(shape, entries, most) { return none }
   total = try Int.of(try total_cost(shape, entries))
   proof profile_has_whole_cost(shape, lots, entries)
   crossings = crossings_of(shape, entries, proof_only(lots))

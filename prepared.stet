@@ -3,23 +3,17 @@
 must not panic
 
 import ./categories { Categories }
-import ./earthmover { Tree, gaps_are_the_distance }
-import ./loads { Loads, Spread, loads_of }
+import ./earthmover { Tree }
 import ./samples {
-  CompareError, Sample, Scaling, Stock, amount_at, amount_under, blames_items, can_compare,
-  cost_between, denominator_of, divisor, has_good_items, is_valid, read_sample, total_of,
+  CompareError, Sample, Scaling, amount_at, amount_under, blames_items, cost_between,
+  denominator_of, has_good_items, is_valid, read_sample, total_of,
 }
+import ./yardstick { Summary }
 
 part proofs/prepared
 
-// The sample has one amount for each category where it isn't 0, in byte order of the categories. It
-// has no loads if it's too deep or too heavy for them.
-pub type Prepared {
-  pub readonly sample: Sample,
-  pub readonly total: Int,
-  pub readonly loads: Loads?,
-  stock: ProofOnly<Stock>,
-}
+// The sample has one amount for each category where it isn't 0, in byte order of the categories.
+pub type Prepared { pub readonly sample: Sample, pub readonly summary: Summary }
 
 pub fn Prepared.new(tree: Tree, given: Sample) -> Prepared fails CompareError {
   claim succeeds == is_valid(tree.categories, given)
@@ -32,35 +26,8 @@ pub fn Prepared.new(tree: Tree, given: Sample) -> Prepared fails CompareError {
   // that zeros and repeats don't make a deep sample seem large enough to have loads.
   _ = read_sample(tree.categories, given, 0)
   sample = tidied(given, proof_only(tree.categories.value))
-  stock = read_sample(tree.categories, sample, 0)
-  loads = loads_of(tree.categories.shape, stock.lots, 0)
-  Prepared { sample, total: stock.total, loads, stock: proof_only(stock) }
-}
-
-// Returns the distance to another sample, times both totals if scaled, or none if that's too large.
-pub fn Prepared.cost_to(
-  self,
-  other: Prepared,
-  tree: Tree,
-  scaling: Scaling,
-  spread: Spread?,
-) -> i128? {
-  proved require @is_over(tree) and other.is_over(tree) and @is_held_by(spread, tree)
-  proved require can_compare(tree.categories, @sample, other.sample, scaling)
-  claim (result is not none) == tree.accepts(@sample, other.sample, scaling)
-  claim if result is some(cost) {
-    cost == cost_between(tree.categories, @sample, other.sample, scaling) and cost >= 0
-  }
-
-  if spread is some(held) and @loads is not none and other.loads is some(loads) {
-    proof gaps_are_the_distance(
-      tree, @sample, @stock, held.loads, other.sample, other.stock, loads, scaling,
-    )
-    return held.cost_to(divisor(other.total, scaling), loads, divisor(@total, scaling))
-  }
-
-  comparison = tree.compare(@sample, other.sample, scaling) catch _ { return none }
-  comparison.cost
+  summary = Summary(tree, sample)
+  Prepared { sample, summary }
 }
 
 fn tidied(given: Sample, categories: ProofOnly<Categories>) -> Sample {
@@ -141,21 +108,7 @@ fn totals_by_category(amounts: Sample) -> Map<Str, i128> {
 
 // Whether the sample is a good one for a tree, and all that's kept beside it is right.
 pub spec fn Prepared.is_over(self, tree: Tree) -> Bool {
-  is_valid(tree.categories, @sample)
-    and is_tidy(@sample)
-    and @total == total_of(@sample)
-    and @total >= 0
-    and if @loads is some(loads) {
-      loads.fits(tree.categories.names.size) and tree.has_loads(@sample, @stock, loads)
-    }
-}
-
-// Whether any spread has any loads that the sample has.
-pub spec fn Prepared.is_held_by(self, spread: Spread?, tree: Tree) -> Bool {
-  if spread is some(held) {
-    held.costs.size == tree.categories.names.size
-      and if @loads is some(loads) { held.loads == loads }
-  }
+  is_tidy(@sample) and @summary.is_of(tree, @sample)
 }
 
 // Whether the categories are in byte order, with no repeats, and no amount is 0.

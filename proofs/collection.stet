@@ -1,10 +1,5 @@
 part of collection
 
-// Whether any spread is the size of the tree.
-spec fn Collection.fits(self, spread: Spread?) -> Bool {
-  if spread is some(held) { held.costs.size == @tree.categories.names.size }
-}
-
 spec fn Collection.is_prepared(self, prepared: Prepared, given: Sample) -> Bool {
   prepared.is_over(@tree) and has_same_amounts(@tree.categories, given, prepared.sample)
 }

@@ -108,18 +108,16 @@ spec fn Tree.are_loaded(
     is_valid(@categories, sample)
       and is_comparable(sample, all[0], scaling)
       and is_stock(@categories, sample, stocks[at])
-      and if loaded[at] is some(loads) {
-        loads.fits(@categories.names.size) and @has_loads(sample, stocks[at], loads)
-      }
+      and if loaded[at] is some(loads) { @has_loads(sample, loads) }
   }
 }
 
-internal spec fn Tree.has_loads(self, sample: Sample, stock: Stock, loads: Loads) -> Bool {
+internal spec fn Tree.has_loads(self, sample: Sample, loads: Loads) -> Bool {
   is_valid(@categories, sample)
-    and is_stock(@categories, sample, stock)
+    and loads.fits(@categories.names.size)
     and every node in 0..@categories.names.size {
       loads.on(node)
-        == crossing_cost(@categories.shape, node, surplus(@categories.shape, stock.lots, node))
+        == crossing_cost(@categories.shape, node, amount_under(@categories, sample, node))
     }
 }
 
@@ -127,15 +125,12 @@ internal spec fn Tree.has_loads(self, sample: Sample, stock: Stock, loads: Loads
 internal proof fn gaps_are_the_distance(
   tree: Tree,
   first: Sample,
-  first_stock: Stock,
   first_loads: Loads,
   second: Sample,
-  second_stock: Stock,
   second_loads: Loads,
   scaling: Scaling,
 ) {
-  require tree.has_loads(first, first_stock, first_loads),
-    tree.has_loads(second, second_stock, second_loads)
+  require tree.has_loads(first, first_loads), tree.has_loads(second, second_loads)
   claim cost_between(tree.categories, first, second, scaling)
     == range_list(0, tree.categories.names.size).sum(
       node => gap(
@@ -146,8 +141,6 @@ internal proof fn gaps_are_the_distance(
 
   never_negative(tree.categories, first)
   never_negative(tree.categories, second)
-  same_sums(tree.categories, first, first_stock.lots, 1)
-  same_sums(tree.categories, second, second_stock.lots, 1)
   prove every node in 0..tree.categories.names.size {
     crossing_cost(
       tree.categories.shape,

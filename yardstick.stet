@@ -1,0 +1,130 @@
+// Compares one sample with many others. Looking their loads up is quicker than comparing afresh,
+// but needs a spread, which is as large as the tree, and the one sample's loads. This module alone
+// decides when those are worth making, from the time that they'd save on the others.
+//
+// Times are in steps, and a step is about what it takes to look up one load.
+
+must not panic
+
+import ./categories { Categories }
+import ./earthmover { Tree, gaps_are_the_distance }
+import ./loads { Loads, Spread, loads_of, loads_per_amount }
+import ./samples {
+  Sample, Scaling, can_compare, cost_between, divisor, is_valid, read_sample, total_of,
+}
+
+// Clearing a node of a new spread takes a fraction of a step, and working a load out takes several.
+const nodes_per_step = 8
+const steps_per_new_load = 8
+
+// What's known of a sample before it's compared. It has no loads if it's too deep or too heavy for
+// them.
+pub data Summary { total: Int, loads: Loads? }
+
+pub fn Summary.new(tree: Tree, sample: Sample) -> Summary {
+  proved require is_valid(tree.categories, sample)
+  claim result.is_of(tree, sample)
+
+  summary_of(tree, sample, loads_per_amount * sample.size)
+}
+
+fn summary_of(tree: Tree, sample: Sample, most_loads: i128) -> Summary {
+  proved require is_valid(tree.categories, sample)
+  claim result.is_of(tree, sample)
+
+  stock = read_sample(tree.categories, sample, 0) catch _ { never }
+  Summary { total: stock.total, loads: loads_of(tree.categories.shape, stock.lots, most_loads) }
+}
+
+// Returns the steps that are saved on another sample if the one that it's compared with is held.
+pub fn saving(sample: Sample, other: Sample, other_summary: Summary) -> Int {
+  loads = other_summary.loads else return 0
+  loads_per_amount * (sample.size + other.size) - loads.size()
+}
+
+// `unpaid` is how many more steps a spread has to be able to save before it's made. So however many
+// samples are held in turn, it never costs more than has been spent for want of it.
+pub type Yardstick { spread: Spread?, unpaid: i128, is_holding: Bool }
+
+pub fn Yardstick.new(tree: Tree) -> Yardstick {
+  claim result.fits(tree)
+
+  Yardstick { spread: none, unpaid: tree.categories.names.size / nodes_per_step, is_holding: false }
+}
+
+// Gets ready to compare a sample with others, whose savings add up to `saved`.
+pub fn Yardstick.prepare(edit self, tree: Tree, sample: Sample, summary: Summary, saved: i128) {
+  proved require @fits(tree) and summary.is_of(tree, sample)
+  claim @is_ready(tree, sample)
+
+  @is_holding = false
+  if saved <= 0 { return }
+  if saved < @unpaid {
+    @unpaid -= saved
+    return
+  }
+
+  @unpaid = 0
+  if summary.loads is some(loads) {
+    @hold(tree, loads)
+  } else if summary_of(tree, sample, saved / steps_per_new_load).loads is some(loads) {
+    @hold(tree, loads)
+  }
+}
+
+fn Yardstick.hold(edit self, tree: Tree, take loads: Loads) {
+  if @spread is none { @spread = Spread(tree.categories.shape) }
+  if edit @spread is some(spread) { spread.hold(loads) }
+  @is_holding = true
+}
+
+// Returns the distance from the sample that was prepared to another, times both totals if scaled,
+// or none if that's too large.
+pub fn Yardstick.cost_between(
+  self,
+  tree: Tree,
+  sample: Sample,
+  summary: Summary,
+  other: Sample,
+  other_summary: Summary,
+  scaling: Scaling,
+) -> i128? {
+  proved require @is_ready(tree, sample) and can_compare(tree.categories, sample, other, scaling)
+  proved require summary.is_of(tree, sample) and other_summary.is_of(tree, other)
+  claim (result is not none) == tree.accepts(sample, other, scaling)
+  claim if result is some(cost) {
+    cost == cost_between(tree.categories, sample, other, scaling) and cost >= 0
+  }
+
+  if @is_holding and @spread is some(spread) and other_summary.loads is some(loads) {
+    proof gaps_are_the_distance(tree, sample, spread.loads, other, loads, scaling)
+    return spread.cost_to(
+      divisor(other_summary.total, scaling),
+      loads,
+      divisor(summary.total, scaling),
+    )
+  }
+
+  comparison = tree.compare(sample, other, scaling) catch _ { return none }
+  comparison.cost
+}
+
+// The claims are written in terms of these definitions, which are never compiled.
+
+pub spec fn Summary.is_of(self, tree: Tree, sample: Sample) -> Bool {
+  is_valid(tree.categories, sample)
+    and @total == total_of(sample)
+    and @total >= 0
+    and if @loads is some(loads) { tree.has_loads(sample, loads) }
+}
+
+// Whether any spread is the size of the tree.
+pub spec fn Yardstick.fits(self, tree: Tree) -> Bool {
+  if @spread is some(spread) { spread.costs.size == tree.categories.names.size }
+}
+
+// Whether any loads that are held are a sample's.
+pub spec fn Yardstick.is_ready(self, tree: Tree, sample: Sample) -> Bool {
+  @fits(tree)
+    and if @is_holding and @spread is some(spread) { tree.has_loads(sample, spread.loads) }
+}
