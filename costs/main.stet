@@ -2,7 +2,7 @@
 
 import ./searches
 
-type Check = small_search | sizes_of_sample
+type Check = small_search | sizes_of_sample | deep_members
 
 fn main() {
   [name] = Env.args() else {
@@ -13,5 +13,6 @@ fn main() {
   match Check.from_name("{name}") else panic("there's no such check") {
     :small_search => searches.try_a_small_sample()
     :sizes_of_sample => searches.try_sizes_of_sample()
+    :deep_members => searches.try_deep_members()
   }
 }

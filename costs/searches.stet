@@ -50,6 +50,18 @@ pub fn try_sizes_of_sample() {
   }
 }
 
+// A large sample among small members, which are 64, 65 and then 200 branches deep.
+pub fn try_deep_members() {
+  all: List<Sample> = List.filled_by(5_000, m => [("{20_000 + 16 * m}", 1)])
+  everything: Sample = List.filled_by(100_000, k => ("{k}", 1))
+  expected = "0 192593/20000, 1 192593/20000, 10 192593/20000"
+  for depth in [64, 65, 200] {
+    members = collection_of(bushy(100_000, stem: depth - 5), all)
+    taken = best_time(() => check_nearest(members.nearest(everything, limit: 3), expected))
+    check("the search took {taken} at {depth} deep", taken < 1s)
+  }
+}
+
 fn check_nearest(found: [Neighbor], expected: Str) {
   listed = found.map(each => "{each.name} {each.distance}").join(", ")
   check("the nearest are {listed}", listed == expected)
