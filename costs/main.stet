@@ -2,7 +2,7 @@
 
 import ./searches
 
-type Check = small_search | sizes_of_sample | deep_members
+type Check = small_search | sizes_of_sample | deep_members | depths
 
 fn main() {
   [name] = Env.args() else {
@@ -14,5 +14,6 @@ fn main() {
     :small_search => searches.try_a_small_sample()
     :sizes_of_sample => searches.try_sizes_of_sample()
     :deep_members => searches.try_deep_members()
+    :depths => searches.try_depths()
   }
 }

@@ -62,6 +62,26 @@ pub fn try_deep_members() {
   }
 }
 
+// Whatever the sizes of the members and of the sample, the gain shrinks by degrees: twice the depth
+// only takes a few times as long.
+pub fn try_depths() {
+  var rng = random.new(1)
+  trees = List.filled_by(9, n => bushy(20_000, stem: 8 << n))
+  for _ in 0..12 {
+    items = 1 << rng.below(5)
+    all = List.filled_by(1 + rng.below(1_000), _ => random_sample(edit rng, 20_000, items))
+    sample = random_sample(edit rng, 20_000, 1 << rng.below(16))
+    title = "{sample.size} among {all.size} of {items} amounts"
+    var before = 24h
+    for n, tree in trees {
+      members = collection_of(tree, all)
+      taken = best_time(() => { _ = members.nearest(sample, limit: 3) })
+      check("{title} took {taken} under {8 << n}, against {before}", taken <= before * 10 + 2ms)
+      before = taken
+    }
+  }
+}
+
 fn check_nearest(found: [Neighbor], expected: Str) {
   listed = found.map(each => "{each.name} {each.distance}").join(", ")
   check("the nearest are {listed}", listed == expected)
