@@ -52,8 +52,8 @@ fn add_stretch(edit crossings: List<Crossing>, shape: Shape, entry: Entry) {
   }
 }
 
-// Whether `crossings_of` would list more than so many branches. This doesn't visit them.
-pub fn crosses_more_than(shape: Shape, entries: [Entry], most: i128) -> Bool {
+// Returns how many branches `crossings_of` would list. This doesn't visit them.
+pub fn count_crossings(shape: Shape, entries: [Entry]) -> i128 {
   proved require every entry in entries { is_in_range(shape, entry) }
 
   var count: i128 = 0
@@ -63,7 +63,7 @@ pub fn crosses_more_than(shape: Shape, entries: [Entry], most: i128) -> Bool {
     }
   }
 
-  count > most
+  count
 }
 
 // Returns one term of a total cost that's known to fit.

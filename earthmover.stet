@@ -12,7 +12,7 @@ import ./crossings {
   no_crossing_costs_more_than_all,
 }
 import ./fraction
-import ./loads { Loads, Spread, gap, loads_of, loads_per_amount }
+import ./loads { Loading, Loads, Spread, gap, loads_of, loads_per_amount }
 import ./moves {
   Flow, Move, cheapest_moves, clears, cost_of_flows, cost_of_moves, goes_up, is_direct, is_one_way,
   net_flow, net_sent, no_move_costs_more_than_all, one_way_costs_the_distance, one_way_is_cheapest,
@@ -206,7 +206,7 @@ pub fn Tree.distances(self, all: [Sample], scaling: Scaling = :unscaled) -> Dist
     // Each finished row has the distances from its sample to all the earlier ones.
     invariant every at, row in rows { row.size == at and @is_row(row, all[at], all, scaling) }
 
-    if loaded[a] is some(held) { spread.hold(held) }
+    if loaded[a] is :listed(held) { spread.hold(held) }
     rows.push(@distances_before(a, all, stocks, loaded, spread, scaling))
   }
 
@@ -220,13 +220,13 @@ fn Tree.distances_before(
   a: Int,
   all: [Sample],
   stocks: [Stock],
-  loaded: [Loads?],
+  loaded: [Loading],
   spread: Spread,
   scaling: Scaling,
 ) -> List<Fraction> fails CompareError {
   proved require 0 <= a < all.size and @are_loaded(all, stocks, loaded, scaling)
   proved require spread.costs.size == @categories.names.size
-    and if loaded[a] is some(held) { spread.loads == held }
+    and if loaded[a] is :listed(held) { spread.loads == held }
   claim succeeds == every b in 0..a { @accepts(all[a], all[b], scaling) }
   claim if fails error {
     error is :distance_too_large and any b in 0..a { @is_too_far(all[a], all[b], scaling) }
@@ -238,7 +238,7 @@ fn Tree.distances_before(
   for b in 0..a {
     invariant row.size == b and @is_row(row, all[a], all, scaling)
 
-    distance = if loaded[a] is not none and loaded[b] is some(other) {
+    distance = if loaded[a] is :listed(_) and loaded[b] is :listed(other) {
       proof gaps_are_the_distance(self, all[a], spread.loads, all[b], other, scaling)
       a_divisor = divisor(stocks[a].total, scaling)
       b_divisor = divisor(stocks[b].total, scaling)

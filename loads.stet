@@ -3,12 +3,12 @@
 // A sample's load on a branch is the cost of carrying all that it has below there over it. The
 // branch costs the gap between two samples' loads, and |a - b| is a + b - 2 min(a, b). So each
 // sample is added up the tree once, and a pair only has to look at the branches that both use.
-// That's only quick if those are few, so a small sample that's deep in the tree is given no loads.
+// That's only quick if those are few, so the loads of a small, deep sample are just counted.
 
 must not panic
 
 import ./crossings {
-  Crossing, are_crossings, branch_cost, crosses_more_than, crossings_of,
+  Crossing, are_crossings, branch_cost, count_crossings, crossings_of,
   no_crossing_costs_more_than_all,
 }
 import ./profile {
@@ -28,25 +28,33 @@ pub type Loads { items: List<Load>, total: Int }
 
 pub fn Loads.size(self) -> Size { @items.size }
 
-// Returns none if there would be more loads than `most`, or if their sum doesn't fit in an Int,
-// since a pair could then overflow.
-pub fn loads_of(shape: Shape, lots: [Lot], most: i128) -> Loads? {
+// A sample's loads, or else just how many it has, if that's known and they can be used.
+pub type Loading = listed(Loads) | counted(Size) | absent
+
+// Lists a sample's loads, or counts them if there are more than `most`. They're absent if their sum
+// doesn't fit in an Int, since a pair could then overflow.
+pub fn loads_of(shape: Shape, lots: [Lot], most: i128) -> Loading {
   proved require are_on(shape, lots) and can_be_added(lots)
-  claim if result is some(loads) {
+  claim if result is :listed(loads) {
     loads.fits(shape.nodes.size) and every node in 0..shape.nodes.size {
       loads.on(node) == crossing_cost(shape, node, surplus(shape, lots, node))
     }
   }
 
   entries = profile_of(shape, lots)
-  if crosses_more_than(shape, entries, most) { return none }
-  total = try Int.of(try total_cost(shape, entries))
+  cost = total_cost(shape, entries) else return :absent
+  total = Int.of(cost) else return :absent
+  count = count_crossings(shape, entries)
+  if count > most {
+    return if Size.of(count) is some(size) { :counted(size) } else { :absent }
+  }
+
   proof profile_has_whole_cost(shape, lots, entries)
   crossings = crossings_of(shape, entries, proof_only(lots))
   proof no_crossing_costs_more_than_all(shape, crossings)
   items = crossings.map(each => Load { node: each.node, cost: Int(branch_cost(shape, each)) })
   proof loads_follow_crossings(shape, lots, crossings, items, crossings.size)
-  Loads { items, total }
+  :listed(Loads { items, total })
 }
 
 // One sample's loads, laid out by node so that other samples can look them up.

@@ -8,7 +8,7 @@ must not panic
 
 import ./categories { Categories }
 import ./earthmover { Tree, gaps_are_the_distance }
-import ./loads { Loads, Spread, loads_of, loads_per_amount }
+import ./loads { Loading, Loads, Spread, loads_of, loads_per_amount }
 import ./samples {
   Sample, Scaling, can_compare, cost_between, divisor, is_valid, read_sample, total_of,
 }
@@ -17,9 +17,8 @@ import ./samples {
 const nodes_per_step = 8
 const steps_per_new_load = 8
 
-// What's known of a sample before it's compared. It has no loads if it's too deep or too heavy for
-// them.
-pub data Summary { total: Int, loads: Loads? }
+// What's known of a sample before it's compared.
+pub data Summary { total: Int, loading: Loading }
 
 pub fn Summary.new(tree: Tree, sample: Sample) -> Summary {
   proved require is_valid(tree.categories, sample)
@@ -33,13 +32,17 @@ fn summary_of(tree: Tree, sample: Sample, most_loads: i128) -> Summary {
   claim result.is_of(tree, sample)
 
   stock = read_sample(tree.categories, sample, 0) catch _ { never }
-  Summary { total: stock.total, loads: loads_of(tree.categories.shape, stock.lots, most_loads) }
+  Summary { total: stock.total, loading: loads_of(tree.categories.shape, stock.lots, most_loads) }
 }
 
 // Returns the steps that are saved on another sample if the one that it's compared with is held.
 pub fn saving(sample: Sample, other: Sample, other_summary: Summary) -> Int {
-  loads = other_summary.loads else return 0
-  loads_per_amount * (sample.size + other.size) - loads.size()
+  match other_summary.loading {
+    :listed(loads) => loads_per_amount * (sample.size + other.size) - loads.size()
+    // Its amounts have to be read again either way.
+    :counted(count) => max(loads_per_amount * sample.size - steps_per_new_load * count, 0)
+    :absent => 0
+  }
 }
 
 // `unpaid` is how many more steps a spread has to be able to save before it's made. So however many
@@ -65,9 +68,9 @@ pub fn Yardstick.prepare(edit self, tree: Tree, sample: Sample, summary: Summary
   }
 
   @unpaid = 0
-  if summary.loads is some(loads) {
+  if summary.loading is :listed(loads) {
     @hold(tree, loads)
-  } else if summary_of(tree, sample, saved / steps_per_new_load).loads is some(loads) {
+  } else if summary_of(tree, sample, saved / steps_per_new_load).loading is :listed(loads) {
     @hold(tree, loads)
   }
 }
@@ -96,13 +99,21 @@ pub fn Yardstick.cost_between(
     cost == cost_between(tree.categories, sample, other, scaling) and cost >= 0
   }
 
-  if @is_holding and @spread is some(spread) and other_summary.loads is some(loads) {
-    proof gaps_are_the_distance(tree, sample, spread.loads, other, loads, scaling)
-    return spread.cost_to(
-      divisor(other_summary.total, scaling),
-      loads,
-      divisor(summary.total, scaling),
-    )
+  if @is_holding and @spread is some(spread) {
+    factor = divisor(other_summary.total, scaling)
+    other_factor = divisor(summary.total, scaling)
+    if other_summary.loading is :listed(loads) {
+      proof gaps_are_the_distance(tree, sample, spread.loads, other, loads, scaling)
+      return spread.cost_to(factor, loads, other_factor)
+    }
+
+    // These loads are too many to keep, but may still be far fewer than the held sample's amounts.
+    if other_summary.loading is :counted(count)
+        and saving(sample, other, other_summary) > 0
+        and summary_of(tree, other, count).loading is :listed(loads) {
+      proof gaps_are_the_distance(tree, sample, spread.loads, other, loads, scaling)
+      return spread.cost_to(factor, loads, other_factor)
+    }
   }
 
   comparison = tree.compare(sample, other, scaling) catch _ { return none }
@@ -115,7 +126,7 @@ pub spec fn Summary.is_of(self, tree: Tree, sample: Sample) -> Bool {
   is_valid(tree.categories, sample)
     and @total == total_of(sample)
     and @total >= 0
-    and if @loads is some(loads) { tree.has_loads(sample, loads) }
+    and if @loading is :listed(loads) { tree.has_loads(sample, loads) }
 }
 
 // Whether any spread is the size of the tree.

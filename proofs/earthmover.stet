@@ -101,14 +101,14 @@ spec fn Tree.are_loaded(
   self,
   all: [Sample],
   stocks: [Stock],
-  loaded: [Loads?],
+  loaded: [Loading],
   scaling: Scaling,
 ) -> Bool {
   stocks.size == all.size and loaded.size == all.size and every at, sample in all {
     is_valid(@categories, sample)
       and is_comparable(sample, all[0], scaling)
       and is_stock(@categories, sample, stocks[at])
-      and if loaded[at] is some(loads) { @has_loads(sample, loads) }
+      and if loaded[at] is :listed(loads) { @has_loads(sample, loads) }
   }
 }
 
