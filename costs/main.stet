@@ -1,8 +1,9 @@
 // Runs one check of what tables and searches cost. With no arguments, it lists the checks.
 
 import ./searches
+import ./tables
 
-type Check = small_search | sizes_of_sample | deep_members | depths
+type Check = small_search | sizes_of_sample | deep_members | depths | small_tables
 
 fn main() {
   [name] = Env.args() else {
@@ -15,5 +16,6 @@ fn main() {
     :sizes_of_sample => searches.try_sizes_of_sample()
     :deep_members => searches.try_deep_members()
     :depths => searches.try_depths()
+    :small_tables => tables.try_small_tables()
   }
 }
