@@ -3,7 +3,7 @@
 import ./searches
 import ./tables
 
-type Check = small_search | sizes_of_sample | deep_members | depths | small_tables
+type Check = small_search | sizes_of_sample | deep_members | depths | small_tables | sizes_of_table
 
 fn main() {
   [name] = Env.args() else {
@@ -17,5 +17,6 @@ fn main() {
     :deep_members => searches.try_deep_members()
     :depths => searches.try_depths()
     :small_tables => tables.try_small_tables()
+    :sizes_of_table => tables.try_sizes_of_table()
   }
 }
