@@ -12,7 +12,7 @@ import ./crossings {
   no_crossing_costs_more_than_all,
 }
 import ./fraction
-import ./loads { Loading, Loads, Spread, gap, loads_of, loads_per_amount }
+import ./loads { Loads, gap }
 import ./moves {
   Flow, Move, cheapest_moves, clears, cost_of_flows, cost_of_moves, goes_up, is_direct, is_one_way,
   net_flow, net_sent, no_move_costs_more_than_all, one_way_costs_the_distance, one_way_is_cheapest,
@@ -25,10 +25,11 @@ import ./profile {
 import ./ranking { costliest, is_top_of }
 import ./samples {
   Stock, amount_under, blames, can_compare, cost_between, denominator_of, divisor, gap_at,
-  gap_under, is_comparable, is_difference, is_stock, is_valid, mean_size, never_negative,
-  only_known_differ, read_samples, same_sums, total_of, whole_of,
+  gap_under, is_comparable, is_difference, is_stock, is_valid, never_negative, only_known_differ,
+  check_samples, same_sums, total_of, whole_of,
 }
 import ./shape { Shape }
+import ./yardstick { Summary, Yardstick, saving }
 
 part proofs/earthmover
 
@@ -189,44 +190,34 @@ pub fn Tree.distances(self, all: [Sample], scaling: Scaling = :unscaled) -> Dist
     }
   }
 
-  stocks = read_samples(@categories, all, scaling)
-  usual_size = mean_size(all)
-  loaded = stocks.map(
-    stock => loads_of(
-      @categories.shape,
-      stock.lots,
-      loads_per_amount * (stock.lots.size + usual_size),
-    )
-  )
-  prove @are_loaded(all, stocks, loaded, scaling)
-  var rows = List<List<Fraction>>(), spread = Spread(@categories.shape)
+  check_samples(@categories, all, scaling)
+  summaries = all.map(sample => Summary(self, sample))
+  var rows = List<List<Fraction>>(), yardstick = Yardstick(self)
   for a in 0..all.size {
-    invariant rows.size == a and spread.costs.size == @categories.names.size
+    invariant rows.size == a and yardstick.fits(self)
 
     // Each finished row has the distances from its sample to all the earlier ones.
     invariant every at, row in rows { row.size == at and @is_row(row, all[at], all, scaling) }
 
-    if loaded[a] is :listed(held) { spread.hold(held) }
-    rows.push(@distances_before(a, all, stocks, loaded, spread, scaling))
+    rows.push(@distances_before(a, all, summaries, edit yardstick, scaling))
   }
 
   proof rows_fill_the_table(self, rows, all, scaling)
   Distances { rows }
 }
 
-// Returns the distances from sample `a`, whose loads are in `spread`, to each earlier one.
+// Returns the distances from sample `a` to each earlier one.
 fn Tree.distances_before(
   self,
   a: Int,
   all: [Sample],
-  stocks: [Stock],
-  loaded: [Loading],
-  spread: Spread,
+  summaries: [Summary],
+  edit yardstick: Yardstick,
   scaling: Scaling,
 ) -> List<Fraction> fails CompareError {
-  proved require 0 <= a < all.size and @are_loaded(all, stocks, loaded, scaling)
-  proved require spread.costs.size == @categories.names.size
-    and if loaded[a] is :listed(held) { spread.loads == held }
+  proved require 0 <= a < all.size and @are_summed_up(all, summaries, scaling)
+  proved require yardstick.fits(self)
+  claim yardstick.fits(self)
   claim succeeds == every b in 0..a { @accepts(all[a], all[b], scaling) }
   claim if fails error {
     error is :distance_too_large and any b in 0..a { @is_too_far(all[a], all[b], scaling) }
@@ -234,25 +225,18 @@ fn Tree.distances_before(
 
   claim if succeeds { result.size == a and @is_row(result, all[a], all, scaling) }
 
+  var saved: i128 = 0
+  for b in 0..a { saved += saving(all[a], all[b], summaries[b]) }
+  yardstick.prepare(self, all[a], summaries[a], saved)
+
   var row = List<Fraction>()
   for b in 0..a {
     invariant row.size == b and @is_row(row, all[a], all, scaling)
 
-    distance = if loaded[a] is :listed(_) and loaded[b] is :listed(other) {
-      proof gaps_are_the_distance(self, all[a], spread.loads, all[b], other, scaling)
-      a_divisor = divisor(stocks[a].total, scaling)
-      b_divisor = divisor(stocks[b].total, scaling)
-      cost = spread.cost_to(b_divisor, other, a_divisor)
-      denominator = i128(a_divisor) * b_divisor
-      prove cost == cost_between(@categories, all[a], all[b], scaling) and cost >= 0
-      prove denominator == denominator_of(all[a], all[b], scaling) and denominator > 0
-      Fraction(cost, denominator)
-    } else {
-      // One of them is too deep or too heavy for the quick way.
-      @distance(all[a], all[b], scaling)
-    }
-
-    row.push(distance)
+    found = yardstick.cost_between(self, all[a], summaries[a], all[b], summaries[b], scaling)
+    cost = found else fail :distance_too_large
+    denominator = i128(divisor(summaries[a].total, scaling)) * divisor(summaries[b].total, scaling)
+    row.push(Fraction(cost, denominator))
   }
 
   row

@@ -18,9 +18,6 @@ import ./shape { Shape }
 
 part proofs/loads
 
-// About how many loads can be looked up in the time that it takes to compare one amount afresh.
-pub const loads_per_amount = 64
-
 data Load { node: Int, cost: Int }
 
 // A sample's loads on the branches that it uses, and their sum.

@@ -42,35 +42,28 @@ CompareError is Shown {
 pub data Stock { lots: List<Lot>, total: Int }
 
 // Checks samples that are all to be compared with one another.
-pub fn read_samples(categories: Categories, samples: [Sample], scaling: Scaling) -> List<Stock>
+pub fn check_samples(categories: Categories, samples: [Sample], scaling: Scaling)
     fails CompareError {
   claim fails == not every sample in samples {
     is_valid(categories, sample) and is_comparable(sample, samples[0], scaling)
-  }
-
-  claim if succeeds {
-    result.size == samples.size
-      and every at, stock in result { is_stock(categories, samples[at], stock) }
   }
 
   claim if fails error {
     any at, sample in samples { blames(categories, error, at, sample, samples[0], scaling) }
   }
 
-  var stocks = List<Stock>()
+  var totals = List<Int>()
   for position, sample in samples {
-    invariant stocks.size == position
-    invariant every at, stock in stocks {
-      is_stock(categories, samples[at], stock)
+    invariant totals.size == position
+    invariant every at, total in totals {
+      total == total_of(samples[at])
         and is_valid(categories, samples[at])
         and is_comparable(samples[at], samples[0], scaling)
     }
 
-    stocks.push(read_sample(categories, sample, position))
-    check_total(stocks[position].total, stocks[0].total, scaling, position)
+    totals.push(read_sample(categories, sample, position).total)
+    check_total(totals[position], totals[0], scaling, position)
   }
-
-  stocks
 }
 
 pub fn read_sample(categories: Categories, sample: [(Text, Int)], position: Int) -> Stock
@@ -104,12 +97,6 @@ pub fn divisor(total: Int, scaling: Scaling) -> Int {
     :unscaled => 1
     :proportions => total
   }
-}
-
-// Returns how many items a sample has on average.
-pub fn mean_size(samples: [Sample]) -> Size {
-  total = samples.sum(sample => i128(sample.size))
-  Size(total / max(samples.size, 1))
 }
 
 // The first sample less the second. Its amounts are whole numbers, to be divided by `denominator`.

@@ -8,10 +8,14 @@ must not panic
 
 import ./categories { Categories }
 import ./earthmover { Tree, gaps_are_the_distance }
-import ./loads { Loading, Loads, Spread, loads_of, loads_per_amount }
+import ./loads { Loading, Loads, Spread, loads_of }
 import ./samples {
   Sample, Scaling, can_compare, cost_between, divisor, is_valid, read_sample, total_of,
 }
+
+// About how many loads can be looked up in the time that it takes to compare one amount afresh. A
+// sample keeps no more than this for each amount.
+const loads_per_amount = 64
 
 // Clearing a node of a new spread takes a fraction of a step, and working a load out takes several.
 const nodes_per_step = 8

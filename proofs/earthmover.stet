@@ -96,19 +96,10 @@ proof fn rows_fill_the_table(tree: Tree, rows: [List<Fraction>], all: [Sample], 
   prove every sample in all { cost_between(tree.categories, sample, sample, scaling) == 0 }
 }
 
-// Whether samples can all be compared, and each has its stock and any loads beside it.
-spec fn Tree.are_loaded(
-  self,
-  all: [Sample],
-  stocks: [Stock],
-  loaded: [Loading],
-  scaling: Scaling,
-) -> Bool {
-  stocks.size == all.size and loaded.size == all.size and every at, sample in all {
-    is_valid(@categories, sample)
-      and is_comparable(sample, all[0], scaling)
-      and is_stock(@categories, sample, stocks[at])
-      and if loaded[at] is :listed(loads) { @has_loads(sample, loads) }
+// Whether samples can all be compared, and each has its summary beside it.
+spec fn Tree.are_summed_up(self, all: [Sample], summaries: [Summary], scaling: Scaling) -> Bool {
+  summaries.size == all.size and every at, sample in all {
+    is_comparable(sample, all[0], scaling) and summaries[at].is_of(self, sample)
   }
 }
 

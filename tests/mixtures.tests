@@ -22,6 +22,18 @@ fn mixed_samples(edit rng: random.Rng, count: Size) -> List<Sample> {
   })
 }
 
+test "a table of large and small samples agrees with each pair" (seed: u16) {
+  var rng = random.new(seed)
+  tree = deep_tree(edit rng)
+  all = mixed_samples(edit rng, 8)
+  found = tree.distances(all, :proportions)
+  for a, first in all {
+    for b, second in all[..a] {
+      expect found.between(a, b) == tree.distance(first, second, :proportions)
+    }
+  }
+}
+
 test "searches among large and small members agree with the model" (seed: u16) {
   var rng = random.new(seed)
   tree = deep_tree(edit rng)
