@@ -3,7 +3,15 @@
 import ./searches
 import ./tables
 
-type Check = small_search | sizes_of_sample | deep_members | depths | small_tables | sizes_of_table
+type Check =
+  | small_search
+  | sizes_of_sample
+  | deep_members
+  | depths
+  | small_tables
+  | sizes_of_table
+  | histograms
+  | fuller_histograms
 
 fn main() {
   [name] = Env.args() else {
@@ -18,5 +26,7 @@ fn main() {
     :depths => searches.try_depths()
     :small_tables => tables.try_small_tables()
     :sizes_of_table => tables.try_sizes_of_table()
+    :histograms => tables.try_histograms(amounts: 8_000, spacing: 125)
+    :fuller_histograms => tables.try_histograms(amounts: 16_000, spacing: 62)
   }
 }

@@ -14,6 +14,10 @@ pub fn bushy(size: Size, stem: Size = 0) -> Tree {
   Tree(if stem == 0 { "0" } else { "s0" }, branches)
 }
 
+pub fn chain(size: Size) -> Tree {
+  Tree("0", List.filled_by(size - 1, n => Branch { category: "{n + 1}", parent: "{n}" }))
+}
+
 pub fn random_sample(edit rng: random.Rng, categories: Size, items: Size) -> Sample {
   List.filled_by(items, _ => ("{rng.below(categories)}", 1 + rng.below(100)))
 }
@@ -34,6 +38,12 @@ pub fn best_time<E>(job: fn() fails E) -> Duration fails E {
   }
 
   1us * (best / 1_000)
+}
+
+// Returns the most bytes that the process has had so far.
+pub fn peak_memory() -> Int {
+  :ok(_, _, peak) = Process.resource_usage() else panic("the peak can't be read")
+  peak
 }
 
 // An optimized build leaves the values out of a panic's message, so the complaint is printed.

@@ -1,8 +1,8 @@
 // What tables of distances may cost.
 
-import earthmover { Fraction, Sample }
+import earthmover { Distances, Fraction, Sample, Tree }
 import random
-import ./measures { best_time, bushy, check, collection_of, random_sample }
+import ./measures { best_time, bushy, chain, check, collection_of, peak_memory, random_sample }
 
 // A table for each of many households.
 pub fn try_small_tables() {
@@ -50,6 +50,28 @@ pub fn try_sizes_of_table() {
       )
     }
   }
+}
+
+// Histograms with many bins between their amounts.
+pub fn try_histograms(amounts: Size, spacing: Int) {
+  all: List<Sample> =
+    List.filled_by(25, m => List.filled_by(amounts, k => ("{spacing * k + m}", 1)))
+  found = table_in_little_memory(chain(1_000_000), all)
+  check(
+    "the histograms' table is wrong",
+    found.between(3, 4) == Fraction(amounts) and found.between(0, 24) == Fraction(24 * amounts),
+  )
+}
+
+// Comparing each pair in turn needs no more memory than comparing a few, so those stand for it.
+fn table_in_little_memory(tree: Tree, all: [Sample]) -> Distances {
+  expected = all.map(sample => tree.distance(all[0], sample))
+  in_turn = peak_memory()
+  found = tree.distances(all)
+  at_once = peak_memory()
+  check("the table peaked at {at_once}, against {in_turn}", at_once <= in_turn + in_turn / 4)
+  check("the table is wrong", List.filled_by(all.size, at => found.between(0, at)) == expected)
+  found
 }
 
 fn time_of<E>(rounds: Int, job: fn() fails E) -> Duration fails E {

@@ -1,6 +1,6 @@
 #!/bin/sh
 # Checks what tables and searches cost. The limits are for an optimized build, which the other
-# scripts don't get.
+# scripts don't get. Each check has a process of its own, since some read its peak memory.
 set -eu
 
 cd "$(dirname "$0")/.."
