@@ -1,6 +1,6 @@
 // What tables of distances may cost.
 
-import earthmover { Distances, Fraction, Sample, Tree }
+import earthmover { Distances, Fraction, Sample, Scaling, Tree }
 import random
 import ./measures { best_time, bushy, chain, check, collection_of, peak_memory, random_sample }
 
@@ -56,18 +56,35 @@ pub fn try_sizes_of_table() {
 pub fn try_histograms(amounts: Size, spacing: Int) {
   all: List<Sample> =
     List.filled_by(25, m => List.filled_by(amounts, k => ("{spacing * k + m}", 1)))
-  found = table_in_little_memory(chain(1_000_000), all)
+  found = table_in_little_memory(chain(1_000_000), all, :unscaled)
   check(
     "the histograms' table is wrong",
     found.between(3, 4) == Fraction(amounts) and found.between(0, 24) == Fraction(24 * amounts),
   )
 }
 
+// Whatever the tree and the samples, a table needs little more memory than they do themselves.
+// These have too few pairs for the answers to take much.
+pub fn try_memory(seed: Int) {
+  var rng = random.new(seed)
+  categories = 30_000 << rng.below(4)
+  tree = match seed % 3 {
+    0 => chain(categories)
+    1 => bushy(categories)
+    else => bushy(categories, stem: categories / 4)
+  }
+
+  items = categories >> (1 + rng.below(7))
+  count = min(500_000 / items, 60)
+  all = List.filled_by(count, _ => random_sample(edit rng, categories, items))
+  _ = table_in_little_memory(tree, all, :proportions)
+}
+
 // Comparing each pair in turn needs no more memory than comparing a few, so those stand for it.
-fn table_in_little_memory(tree: Tree, all: [Sample]) -> Distances {
-  expected = all.map(sample => tree.distance(all[0], sample))
+fn table_in_little_memory(tree: Tree, all: [Sample], scaling: Scaling) -> Distances {
+  expected = all.map(sample => tree.distance(all[0], sample, scaling))
   in_turn = peak_memory()
-  found = tree.distances(all)
+  found = tree.distances(all, scaling)
   at_once = peak_memory()
   check("the table peaked at {at_once}, against {in_turn}", at_once <= in_turn + in_turn / 4)
   check("the table is wrong", List.filled_by(all.size, at => found.between(0, at)) == expected)
