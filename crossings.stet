@@ -52,20 +52,6 @@ fn add_stretch(edit crossings: List<Crossing>, shape: Shape, entry: Entry) {
   }
 }
 
-// Returns how many branches `crossings_of` would list. This doesn't visit them.
-pub fn count_crossings(shape: Shape, entries: [Entry]) -> i128 {
-  proved require every entry in entries { is_in_range(shape, entry) }
-
-  var count: i128 = 0
-  for entry in entries {
-    if entry.within != 0 {
-      count += shape.nodes[entry.node].level - shape.nodes[entry.top].level
-    }
-  }
-
-  count
-}
-
 // Returns one term of a total cost that's known to fit.
 pub fn branch_cost(shape: Shape, crossing: Crossing) -> i128 {
   proved require has_cost(shape, crossing)

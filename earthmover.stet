@@ -5,6 +5,7 @@ pub module
 must not panic
 must terminate
 
+import ./batches { are_summaries, list_batch, room_for, summarize }
 import ./categories { Categories, is_fault_of, is_tree }
 import ./collection
 import ./crossings {
@@ -26,7 +27,7 @@ import ./ranking { costliest, is_top_of }
 import ./samples {
   Stock, amount_under, blames, can_compare, cost_between, denominator_of, divisor, gap_at,
   gap_under, is_comparable, is_difference, is_stock, is_valid, never_negative, only_known_differ,
-  check_samples, same_sums, total_of, whole_of,
+  same_sums, total_of, whole_of,
 }
 import ./shape { Shape }
 import ./yardstick { Summary, Yardstick, saving }
@@ -190,56 +191,52 @@ pub fn Tree.distances(self, all: [Sample], scaling: Scaling = :unscaled) -> Dist
     }
   }
 
-  check_samples(@categories, all, scaling)
-  summaries = all.map(sample => Summary(self, sample))
-  var rows = List<List<Fraction>>(), yardstick = Yardstick(self)
-  for a in 0..all.size {
-    invariant rows.size == a and yardstick.fits(self)
+  @distances_by_batch(all, scaling, room_for(self, all))
+}
 
-    // Each finished row has the distances from its sample to all the earlier ones.
-    invariant every at, row in rows { row.size == at and @is_row(row, all[at], all, scaling) }
+// Compares every sample with one batch of the earlier ones at a time. A batch has `room` for so
+// many loads.
+fn Tree.distances_by_batch(self, all: [Sample], scaling: Scaling, room: i128) -> Distances
+    fails CompareError {
+  var summaries = summarize(self, all, scaling, room), yardstick = Yardstick(self)
+  var rows = List.filled(all.size, List<Fraction>()), done = 0
+  for a, edit row in rows { row.reserve(a) }
+  for _ in 0..all.size {
+    if done == all.size { break }
+    end = list_batch(self, all, edit summaries, done, room)
+    for a in done + 1..all.size {
+      @extend_row(edit rows[a], a, min(a, end), all, summaries, edit yardstick, scaling)
+    }
 
-    rows.push(@distances_before(a, all, summaries, edit yardstick, scaling))
+    for at in done..end { summaries[at].unlist() }
+    done = end
   }
 
   proof rows_fill_the_table(self, rows, all, scaling)
   Distances { rows }
 }
 
-// Returns the distances from sample `a` to each earlier one.
-fn Tree.distances_before(
+// Adds the distances from sample `a` to each further one before `end`.
+fn Tree.extend_row(
   self,
+  edit row: List<Fraction>,
   a: Int,
+  end: Int,
   all: [Sample],
   summaries: [Summary],
   edit yardstick: Yardstick,
   scaling: Scaling,
-) -> List<Fraction> fails CompareError {
-  proved require 0 <= a < all.size and @are_summed_up(all, summaries, scaling)
-  proved require yardstick.fits(self)
-  claim yardstick.fits(self)
-  claim succeeds == every b in 0..a { @accepts(all[a], all[b], scaling) }
-  claim if fails error {
-    error is :distance_too_large and any b in 0..a { @is_too_far(all[a], all[b], scaling) }
-  }
-
-  claim if succeeds { result.size == a and @is_row(result, all[a], all, scaling) }
-
+) fails CompareError {
+  start = row.size
   var saved: i128 = 0
-  for b in 0..a { saved += saving(all[a], all[b], summaries[b]) }
+  for b in start..end { saved += saving(all[a], all[b], summaries[b]) }
   yardstick.prepare(self, all[a], summaries[a], saved)
-
-  var row = List<Fraction>()
-  for b in 0..a {
-    invariant row.size == b and @is_row(row, all[a], all, scaling)
-
+  for b in start..end {
     found = yardstick.cost_between(self, all[a], summaries[a], all[b], summaries[b], scaling)
     cost = found else fail :distance_too_large
     denominator = i128(divisor(summaries[a].total, scaling)) * divisor(summaries[b].total, scaling)
     row.push(Fraction(cost, denominator))
   }
-
-  row
 }
 
 // The surplus of one sample over another, and its cost. Both are to be divided by `denominator`.

@@ -7,12 +7,9 @@
 
 must not panic
 
-import ./crossings {
-  Crossing, are_crossings, branch_cost, count_crossings, crossings_of,
-  no_crossing_costs_more_than_all,
-}
 import ./profile {
-  Lot, are_on, can_be_added, crossing_cost, profile_has_whole_cost, profile_of, surplus, total_cost,
+  Entry, Lot, are_on, can_be_added, cost_of, crossing_cost, is_in_range, is_on_stretch, is_profile,
+  node_at, profile_has_whole_cost, profile_of, stretch_has_the_surplus, surplus, total_cost,
 }
 import ./shape { Shape }
 
@@ -25,11 +22,11 @@ pub type Loads { items: List<Load>, total: Int }
 
 pub fn Loads.size(self) -> Size { @items.size }
 
-// A sample's loads, or else just how many it has, if that's known and they can be used.
-pub type Loading = listed(Loads) | counted(Size) | absent
+// A sample's loads, or just how many it has. It's too heavy to have any if their sum doesn't fit in
+// an Int, since a pair could then overflow.
+pub type Loading = listed(Loads) | counted(Size) | too_heavy
 
-// Lists a sample's loads, or counts them if there are more than `most`. They're absent if their sum
-// doesn't fit in an Int, since a pair could then overflow.
+// Lists a sample's loads, or counts them if there are more than `most`.
 pub fn loads_of(shape: Shape, lots: [Lot], most: i128) -> Loading {
   proved require are_on(shape, lots) and can_be_added(lots)
   claim if result is :listed(loads) {
@@ -39,19 +36,41 @@ pub fn loads_of(shape: Shape, lots: [Lot], most: i128) -> Loading {
   }
 
   entries = profile_of(shape, lots)
-  cost = total_cost(shape, entries) else return :absent
-  total = Int.of(cost) else return :absent
-  count = count_crossings(shape, entries)
-  if count > most {
-    return if Size.of(count) is some(size) { :counted(size) } else { :absent }
+  cost = total_cost(shape, entries) else return :too_heavy
+  total = Int.of(cost) else return :too_heavy
+  proof profile_has_whole_cost(shape, lots, entries)
+  count = count_loads(shape, entries)
+  if count > most { return :counted(count) }
+
+  // The loads may be kept, so they get no spare room.
+  var items = List<Load>()
+  items.reserve(count)
+  for entry in entries {
+    if entry.within != 0 { add_stretch(edit items, shape, entry) }
   }
 
-  proof profile_has_whole_cost(shape, lots, entries)
-  crossings = crossings_of(shape, entries, proof_only(lots))
-  proof no_crossing_costs_more_than_all(shape, crossings)
-  items = crossings.map(each => Load { node: each.node, cost: Int(branch_cost(shape, each)) })
-  proof loads_follow_crossings(shape, lots, crossings, items, crossings.size)
   :listed(Loads { items, total })
+}
+
+// This doesn't visit the branches.
+fn count_loads(shape: Shape, entries: [Entry]) -> Size {
+  var count = 0
+  for entry in entries {
+    if entry.within != 0 {
+      count += shape.nodes[entry.node].level - shape.nodes[entry.top].level
+    }
+  }
+
+  count
+}
+
+fn add_stretch(edit items: List<Load>, shape: Shape, entry: Entry) {
+  var node = entry.node
+  for _ in 0..entry.node {
+    if node == entry.top { break }
+    items.push(Load { node, cost: Int(entry.within.abs() * shape.nodes[node].length) })
+    node = shape.nodes[node].parent
+  }
 }
 
 // One sample's loads, laid out by node so that other samples can look them up.

@@ -26,7 +26,7 @@ pub fn Prepared.new(tree: Tree, given: Sample) -> Prepared fails CompareError {
   // that zeros and repeats don't make a deep sample seem large enough to have loads.
   _ = read_sample(tree.categories, given, 0)
   sample = tidied(given, proof_only(tree.categories.value))
-  summary = Summary(tree, sample)
+  summary = Summary(tree, sample, 0, may_list: true)
   Prepared { sample, summary }
 }
 

@@ -41,31 +41,6 @@ CompareError is Shown {
 // A sample that has been checked, with numbers in place of names.
 pub data Stock { lots: List<Lot>, total: Int }
 
-// Checks samples that are all to be compared with one another.
-pub fn check_samples(categories: Categories, samples: [Sample], scaling: Scaling)
-    fails CompareError {
-  claim fails == not every sample in samples {
-    is_valid(categories, sample) and is_comparable(sample, samples[0], scaling)
-  }
-
-  claim if fails error {
-    any at, sample in samples { blames(categories, error, at, sample, samples[0], scaling) }
-  }
-
-  var totals = List<Int>()
-  for position, sample in samples {
-    invariant totals.size == position
-    invariant every at, total in totals {
-      total == total_of(samples[at])
-        and is_valid(categories, samples[at])
-        and is_comparable(samples[at], samples[0], scaling)
-    }
-
-    totals.push(read_sample(categories, sample, position).total)
-    check_total(totals[position], totals[0], scaling, position)
-  }
-}
-
 pub fn read_sample(categories: Categories, sample: [(Text, Int)], position: Int) -> Stock
     fails CompareError {
   claim succeeds == is_valid(categories, sample)
@@ -84,7 +59,8 @@ pub fn read_sample(categories: Categories, sample: [(Text, Int)], position: Int)
 }
 
 // Refuses a total that can't be compared with that of the first sample.
-fn check_total(total: Int, first_total: Int, scaling: Scaling, position: Int) fails CompareError {
+pub fn check_total(total: Int, first_total: Int, scaling: Scaling, position: Int)
+    fails CompareError {
   match scaling {
     :unscaled => if total != first_total { fail :unequal_totals(position, total, first_total) }
     :proportions => if total == 0 { fail :empty_sample(position) }

@@ -10,7 +10,8 @@ import ./categories { Categories }
 import ./earthmover { Tree, gaps_are_the_distance }
 import ./loads { Loading, Loads, Spread, loads_of }
 import ./samples {
-  Sample, Scaling, can_compare, cost_between, divisor, is_valid, read_sample, total_of,
+  Sample, Scaling, CompareError, blames_items, can_compare, cost_between, divisor, is_valid,
+  read_sample, total_of,
 }
 
 // About how many loads can be looked up in the time that it takes to compare one amount afresh. A
@@ -24,28 +25,59 @@ const steps_per_new_load = 8
 // What's known of a sample before it's compared.
 pub data Summary { total: Int, loading: Loading }
 
-pub fn Summary.new(tree: Tree, sample: Sample) -> Summary {
-  proved require is_valid(tree.categories, sample)
-  claim result.is_of(tree, sample)
+// Checks a sample, and lists its loads if it may and they're few enough to keep.
+pub fn Summary.new(tree: Tree, sample: Sample, position: Int, may_list: Bool) -> Summary
+    fails CompareError {
+  claim succeeds == is_valid(tree.categories, sample)
+  claim if fails error { blames_items(tree.categories, error, position, sample) }
+  claim if succeeds { result.is_of(tree, sample) }
 
-  summary_of(tree, sample, loads_per_amount * sample.size)
+  stock = read_sample(tree.categories, sample, position)
+  most = if may_list { most_to_keep(sample) } else { 0 }
+  Summary { total: stock.total, loading: loads_of(tree.categories.shape, stock.lots, most) }
 }
 
-fn summary_of(tree: Tree, sample: Sample, most_loads: i128) -> Summary {
+// Lists a sample's loads after all, if they're few enough to keep.
+pub fn Summary.list(edit self, tree: Tree, sample: Sample) {
+  proved require @is_of(tree, sample)
+  claim @is_of(tree, sample)
+
+  if @loading is :counted(count) and count <= most_to_keep(sample) {
+    @loading = work_out(tree, sample, count)
+  }
+}
+
+// Frees any loads that are listed.
+pub fn Summary.unlist(edit self) {
+  if @loading is :listed(loads) { @loading = :counted(loads.size()) }
+}
+
+pub fn Summary.listed_size(self) -> Size {
+  if @loading is :listed(loads) { loads.size() } else { 0 }
+}
+
+fn most_to_keep(sample: Sample) -> Int { loads_per_amount * sample.size }
+
+// Lists loads that were only counted.
+fn work_out(tree: Tree, sample: Sample, count: Size) -> Loading {
   proved require is_valid(tree.categories, sample)
-  claim result.is_of(tree, sample)
+  claim if result is :listed(loads) { tree.has_loads(sample, loads) }
 
   stock = read_sample(tree.categories, sample, 0) catch _ { never }
-  Summary { total: stock.total, loading: loads_of(tree.categories.shape, stock.lots, most_loads) }
+  loads_of(tree.categories.shape, stock.lots, count)
+}
+
+fn steps_to_work_out(sample: Sample, count: Size) -> Int {
+  loads_per_amount * sample.size + steps_per_new_load * count
 }
 
 // Returns the steps that are saved on another sample if the one that it's compared with is held.
-pub fn saving(sample: Sample, other: Sample, other_summary: Summary) -> Int {
+pub fn saving(sample: Sample, other: Sample, other_summary: Summary) -> i128 {
+  afresh = loads_per_amount * (i128(sample.size) + other.size)
   match other_summary.loading {
-    :listed(loads) => loads_per_amount * (sample.size + other.size) - loads.size()
-    // Its amounts have to be read again either way.
-    :counted(count) => max(loads_per_amount * sample.size - steps_per_new_load * count, 0)
-    :absent => 0
+    :listed(loads) => afresh - loads.size()
+    :counted(count) => max(afresh - steps_to_work_out(other, count), 0)
+    :too_heavy => 0
   }
 }
 
@@ -65,16 +97,18 @@ pub fn Yardstick.prepare(edit self, tree: Tree, sample: Sample, summary: Summary
   claim @is_ready(tree, sample)
 
   @is_holding = false
-  if saved <= 0 { return }
-  if saved < @unpaid {
-    @unpaid -= saved
-    return
+  gain = match summary.loading {
+    :listed(_) => saved
+    :counted(count) => saved - steps_to_work_out(sample, count)
+    :too_heavy => 0
   }
 
-  @unpaid = 0
+  if gain <= 0 { return }
+  @unpaid = max(@unpaid - gain, 0)
+  if @unpaid > 0 { return }
   if summary.loading is :listed(loads) {
     @hold(tree, loads)
-  } else if summary_of(tree, sample, saved / steps_per_new_load).loading is :listed(loads) {
+  } else if summary.loading is :counted(count) and work_out(tree, sample, count) is :listed(loads) {
     @hold(tree, loads)
   }
 }
@@ -114,7 +148,7 @@ pub fn Yardstick.cost_between(
     // These loads are too many to keep, but may still be far fewer than the held sample's amounts.
     if other_summary.loading is :counted(count)
         and saving(sample, other, other_summary) > 0
-        and summary_of(tree, other, count).loading is :listed(loads) {
+        and work_out(tree, other, count) is :listed(loads) {
       proof gaps_are_the_distance(tree, sample, spread.loads, other, loads, scaling)
       return spread.cost_to(factor, loads, other_factor)
     }

@@ -96,13 +96,6 @@ proof fn rows_fill_the_table(tree: Tree, rows: [List<Fraction>], all: [Sample], 
   prove every sample in all { cost_between(tree.categories, sample, sample, scaling) == 0 }
 }
 
-// Whether samples can all be compared, and each has its summary beside it.
-spec fn Tree.are_summed_up(self, all: [Sample], summaries: [Summary], scaling: Scaling) -> Bool {
-  summaries.size == all.size and every at, sample in all {
-    is_comparable(sample, all[0], scaling) and summaries[at].is_of(self, sample)
-  }
-}
-
 internal spec fn Tree.has_loads(self, sample: Sample, loads: Loads) -> Bool {
   is_valid(@categories, sample)
     and loads.fits(@categories.names.size)

@@ -1,36 +1,5 @@
 part of loads
 
-// The first `count` loads are those of the first `count` crossings' branches.
-proof fn loads_follow_crossings(
-  shape: Shape,
-  lots: [Lot],
-  crossings: [Crossing],
-  items: [Load],
-  count: Int,
-) {
-  require are_crossings(shape, lots, crossings, -1),
-    items.size == crossings.size,
-    0 <= count <= items.size
-  require every at, each in crossings {
-    items[at].node == each.node and items[at].cost == crossing_cost(shape, each.node, each.within)
-  }
-
-  decreases count
-  claim every at in 0..count { load_on(items[..at], items[at].node) == 0 }
-  claim every node in 0..shape.nodes.size {
-    load_on(items[..count], node)
-      == if any at in 0..count { crossings[at].node == node } {
-        crossing_cost(shape, node, surplus(shape, lots, node))
-      } else {
-        0
-      }
-  }
-
-  if count > 0 {
-    loads_follow_crossings(shape, lots, crossings, items, count - 1)
-  }
-}
-
 spec fn overlap(spread: Spread, factor: Int, items: [Load], other_factor: Int) -> Int {
   items.sum(load => min(spread.loads.on(load.node) * factor, load.cost * other_factor))
 }

@@ -8,7 +8,7 @@ import ./ledger { Ledger }
 const categories = 400
 
 // It's about 200 branches deep, and a few branches may be so long that a sample is heavy.
-fn deep_tree(edit rng: random.Rng) -> Tree {
+pub fn deep_tree(edit rng: random.Rng) -> Tree {
   Tree("0", List.filled_by(categories - 1, n => Branch {
     category: "{n + 1}",
     parent: "{n - rng.below(min(n + 1, 3))}",
@@ -16,7 +16,7 @@ fn deep_tree(edit rng: random.Rng) -> Tree {
   }))
 }
 
-fn mixed_samples(edit rng: random.Rng, count: Size) -> List<Sample> {
+pub fn mixed_samples(edit rng: random.Rng, count: Size) -> List<Sample> {
   List.filled_by(count, _ => {
     List.filled_by(1 << rng.below(7), _ => ("{rng.below(categories)}", 1 + rng.below(3)))
   })

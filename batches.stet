@@ -1,0 +1,74 @@
+// The loads of all a table's samples could take far more memory than the samples do. So they're
+// listed for one batch of samples at a time, and only counted for the rest.
+
+must not panic
+
+import ./earthmover { Tree }
+import ./samples { CompareError, Sample, Scaling, blames, check_total, is_comparable, is_valid }
+import ./yardstick { Summary }
+
+// Returns how many loads a batch may have. That's a small part of the memory that the tree and the
+// samples take themselves. With less, more time would go on listing the same loads again.
+pub fn room_for(tree: Tree, all: [Sample]) -> i128 {
+  (1 << 15) + tree.categories.names.size + all.sum(sample => i128(sample.size)) / 3
+}
+
+// Checks samples that are all to be compared with one another. It lists the first batch's loads as
+// it goes, since that's often the only batch.
+pub fn summarize(tree: Tree, all: [Sample], scaling: Scaling, room: i128) -> List<Summary>
+    fails CompareError {
+  claim fails == not every sample in all {
+    is_valid(tree.categories, sample) and is_comparable(sample, all[0], scaling)
+  }
+
+  claim if succeeds { are_summaries(tree, all, scaling, result) }
+  claim if fails error {
+    any at, sample in all { blames(tree.categories, error, at, sample, all[0], scaling) }
+  }
+
+  var summaries = List<Summary>(), used: i128 = 0
+  for position, sample in all {
+    invariant are_summaries(tree, all[..position], scaling, summaries)
+
+    summaries.push(Summary(tree, sample, position, may_list: used < room))
+    check_total(summaries[position].total, summaries[0].total, scaling, position)
+    used += summaries[position].listed_size()
+  }
+
+  summaries
+}
+
+// Lists the loads of the batch that begins at `start`, and returns where it ends. Its last sample
+// may go over the room.
+pub fn list_batch(
+  tree: Tree,
+  all: [Sample],
+  edit summaries: List<Summary>,
+  start: Int,
+  room: i128,
+) -> Int {
+  claim start < result <= all.size
+
+  var used: i128 = 0
+  for at in start..all.size {
+    summaries[at].list(tree, all[at])
+    used += summaries[at].listed_size()
+    if used >= room { return at + 1 }
+  }
+
+  all.size
+}
+
+// The claims are written in terms of these definitions, which are never compiled.
+
+// Whether samples can all be compared, and each has its summary beside it.
+pub spec fn are_summaries(
+  tree: Tree,
+  all: [Sample],
+  scaling: Scaling,
+  summaries: [Summary],
+) -> Bool {
+  summaries.size == all.size and every at, sample in all {
+    is_comparable(sample, all[0], scaling) and summaries[at].is_of(tree, sample)
+  }
+}
