@@ -287,14 +287,12 @@ fn Collection.search(
   claim if succeeds { @are_nearest(result, owner, given, limit, max_distance) }
   claim yardstick.fits(@tree)
 
-  var saved: i128 = 0
-  for name, member in @members {
-    if not owner.is_member(name) {
-      saved += saving(searched.sample, member.sample, member.summary)
-    }
-  }
+  yardstick.prepare(@tree, searched.sample, searched.summary, @members.size, at => {
+    member = @members.value_at(at)
+    is_left_out = owner.is_member(@members.key_at(at))
+    if is_left_out { 0 } else { saving(searched.sample, member.sample, member.summary) }
+  })
 
-  yardstick.prepare(@tree, searched.sample, searched.summary, saved)
   candidates = @candidates(owner, given, searched, yardstick)
   nearest = nearest_of(candidates, limit, max_distance)
   found = nearest.map(each => Neighbor {

@@ -228,9 +228,10 @@ fn Tree.extend_row(
   scaling: Scaling,
 ) fails CompareError {
   start = row.size
-  var saved: i128 = 0
-  for b in start..end { saved += saving(all[a], all[b], summaries[b]) }
-  yardstick.prepare(self, all[a], summaries[a], saved)
+  yardstick.prepare(self, all[a], summaries[a], end - start, at => {
+    saving(all[a], all[start + at], summaries[start + at])
+  })
+
   for b in start..end {
     found = yardstick.cost_between(self, all[a], summaries[a], all[b], summaries[b], scaling)
     cost = found else fail :distance_too_large

@@ -118,6 +118,21 @@ pub fn Spread.cost_to(self, factor: Int, other: Loads, other_factor: Int) -> i12
     .sum(node => gap(@loads.on(node) * factor, other.on(node) * other_factor))
 
   proof gaps_by_overlap(self, factor, other, other_factor)
+  both = i128(@loads.total) * factor + i128(other.total) * other_factor
+
+  // The numbers nearly always fit in an Int, and the loop is then about a third quicker.
+  if both <= Int.max_value() {
+    var shared = 0
+    for at, load in other.items {
+      invariant shared == overlap(self, factor, other.items[..at], other_factor)
+
+      proof overlap_fits(self, factor, other, other_factor, at + 1)
+      shared += min(@costs[load.node] * factor, load.cost * other_factor)
+    }
+
+    return both - 2 * i128(shared)
+  }
+
   var shared: i128 = 0
   for at, load in other.items {
     invariant shared == overlap(self, factor, other.items[..at], other_factor)
@@ -127,7 +142,7 @@ pub fn Spread.cost_to(self, factor: Int, other: Loads, other_factor: Int) -> i12
   }
 
   proof overlap_fits(self, factor, other, other_factor, other.items.size)
-  i128(@loads.total) * factor + i128(other.total) * other_factor - 2 * shared
+  both - 2 * shared
 }
 
 // The claims are written in terms of these definitions, which are never compiled.

@@ -81,9 +81,9 @@ pub fn saving(sample: Sample, other: Sample, other_summary: Summary) -> i128 {
   }
 }
 
-// `unpaid` is how many more steps a spread has to be able to save before it's made. So however many
-// samples are held in turn, it never costs more than has been spent for want of it.
-pub type Yardstick { spread: Spread?, unpaid: i128, is_holding: Bool }
+// `unpaid` is how many more steps a spread has to be able to save before it's made. So it's made
+// once enough has been lost for want of it, whether on one sample or on many in turn.
+pub type Yardstick { spread: Spread?, unpaid: Size, is_holding: Bool }
 
 pub fn Yardstick.new(tree: Tree) -> Yardstick {
   claim result.fits(tree)
@@ -91,24 +91,39 @@ pub fn Yardstick.new(tree: Tree) -> Yardstick {
   Yardstick { spread: none, unpaid: tree.categories.names.size / nodes_per_step, is_holding: false }
 }
 
-// Gets ready to compare a sample with others, whose savings add up to `saved`.
-pub fn Yardstick.prepare(edit self, tree: Tree, sample: Sample, summary: Summary, saved: i128) {
+// Gets ready to compare a sample with `count` others. `saving_on` gives the saving on each.
+pub fn Yardstick.prepare(
+  edit self,
+  tree: Tree,
+  sample: Sample,
+  summary: Summary,
+  count: Size,
+  saving_on: fn(Int) -> i128,
+) {
   proved require @fits(tree) and summary.is_of(tree, sample)
   claim @is_ready(tree, sample)
 
   @is_holding = false
-  gain = match summary.loading {
-    :listed(_) => saved
-    :counted(count) => saved - steps_to_work_out(sample, count)
-    :too_heavy => 0
+  var gain: i128 = match summary.loading {
+    :listed(_) => 0
+    :counted(size) => -steps_to_work_out(sample, size)
+    :too_heavy => return
   }
 
-  if gain <= 0 { return }
-  @unpaid = max(@unpaid - gain, 0)
-  if @unpaid > 0 { return }
+  for at in 0..count {
+    if gain > @unpaid { break }
+    gain += saving_on(at)
+  }
+
+  if gain <= @unpaid {
+    if gain > 0 { @unpaid -= Int(gain) }
+    return
+  }
+
+  @unpaid = 0
   if summary.loading is :listed(loads) {
     @hold(tree, loads)
-  } else if summary.loading is :counted(count) and work_out(tree, sample, count) is :listed(loads) {
+  } else if summary.loading is :counted(size) and work_out(tree, sample, size) is :listed(loads) {
     @hold(tree, loads)
   }
 }
