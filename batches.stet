@@ -21,14 +21,15 @@ pub fn summarize(tree: Tree, all: [Sample], scaling: Scaling, room: i128) -> Lis
     is_valid(tree.categories, sample) and is_comparable(sample, all[0], scaling)
   }
 
-  claim if succeeds { are_summaries(tree, all, scaling, result) }
+  claim if succeeds { are_summaries(tree, all, result) }
   claim if fails error {
     any at, sample in all { blames(tree.categories, error, at, sample, all[0], scaling) }
   }
 
   var summaries = List<Summary>(), used: i128 = 0
   for position, sample in all {
-    invariant are_summaries(tree, all[..position], scaling, summaries)
+    invariant are_summaries(tree, all[..position], summaries)
+    invariant every done in all[..position] { is_comparable(done, all[0], scaling) }
 
     summaries.push(Summary(tree, sample, position, may_list: used < room))
     check_total(summaries[position].total, summaries[0].total, scaling, position)
@@ -47,10 +48,13 @@ pub fn list_batch(
   start: Int,
   room: i128,
 ) -> Int {
-  claim start < result <= all.size
+  proved require 0 <= start < all.size and are_summaries(tree, all, summaries)
+  claim start < result <= all.size and are_summaries(tree, all, summaries)
 
   var used: i128 = 0
   for at in start..all.size {
+    invariant are_summaries(tree, all, summaries)
+
     summaries[at].list(tree, all[at])
     used += summaries[at].listed_size()
     if used >= room { return at + 1 }
@@ -61,14 +65,6 @@ pub fn list_batch(
 
 // The claims are written in terms of these definitions, which are never compiled.
 
-// Whether samples can all be compared, and each has its summary beside it.
-pub spec fn are_summaries(
-  tree: Tree,
-  all: [Sample],
-  scaling: Scaling,
-  summaries: [Summary],
-) -> Bool {
-  summaries.size == all.size and every at, sample in all {
-    is_comparable(sample, all[0], scaling) and summaries[at].is_of(tree, sample)
-  }
+pub spec fn are_summaries(tree: Tree, all: [Sample], summaries: [Summary]) -> Bool {
+  summaries.size == all.size and every at, sample in all { summaries[at].is_of(tree, sample) }
 }

@@ -198,17 +198,43 @@ pub fn Tree.distances(self, all: [Sample], scaling: Scaling = :unscaled) -> Dist
 // many loads.
 fn Tree.distances_by_batch(self, all: [Sample], scaling: Scaling, room: i128) -> Distances
     fails CompareError {
+  claim succeeds == every first in all, second in all { @accepts(first, second, scaling) }
+  claim if fails error { @is_why_all_refused(error, all, scaling) }
+  claim if succeeds {
+    result.size() == all.size and every a in 0..all.size, b in 0..all.size {
+      @is_distance(result.between(a, b), all[a], all[b], scaling)
+    }
+  }
+
   var summaries = summarize(self, all, scaling, room), yardstick = Yardstick(self)
   var rows = List.filled(all.size, List<Fraction>()), done = 0
   for a, edit row in rows { row.reserve(a) }
-  for _ in 0..all.size {
+  for batches in 0..all.size {
+    invariant batches <= done <= all.size and rows.size == all.size
+    invariant are_summaries(self, all, summaries) and yardstick.fits(self)
+
+    // Each row has the distances from its sample to the earlier ones in the finished batches.
+    invariant every at, row in rows {
+      row.size == min(at, done) and @is_row(row, all[at], all, scaling)
+    }
+
     if done == all.size { break }
     end = list_batch(self, all, edit summaries, done, room)
-    for a in done + 1..all.size {
+    for a in done..all.size {
+      invariant rows.size == all.size and yardstick.fits(self)
+      invariant every at, row in rows {
+        row.size == min(at, if at < a { end } else { done }) and @is_row(row, all[at], all, scaling)
+      }
+
       @extend_row(edit rows[a], a, min(a, end), all, summaries, edit yardstick, scaling)
     }
 
-    for at in done..end { summaries[at].unlist() }
+    for at in done..end {
+      invariant are_summaries(self, all, summaries)
+
+      summaries[at].unlist()
+    }
+
     done = end
   }
 
@@ -227,12 +253,26 @@ fn Tree.extend_row(
   edit yardstick: Yardstick,
   scaling: Scaling,
 ) fails CompareError {
+  proved require 0 <= a < all.size and row.size <= end <= a and @is_row(row, all[a], all, scaling)
+  proved require are_summaries(self, all, summaries) and yardstick.fits(self)
+  proved require every sample in all { is_comparable(sample, all[0], scaling) }
+  claim yardstick.fits(self)
+  claim if fails error {
+    error is :distance_too_large and any b in 0..a { @is_too_far(all[a], all[b], scaling) }
+  }
+
+  claim if succeeds { row.size == end and @is_row(row, all[a], all, scaling) }
+
   start = row.size
-  yardstick.prepare(self, all[a], summaries[a], end - start, at => {
-    saving(all[a], all[start + at], summaries[start + at])
+  others = all[start..end]
+  their_summaries = summaries[start..end]
+  yardstick.prepare(self, all[a], summaries[a], others.size, at => {
+    saving(all[a], others[at], their_summaries[at])
   })
 
   for b in start..end {
+    invariant row.size == b and @is_row(row, all[a], all, scaling)
+
     found = yardstick.cost_between(self, all[a], summaries[a], all[b], summaries[b], scaling)
     cost = found else fail :distance_too_large
     denominator = i128(divisor(summaries[a].total, scaling)) * divisor(summaries[b].total, scaling)

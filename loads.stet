@@ -9,7 +9,8 @@ must not panic
 
 import ./profile {
   Entry, Lot, are_on, can_be_added, cost_of, crossing_cost, is_in_range, is_on_stretch, is_profile,
-  node_at, profile_has_whole_cost, profile_of, stretch_has_the_surplus, surplus, total_cost,
+  node_at, nothing_comes_first, profile_has_whole_cost, profile_of, stretch_has_the_surplus,
+  surplus, total_cost,
 }
 import ./shape { Shape }
 
@@ -39,23 +40,37 @@ pub fn loads_of(shape: Shape, lots: [Lot], most: i128) -> Loading {
   cost = total_cost(shape, entries) else return :too_heavy
   total = Int.of(cost) else return :too_heavy
   proof profile_has_whole_cost(shape, lots, entries)
-  count = count_loads(shape, entries)
+  count = count_loads(shape, entries, proof_only(lots))
   if count > most { return :counted(count) }
 
   // The loads may be kept, so they get no spare room.
   var items = List<Load>()
   items.reserve(count)
-  for entry in entries {
-    if entry.within != 0 { add_stretch(edit items, shape, entry) }
+  proof nothing_comes_first(shape, lots, entries)
+  for at, entry in entries {
+    invariant are_loads(shape, lots, items, node_at(shape, entries, at))
+
+    spec next = node_at(shape, entries, at + 1)
+    proof stretch_has_the_surplus(shape, lots, entries, at)
+    if entry.within != 0 {
+      add_stretch(edit items, shape, entry, proof_only(lots), proof_only(next))
+    }
   }
 
   :listed(Loads { items, total })
 }
 
 // This doesn't visit the branches.
-fn count_loads(shape: Shape, entries: [Entry]) -> Size {
+fn count_loads(shape: Shape, entries: [Entry], lots: ProofOnly<List<Lot>>) -> Size {
+  proved require is_profile(shape, lots, entries)
+
   var count = 0
-  for entry in entries {
+  for at, entry in entries {
+    invariant 0 <= count < shape.nodes.size - node_at(shape, entries, at)
+      and node_at(shape, entries, at) >= -1
+
+    proof stretch_has_the_surplus(shape, lots, entries, at)
+    proof stretch_fits(shape, entry.node, entry.top, node_at(shape, entries, at + 1))
     if entry.within != 0 {
       count += shape.nodes[entry.node].level - shape.nodes[entry.top].level
     }
@@ -64,10 +79,25 @@ fn count_loads(shape: Shape, entries: [Entry]) -> Size {
   count
 }
 
-fn add_stretch(edit items: List<Load>, shape: Shape, entry: Entry) {
+fn add_stretch(
+  edit items: List<Load>,
+  shape: Shape,
+  entry: Entry,
+  lots: ProofOnly<List<Lot>>,
+  next: ProofOnly<Int>,
+) {
+  proved require is_in_range(shape, entry) and cost_of(shape, lots) < 1 << 63
+  proved require has_the_surplus(shape, lots, entry, next)
+    and are_loads(shape, lots, items, entry.node)
+  claim are_loads(shape, lots, items, next)
+
   var node = entry.node
-  for _ in 0..entry.node {
+  for climbed in 0..entry.node {
+    invariant entry.top <= node <= entry.node - climbed and shape.is_under(entry.node, node)
+    invariant are_loads(shape, lots, items, if node == entry.top { next } else { node })
+
     if node == entry.top { break }
+    proof no_branch_costs_more_than_all(shape, lots, node)
     items.push(Load { node, cost: Int(entry.within.abs() * shape.nodes[node].length) })
     node = shape.nodes[node].parent
   }
@@ -127,6 +157,7 @@ pub fn Spread.cost_to(self, factor: Int, other: Loads, other_factor: Int) -> i12
       invariant shared == overlap(self, factor, other.items[..at], other_factor)
 
       proof overlap_fits(self, factor, other, other_factor, at + 1)
+      proof products_fit(self, factor, other, other_factor, at)
       shared += min(@costs[load.node] * factor, load.cost * other_factor)
     }
 

@@ -27,6 +27,7 @@ pub type Shape { pub readonly nodes: List<Node> }
   claim every at in 1..@nodes.size {
     0 <= @nodes[at].parent < at
       and @nodes[at].depth == @nodes[@nodes[at].parent].depth + @nodes[at].length
+      and @nodes[at].level == @nodes[@nodes[at].parent].level + 1
   }
 
   // So a depth, and the sum of two, always fits.

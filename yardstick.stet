@@ -11,7 +11,7 @@ import ./earthmover { Tree, gaps_are_the_distance }
 import ./loads { Loading, Loads, Spread, loads_of }
 import ./samples {
   Sample, Scaling, CompareError, blames_items, can_compare, cost_between, divisor, is_valid,
-  read_sample, total_of,
+  read_sample, same_sums, total_of,
 }
 
 // About how many loads can be looked up in the time that it takes to compare one amount afresh. A
@@ -33,6 +33,7 @@ pub fn Summary.new(tree: Tree, sample: Sample, position: Int, may_list: Bool) ->
   claim if succeeds { result.is_of(tree, sample) }
 
   stock = read_sample(tree.categories, sample, position)
+  proof same_sums(tree.categories, sample, stock.lots, 1)
   most = if may_list { most_to_keep(sample) } else { 0 }
   Summary { total: stock.total, loading: loads_of(tree.categories.shape, stock.lots, most) }
 }
@@ -64,6 +65,7 @@ fn work_out(tree: Tree, sample: Sample, count: Size) -> Loading {
   claim if result is :listed(loads) { tree.has_loads(sample, loads) }
 
   stock = read_sample(tree.categories, sample, 0) catch _ { never }
+  proof same_sums(tree.categories, sample, stock.lots, 1)
   loads_of(tree.categories.shape, stock.lots, count)
 }
 
@@ -129,6 +131,9 @@ pub fn Yardstick.prepare(
 }
 
 fn Yardstick.hold(edit self, tree: Tree, take loads: Loads) {
+  proved require @fits(tree) and loads.fits(tree.categories.names.size)
+  claim @fits(tree) and @spread is some(spread) and spread.loads == old loads
+
   if @spread is none { @spread = Spread(tree.categories.shape) }
   if edit @spread is some(spread) { spread.hold(loads) }
   @is_holding = true

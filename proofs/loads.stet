@@ -1,5 +1,66 @@
 part of loads
 
+// Whether the items are the loads on the branches after `low`, with at most one on each.
+spec fn are_loads(shape: Shape, lots: [Lot], items: [Load], low: Int) -> Bool {
+  (every at, load in items {
+    0 <= load.node < shape.nodes.size and load.cost >= 0 and load_on(items[..at], load.node) == 0
+  })
+    and every node in 0..shape.nodes.size {
+      load_on(items, node)
+        == if node > low { crossing_cost(shape, node, surplus(shape, lots, node)) } else { 0 }
+    }
+}
+
+// From an entry down to the next, the branches of its stretch have its surplus, and the others
+// none.
+spec fn has_the_surplus(shape: Shape, lots: [Lot], entry: Entry, next: Int) -> Bool {
+  -1 <= next < entry.node and every branch in 1..shape.nodes.size {
+    if is_on_stretch(shape, entry.node, entry.top, branch) {
+      next < branch and surplus(shape, lots, branch) == entry.within
+    } else {
+      not next < branch <= entry.node or surplus(shape, lots, branch) == 0
+    }
+  }
+}
+
+proof fn no_branch_costs_more_than_all(shape: Shape, lots: [Lot], node: Int) {
+  require 0 <= node < shape.nodes.size
+  claim crossing_cost(shape, node, surplus(shape, lots, node)) <= cost_of(shape, lots)
+}
+
+// A stretch whose branches all come after `next` has no more of them than there are such numbers.
+proof fn stretch_fits(shape: Shape, node: Int, top: Int, next: Int) {
+  require 0 <= node < shape.nodes.size, shape.is_under(node, top)
+  require every branch in 1..shape.nodes.size {
+    if is_on_stretch(shape, node, top, branch) { next < branch }
+  }
+
+  decreases node
+  claim 0 <= shape.nodes[node].level - shape.nodes[top].level <= max(node - next, 0)
+
+  if node != top { stretch_fits(shape, shape.nodes[node].parent, top, next) }
+}
+
+// No load is more than its sample's total.
+proof fn is_within_total(loads: Loads, size: Int, node: Int) {
+  require loads.fits(size), 0 <= node < size
+  claim 0 <= loads.on(node) <= loads.total
+
+  prove every each in 0..size { loads.on(each) >= 0 }
+}
+
+proof fn products_fit(spread: Spread, factor: Int, other: Loads, other_factor: Int, at: Int) {
+  require other.fits(spread.costs.size), factor >= 0, other_factor >= 0, 0 <= at < other.items.size
+
+  spec load = other.items[at]
+  claim 0 <= spread.costs[load.node] * factor <= spread.loads.total * factor
+  claim 0 <= load.cost * other_factor <= other.total * other_factor
+
+  is_within_total(spread.loads, spread.costs.size, load.node)
+  is_within_total(other, spread.costs.size, load.node)
+  prove load.cost <= other.on(load.node)
+}
+
 spec fn overlap(spread: Spread, factor: Int, items: [Load], other_factor: Int) -> Int {
   items.sum(load => min(spread.loads.on(load.node) * factor, load.cost * other_factor))
 }

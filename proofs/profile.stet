@@ -147,7 +147,7 @@ pub proof fn stretch_has_the_surplus(shape: Shape, lots: [Lot], entries: [Entry]
 }
 
 // Nothing is below the nodes that come after the first entry.
-proof fn nothing_comes_first(shape: Shape, lots: [Lot], entries: [Entry]) {
+pub proof fn nothing_comes_first(shape: Shape, lots: [Lot], entries: [Entry]) {
   require is_profile(shape, lots, entries)
   claim every node in node_at(shape, entries, 0) + 1..shape.nodes.size {
     surplus(shape, lots, node) == 0
