@@ -8,9 +8,9 @@
 must not panic
 
 import ./profile {
-  Entry, Lot, are_on, can_be_added, cost_of, crossing_cost, is_in_range, is_on_stretch, is_profile,
-  node_at, nothing_comes_first, profile_has_whole_cost, profile_of, stretch_has_the_surplus,
-  surplus, total_cost,
+  Entry, Lot, are_on, can_be_added, cost_of, crossing_cost, has_the_surplus, is_in_range,
+  is_on_stretch, is_profile, node_at, nothing_comes_first, profile_has_whole_cost, profile_of,
+  stretch_has_the_surplus, surplus, total_cost,
 }
 import ./shape { Shape }
 

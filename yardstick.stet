@@ -6,11 +6,10 @@
 
 must not panic
 
-import ./categories { Categories }
 import ./earthmover { Tree, gaps_are_the_distance }
 import ./loads { Loading, Loads, Spread, loads_of }
 import ./samples {
-  Sample, Scaling, CompareError, blames_items, can_compare, cost_between, divisor, is_valid,
+  CompareError, Sample, Scaling, blames_items, can_compare, cost_between, divisor, is_valid,
   read_sample, same_sums, total_of,
 }
 
@@ -165,7 +164,7 @@ pub fn Yardstick.cost_between(
       return spread.cost_to(factor, loads, other_factor)
     }
 
-    // These loads are too many to keep, but may still be far fewer than the held sample's amounts.
+    // These loads weren't kept, but may still be far fewer than the held sample's amounts.
     if other_summary.loading is :counted(count)
         and saving(sample, other, other_summary) > 0
         and work_out(tree, other, count) is :listed(loads) {

@@ -157,6 +157,21 @@ pub proof fn sum_by_branch(
     )
   }
 
+  // Without this step, the proof needs a long search, which a user's machine may give up on.
+  prove every node in nodes {
+    of_node(node)
+      == branches.sum(branch => if tree.node(branch.category) == node { of_node(node) } else { 0 })
+  } by {
+    if node > 0 {
+      sum_differs_at(
+        branches,
+        row_of(branches, tree.names[node]),
+        branch => if tree.node(branch.category) == node { of_node(node) } else { 0 },
+        _ => 0,
+      )
+    }
+  }
+
   sum_by_rows_or_columns(
     branches,
     nodes,

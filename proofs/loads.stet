@@ -11,21 +11,23 @@ spec fn are_loads(shape: Shape, lots: [Lot], items: [Load], low: Int) -> Bool {
     }
 }
 
-// From an entry down to the next, the branches of its stretch have its surplus, and the others
-// none.
-spec fn has_the_surplus(shape: Shape, lots: [Lot], entry: Entry, next: Int) -> Bool {
-  -1 <= next < entry.node and every branch in 1..shape.nodes.size {
-    if is_on_stretch(shape, entry.node, entry.top, branch) {
-      next < branch and surplus(shape, lots, branch) == entry.within
-    } else {
-      not next < branch <= entry.node or surplus(shape, lots, branch) == 0
-    }
-  }
+proof fn term_is_within_sum(size: Int, at: Int, term: fn(Int) -> Int) {
+  require 0 <= at < size, every each in 0..size { term(each) >= 0 }
+  decreases size
+  claim term(at) <= range_list(0, size).sum(term)
+
+  if at < size - 1 { term_is_within_sum(size - 1, at, term) }
 }
 
 proof fn no_branch_costs_more_than_all(shape: Shape, lots: [Lot], node: Int) {
   require 0 <= node < shape.nodes.size
   claim crossing_cost(shape, node, surplus(shape, lots, node)) <= cost_of(shape, lots)
+
+  term_is_within_sum(
+    shape.nodes.size,
+    node,
+    top => crossing_cost(shape, top, surplus(shape, lots, top)),
+  )
 }
 
 // A stretch whose branches all come after `next` has no more of them than there are such numbers.
@@ -47,6 +49,8 @@ proof fn is_within_total(loads: Loads, size: Int, node: Int) {
   claim 0 <= loads.on(node) <= loads.total
 
   prove every each in 0..size { loads.on(each) >= 0 }
+
+  term_is_within_sum(size, node, each => loads.on(each))
 }
 
 proof fn products_fit(spread: Spread, factor: Int, other: Loads, other_factor: Int, at: Int) {

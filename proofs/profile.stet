@@ -128,20 +128,23 @@ proof fn entries_cost_grows(shape: Shape, entries: [Entry], at: Int) {
 
 // From an entry down to the next, the branches of its stretch have its surplus, and the others
 // none.
-pub proof fn stretch_has_the_surplus(shape: Shape, lots: [Lot], entries: [Entry], at: Int) {
-  require is_profile(shape, lots, entries), 0 <= at < entries.size
-
-  spec entry = entries[at]
-  spec next = node_at(shape, entries, at + 1)
-
-  claim -1 <= next < entry.node and is_in_range(shape, entry)
-  claim every branch in 1..shape.nodes.size {
+pub spec fn has_the_surplus(shape: Shape, lots: [Lot], entry: Entry, next: Int) -> Bool {
+  -1 <= next < entry.node and every branch in 1..shape.nodes.size {
     if is_on_stretch(shape, entry.node, entry.top, branch) {
       next < branch and surplus(shape, lots, branch) == entry.within
     } else {
       not next < branch <= entry.node or surplus(shape, lots, branch) == 0
     }
   }
+}
+
+pub proof fn stretch_has_the_surplus(shape: Shape, lots: [Lot], entries: [Entry], at: Int) {
+  require is_profile(shape, lots, entries), 0 <= at < entries.size
+
+  spec entry = entries[at]
+  spec next = node_at(shape, entries, at + 1)
+
+  claim is_in_range(shape, entry) and has_the_surplus(shape, lots, entry, next)
 
   prove is_step(shape, lots, entry.node, next) and is_stretch(shape, entry, next)
 }
