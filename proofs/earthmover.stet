@@ -135,24 +135,7 @@ internal proof fn gaps_are_the_distance(
         first_loads.on(node) * whole_of(second, scaling),
         second_loads.on(node) * whole_of(first, scaling),
       )
-  } by {
-    a = amount_under(tree.categories, first, node)
-    b = amount_under(tree.categories, second, node)
-    gap_of_loads(
-      tree.categories.shape,
-      node,
-      a,
-      whole_of(second, scaling),
-      b,
-      whole_of(first, scaling),
-    )
   }
-}
-
-proof fn gap_of_loads(shape: Shape, node: Int, a: Int, a_factor: Int, b: Int, b_factor: Int) {
-  require a >= 0, b >= 0
-  claim crossing_cost(shape, node, a * a_factor - b * b_factor)
-    == gap(crossing_cost(shape, node, a) * a_factor, crossing_cost(shape, node, b) * b_factor)
 }
 
 // Contributions add up as the crossings that they name do.

@@ -48,8 +48,6 @@ proof fn is_within_total(loads: Loads, size: Int, node: Int) {
   require loads.fits(size), 0 <= node < size
   claim 0 <= loads.on(node) <= loads.total
 
-  prove every each in 0..size { loads.on(each) >= 0 }
-
   term_is_within_sum(size, node, each => loads.on(each))
 }
 
@@ -60,9 +58,7 @@ proof fn products_fit(spread: Spread, factor: Int, other: Loads, other_factor: I
   claim 0 <= spread.costs[load.node] * factor <= spread.loads.total * factor
   claim 0 <= load.cost * other_factor <= other.total * other_factor
 
-  is_within_total(spread.loads, spread.costs.size, load.node)
   is_within_total(other, spread.costs.size, load.node)
-  prove load.cost <= other.on(load.node)
 }
 
 spec fn overlap(spread: Spread, factor: Int, items: [Load], other_factor: Int) -> Int {
