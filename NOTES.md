@@ -12,7 +12,7 @@
 9. The contributions are the costliest branches, in order, each listed once.
 10. A refusal names a fault that the input really has.
 11. Every call ends, and no branches or samples make one panic.
-12. Small samples are cheap however large or deep the tree is, in a collection too. Only the contributions take longer for a longer route.
+12. Small samples are cheap however large or deep the tree is, in a table or a collection too. Only the contributions take longer for a longer route.
 13. A search of a collection gives exactly what comparing with each present member in turn, sorting and cutting would, whatever changes came before.
 14. A refused change leaves the collection as it was.
 15. A distance that's too large refuses every search that covers its pair, whatever the limit or greatest distance. It never refuses a change.
@@ -24,6 +24,10 @@
 21. Taking amounts away is about as quick as adding them.
 22. With proportions, taking all that a member has is refused. The caller can remove the member instead.
 23. Without scaling, a take that would leave a member with less than the others is refused.
+24. Apart from its answers, a table peaks at most a quarter above comparing each pair in turn, or about a megabyte in a small program. It may take as long as that does.
+25. A search for a small sample, or by a small member's name, is about as quick as one for a larger.
+26. A search's gain shrinks by degrees as the members get deeper. Among 5,000 members of one amount that are 200 branches deep, a search for 100,000 amounts takes under a second.
+27. A member keeps its sample, and at most 1 KB more for each amount.
 
 ## Other rules
 - Contributions that cost the same are ordered by the bytes of their names.

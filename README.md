@@ -111,9 +111,23 @@ A collection keeps named samples, its members, over one tree. A name is any text
 ## Speed
 Small samples are cheap in a tree of any size or depth, since `distance` and `plan` visit only the categories that the samples use and the forks between them. `contributions` also visits each branch that a surplus crosses, even with a limit.
 
-`distances` takes time in proportion to the number of pairs times the size of a sample. It keeps a fraction for each pair, and while it runs, 8 bytes for each category. It's no faster than a call for each pair if the amounts are hundreds of branches deep, or if it would cost 2^63 or more to move a sample to the root.
+`distances` takes time in proportion to the number of pairs times the size of a sample, so a small table is cheap in any tree too. A large one is usually several times as fast as a call for each pair. It takes about as long as those calls if the samples are few, if many branches lie between each amount and the next, as in a long chain, or if it would cost 2^63 or more to move a sample to the root.
 
-A change to a collection takes time for that member alone, and taking amounts away is about as quick as adding them. A member keeps its sample, and 16 bytes for each branch between its amounts and the root, up to 1 KB for each amount. A search visits every member, but in a bushy tree it's over ten times as fast as a call of `distance` for each. The gain shrinks with depth, and there's none if the amounts are over about 64 branches deep, or are as heavy as above. `nearest_to_each` is a search for each member, so its time grows with the square of their number, but its memory is only for the members and the results. Collections share their tree, and a search only spends 8 bytes on each category when the members are enough to repay that.
+A table keeps 32 bytes for each pair, and 24 for each sample. While it runs, it also needs:
+- what one call of `distance` does on its largest samples,
+- half a megabyte, about 100 bytes for each sample, and 6 bytes for each amount,
+- and up to 72 bytes for each category, but only if the samples are many or large enough to repay that.
+
+The tree and the samples take several times as much themselves. So apart from the answers, a program seldom peaks more than a quarter above one that compares each pair in turn.
+
+A change to a collection takes time for that member alone, and taking amounts away is about as quick as adding them. A member keeps its sample, and 16 bytes for each branch between its amounts and the root, up to 1 KB for each amount. Collections share their tree.
+
+A search visits every member. How much faster it is than a call of `distance` for each depends on these:
+- **The members' size.** In a large bushy tree, finding the ten nearest is usually five to twenty times as fast among members of 30 amounts or more, even for a small sample. Among members of 3 amounts in a small tree, it's two or three times as fast, and with one amount there's little gain.
+- **The limit.** With no `limit`, all the results have to be reduced and sorted, which adds about 0.15 s for 100,000. Among members of 3 amounts, that makes a search about five times as slow as the calls alone, and no faster than making them and sorting the answers yourself. So give a `limit` or a `max_distance` if you can.
+- **The depth.** The gain shrinks as more branches lie between a member's amounts and the root. Past 64 for each amount, a search climbs them each time, which takes a few times as long. There's no gain once they're also about eight times as many as the searched sample's amounts, or if the samples are as heavy as above.
+
+While it runs, a search needs up to about 200 bytes for each member, besides its results. It spends up to 40 bytes on each category, but only when the members are enough to repay that. `nearest_to_each` is a search for each member, so its time grows with the square of their number, but its memory is only for the members and the results.
 
 bench/main.stet measured these on one core:
 
@@ -121,10 +135,12 @@ bench/main.stet measured these on one core:
 |-|-|
 | Building a tree of 1,000,000 categories | 0.5 s |
 | Two samples of 1,000,000 amounts in it | 0.6 s for the distance, 1 s for the plan, 1 s for the contributions |
-| Every pair of 2,000 samples of 50 amounts, in 100,000 categories | 2 s in a bushy tree, 45 s in a single chain |
+| Every pair of 2,000 samples of 50 amounts, in 100,000 categories | 1 s in a bushy tree, 45 s in a single chain |
 | Putting 100,000 members of 30 amounts, in 100,000 categories | 1 s |
 | The ten nearest of those | 0.05 s in a bushy tree, against 0.8 s for comparing with each. Both take 1 s in a single chain |
-| Every member's ten nearest, for 10,000 of those in a bushy tree | 40 s |
+| All of those in order, in a bushy tree | 0.2 s |
+| Every member's ten nearest, for 10,000 of those in a bushy tree | 35 s |
+| Searching 100,000 members of 3 amounts, in a bushy tree of 1,000 | 0.015 s for the ten nearest and 0.15 s for all in order, against 0.035 s for comparing with each |
 
 ## What's proved
 These hold for every list of branches and all samples, scaled or not.
@@ -173,5 +189,6 @@ The proofs rely on the claims of Stet's own libraries, and say nothing of time o
 - That a program that says `must not panic` and `must terminate` can use the package. Your machine has to find the package's proofs again, which can take minutes the first time. test/importer.sh tries that with one program, in a new project.
 - That large trees are handled in reasonable time. test/large.stet runs the comparing calls and the searches on a million categories, test/deep.stet limits their time and memory for small samples in deep trees, and bench/main.stet times them.
 - That a collection is quick and small. test/crowd.stet checks that finding the ten nearest of 100,000 is at least five times as fast as comparing with each, that a change costs little more among them than among 100, that taking away takes at most twice as long as adding, and that `nearest_to_each` keeps nothing for each pair.
+- What tables and searches cost. test/costs.sh runs the checks in costs/, on drawn trees and samples: a smaller sample is about as quick to search for as a larger one, twice the depth takes at most ten times as long, a table is never much slower than comparing each sample with each, and it peaks at most a quarter above that. The other figures under Speed were only measured or worked out.
 
 The tests also compare generated cases with a slow model that works from the names alone, and small ones with a search of every pairing. They take a collection and a slow model of one through the same generated changes.

@@ -12,6 +12,7 @@ fn main() {
   time_many("bushy", 10_000, count: 200, items: 20_000, parent_of: node => (node - 1) / 10)
   time_search("bushy", 100_000, count: 100_000, items: 30, parent_of: node => (node - 1) / 10)
   time_search("chain", 100_000, count: 100_000, items: 30, parent_of: node => node - 1)
+  time_search("bushy", 1_000, count: 100_000, items: 3, parent_of: node => (node - 1) / 10)
   time_search("bushy", 100_000, count: 10_000, items: 30, parent_of: node => (node - 1) / 10)
 }
 
