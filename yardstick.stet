@@ -13,13 +13,14 @@ import ./samples {
   read_sample, same_sums, total_of,
 }
 
-// About how many loads can be looked up in the time that it takes to compare one amount afresh. A
-// sample keeps no more than this for each amount.
+// A sample keeps no more loads than this for each amount.
 const loads_per_amount = 64
 
-// Clearing a node of a new spread takes a fraction of a step, and working a load out takes several.
-const nodes_per_step = 8
-const steps_per_new_load = 8
+// About what it takes to compare one amount afresh, to work one load out, and to clear the nodes of
+// a new spread. test/costs.sh fails if these are far out.
+const steps_per_amount = 128
+const steps_per_new_load = 12
+const nodes_per_step = 4
 
 // What's known of a sample before it's compared.
 pub data Summary { total: Int, loading: Loading }
@@ -68,13 +69,13 @@ fn work_out(tree: Tree, sample: Sample, count: Size) -> Loading {
   loads_of(tree.categories.shape, stock.lots, count)
 }
 
-fn steps_to_work_out(sample: Sample, count: Size) -> Int {
-  loads_per_amount * sample.size + steps_per_new_load * count
+fn steps_to_work_out(sample: Sample, count: Size) -> i128 {
+  steps_per_amount * i128(sample.size) + steps_per_new_load * count
 }
 
 // Returns the steps that are saved on another sample if the one that it's compared with is held.
 pub fn saving(sample: Sample, other: Sample, other_summary: Summary) -> i128 {
-  afresh = loads_per_amount * (i128(sample.size) + other.size)
+  afresh = steps_per_amount * (i128(sample.size) + other.size)
   match other_summary.loading {
     :listed(loads) => afresh - loads.size()
     :counted(count) => max(afresh - steps_to_work_out(other, count), 0)
