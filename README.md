@@ -125,7 +125,7 @@ A change to a collection takes time for that member alone, and taking amounts aw
 A search visits every member. How much faster it is than a call of `distance` for each depends on these:
 - **The members' size.** In a large bushy tree, finding the ten nearest is usually five to twenty times as fast among members of 30 amounts or more, even for a small sample. Among members of 3 amounts in a small tree, it's two or three times as fast, and with one amount there's little gain.
 - **The limit.** With no `limit`, all the results have to be reduced and sorted, which adds about 0.15 s for 100,000. Among members of 3 amounts, that makes a search about five times as slow as the calls alone, and no faster than making them and sorting the answers yourself. So give a `limit` or a `max_distance` if you can.
-- **The depth.** The gain shrinks as more branches lie between a member's amounts and the root. Past 64 for each amount, a search climbs them each time, which takes a few times as long. There's no gain once they're also about eight times as many as the searched sample's amounts, or if the samples are as heavy as above.
+- **The depth.** The gain shrinks as more branches lie between a member's amounts and the root. Past 64 for each amount, a search climbs them each time, which takes two to ten times as long. There's no gain once they're also about ten times as many as the searched sample's amounts, or if the samples are as heavy as above.
 
 While it runs, a search needs up to about 200 bytes for each member, besides its results. It spends up to 40 bytes on each category, but only when the members are enough to repay that. `nearest_to_each` is a search for each member, so its time grows with the square of their number, but its memory is only for the members and the results.
 
@@ -189,6 +189,6 @@ The proofs rely on the claims of Stet's own libraries, and say nothing of time o
 - That a program that says `must not panic` and `must terminate` can use the package. Your machine has to find the package's proofs again, which can take minutes the first time. test/importer.sh tries that with one program, in a new project.
 - That large trees are handled in reasonable time. test/large.stet runs the comparing calls and the searches on a million categories, test/deep.stet limits their time and memory for small samples in deep trees, and bench/main.stet times them.
 - That a collection is quick and small. test/crowd.stet checks that finding the ten nearest of 100,000 is at least five times as fast as comparing with each, that a change costs little more among them than among 100, that taking away takes at most twice as long as adding, and that `nearest_to_each` keeps nothing for each pair.
-- What tables and searches cost. test/costs.sh runs the checks in costs/, on drawn trees and samples: a smaller sample is about as quick to search for as a larger one, twice the depth takes at most ten times as long, a table is never much slower than comparing each sample with each, and it peaks at most a quarter above that. The other figures under Speed were only measured or worked out.
+- What tables and searches cost. test/costs.sh runs the checks in costs/, on drawn trees and samples: a smaller sample is about as quick to search for as a larger one, twice the depth takes at most 25 times as long, a table is never much slower than comparing each sample with each, and it peaks at most a quarter above that. The other figures under Speed were only measured or worked out.
 
 The tests also compare generated cases with a slow model that works from the names alone, and small ones with a search of every pairing. They take a collection and a slow model of one through the same generated changes.

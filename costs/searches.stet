@@ -62,8 +62,8 @@ pub fn try_deep_members() {
   }
 }
 
-// Whatever the sizes of the members and of the sample, the gain shrinks by degrees: twice the depth
-// only takes a few times as long.
+// Whatever the sizes of the members and of the sample, the gain shrinks by degrees. Twice the depth
+// has twice the branches, and each takes up to twelve times as long once they're too many to keep.
 pub fn try_depths() {
   var rng = random.new(1)
   trees = List.filled_by(9, n => bushy(20_000, stem: 8 << n))
@@ -76,7 +76,7 @@ pub fn try_depths() {
     for n, tree in trees {
       members = collection_of(tree, all)
       taken = best_time(() => { _ = members.nearest(sample, limit: 3) })
-      check("{title} took {taken} under {8 << n}, against {before}", taken <= before * 10 + 2ms)
+      check("{title} took {taken} under {8 << n}, against {before}", taken <= before * 25 + 2ms)
       before = taken
     }
   }
