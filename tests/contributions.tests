@@ -1,5 +1,6 @@
 import earthmover { Branch, Contribution, Fraction, Sample, Tree }
-import ./model { Amount, Model, shop }
+import ./model { Amount, Model }
+import ./shoppers { shop, shop_with_bread }
 
 fn summary(contributions: [Contribution]) -> List<Text> {
   contributions.map(each => "{each.category} {each.direction} {each.amount} costs {each.cost}")
@@ -16,9 +17,10 @@ test "the costliest branches come first, and ties go by name" {
     "fuji down 2 costs 2",
   ]
 
-  expect summary(shop().contributions(first, second)) == all
+  expect summary(shop_with_bread().contributions(first, second)) == all
   for limit in 0..8 {
-    expect summary(shop().contributions(first, second, limit: limit)) == all.first_items(limit)
+    expect summary(shop_with_bread().contributions(first, second, limit: limit))
+      == all.first_items(limit)
   }
 }
 

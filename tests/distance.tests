@@ -1,5 +1,6 @@
 import earthmover { Branch, CompareError, Fraction, Sample, Tree }
-import ./model { Amount, Model, shop }
+import ./model { Amount, Model }
+import ./shoppers { shop }
 
 const most = Int.max_value()
 

@@ -1,7 +1,8 @@
 import earthmover { Branch, Fraction, Sample, Scaling, Tree }
 import sim
 import tasks
-import ./model { Amount, Model, shop, total }
+import ./model { Amount, Model, total }
+import ./shoppers { shop }
 
 test "three shoppers at once" {
   found = shop().distances([[("gala", 2)], [("fuji", 2)], [("tires", 1), ("gala", 1)]])

@@ -1,7 +1,7 @@
 import earthmover { Collection, CollectionError, Sample }
-import ./shoppers { five_shoppers, scaled_shoppers, small_shop }
+import ./shoppers { five_shoppers, scaled_shoppers, shop }
 
-expect Collection(small_shop()).size() == 0
+expect Collection(shop()).size() == 0
 expect five_shoppers().size() == 5
 
 test "names are compared byte for byte, and any text is one" {
@@ -44,7 +44,7 @@ test "a refusal names the member, and changes nothing" {
 }
 
 test "without scaling, only the other members fix a total" {
-  var shoppers = Collection(small_shop())
+  var shoppers = Collection(shop())
   shoppers.put("ann", [("gala", 3)])
   shoppers.put("ann", [("tires", 5)])
   expect shoppers.put("bo", [("gala", 3)]) fails :unequal_totals(:member("bo"), 3, 5)
@@ -54,7 +54,7 @@ test "without scaling, only the other members fix a total" {
 }
 
 test "a total of 0 is only refused with scaling" {
-  var plain = Collection(small_shop()), scaled = scaled_shoppers()
+  var plain = Collection(shop()), scaled = scaled_shoppers()
   plain.put("di", [("gala", 0)])
   expect plain.sample("di") == Sample()
   expect scaled.put("di", [("gala", 0)]) fails :empty_sample(:member("di"))

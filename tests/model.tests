@@ -1,18 +1,7 @@
-// A small shop, generated trees, and a slow model that works from the names alone.
+// Generated trees, and a slow model that works from the names alone.
 
 import earthmover { Branch, Sample, Tree }
 import random
-
-pub fn shop() -> Tree {
-  Tree("shop", [
-    Branch { category: "food", parent: "shop", length: 5 },
-    Branch { category: "apples", parent: "food", length: 2 },
-    Branch { category: "gala", parent: "apples" },
-    Branch { category: "fuji", parent: "apples" },
-    Branch { category: "bread", parent: "food", length: 3 },
-    Branch { category: "tires", parent: "shop", length: 9 },
-  ])
-}
 
 pub type Length = Int where 0 <= it <= 9
 pub type Amount = Int where 0 <= it <= 20

@@ -1,12 +1,14 @@
 import earthmover { Branch, Fraction, Plan, Sample, Tree }
-import ./model { Amount, Model, shop, times, total }
+import ./model { Amount, Model, times, total }
+import ./shoppers { shop, shop_with_bread }
 
 fn summary(plan: Plan) -> List<Text> {
   plan.transfers.map(each => "{each.amount} {each.from} to {each.to} costs {each.cost}")
 }
 
 test "near categories trade first, and what's shared stays put" {
-  plan = shop().plan([("gala", 3), ("bread", 1)], [("fuji", 2), ("bread", 1), ("tires", 1)])
+  plan =
+    shop_with_bread().plan([("gala", 3), ("bread", 1)], [("fuji", 2), ("bread", 1), ("tires", 1)])
   expect summary(plan) == ["2 gala to fuji costs 4", "1 gala to tires costs 17"]
   expect plan.cost == Fraction(21)
 }

@@ -1,5 +1,6 @@
 import earthmover { Branch, CompareError, Fraction, Sample, Tree }
-import ./model { Amount, Model, shop, times, total }
+import ./model { Amount, Model, times, total }
+import ./shoppers { shop }
 
 test "unequal totals are compared only as proportions" {
   small: Sample = [("gala", 1), ("fuji", 2)]

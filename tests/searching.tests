@@ -1,5 +1,5 @@
 import earthmover { Branch, Collection, Fraction, Tree }
-import ./shoppers { five_shoppers, listed, scaled_shoppers, small_shop }
+import ./shoppers { five_shoppers, listed, scaled_shoppers, shop }
 
 const quintillion = 1_000_000_000_000_000_000
 
@@ -46,17 +46,17 @@ test "a refusal says what was searched for" {
 }
 
 test "an empty collection finds nothing, but still checks the sample" {
-  empty = Collection(small_shop())
+  empty = Collection(shop())
   expect empty.nearest([("gala", 7)]).is_empty()
   expect empty.nearest([("pears", 1)]) fails :unknown_category(:searched_sample, "pears")
   expect empty.nearest([("gala", Int.max_value()), ("fuji", 1)]) fails :total_too_large(
     :searched_sample
   )
-  expect Collection(small_shop(), :proportions).nearest([]) fails :empty_sample(:searched_sample)
+  expect Collection(shop(), :proportions).nearest([]) fails :empty_sample(:searched_sample)
 }
 
 test "a lone member has no nearest, but fixes a searched sample's total" {
-  var shoppers = Collection(small_shop())
+  var shoppers = Collection(shop())
   shoppers.put("ann", [("gala", 3)])
   shoppers.put("ann", [("tires", 5)])
   shoppers.add("ann", [("gala", 1)])
@@ -72,7 +72,7 @@ test "proportions follow what's added" {
 }
 
 test "distances that are the same as floats are still told apart" {
-  var shoppers = Collection(small_shop(), :proportions)
+  var shoppers = Collection(shop(), :proportions)
   shoppers.put("a", [("gala", quintillion / 10), ("tires", quintillion / 10 + 1)])
   shoppers.put("b", [("gala", 1), ("tires", 1)])
   expect listed(shoppers.nearest([("gala", 1)]))
@@ -112,7 +112,7 @@ test "of several that are too far, the first in byte order is named" {
   expect samples.nearest([("r", quintillion)]) fails :distance_too_large(:searched_sample, "Big")
 }
 
-expect Collection(small_shop()).nearest_to_each().is_empty()
+expect Collection(shop()).nearest_to_each().is_empty()
 
 test "every member's nearest, in byte order of the members" {
   expect five_shoppers()

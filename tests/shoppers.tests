@@ -1,19 +1,26 @@
-// The collections that several tests start from, and a short way to write what they find.
+// The tree and the collections that most examples start from, and a short way to write what a
+// search finds.
 
 import earthmover { Branch, Collection, Neighbor, Tree }
 
-pub fn small_shop() -> Tree {
-  Tree("shop", [
+pub fn shop() -> Tree { Tree("shop", shop_branches()) }
+
+pub fn shop_with_bread() -> Tree {
+  Tree("shop", shop_branches() + [Branch { category: "bread", parent: "food", length: 3 }])
+}
+
+fn shop_branches() -> List<Branch> {
+  [
     Branch { category: "food", parent: "shop", length: 5 },
     Branch { category: "tires", parent: "shop", length: 9 },
     Branch { category: "apples", parent: "food", length: 2 },
     Branch { category: "gala", parent: "apples" },
     Branch { category: "fuji", parent: "apples" },
-  ])
+  ]
 }
 
 pub fn five_shoppers() -> Collection {
-  var shoppers = Collection(small_shop())
+  var shoppers = Collection(shop())
   shoppers.put("ann", [("gala", 3)])
   shoppers.put("bo", [("fuji", 2), ("tires", 1)])
   shoppers.put("cy", [("fuji", 3)])
@@ -23,7 +30,7 @@ pub fn five_shoppers() -> Collection {
 }
 
 pub fn scaled_shoppers() -> Collection {
-  var shoppers = Collection(small_shop(), :proportions)
+  var shoppers = Collection(shop(), :proportions)
   shoppers.put("ann", [("gala", 3)])
   shoppers.put("bo", [("fuji", 2), ("tires", 1)])
   shoppers.put("cy", [("gala", 4), ("fuji", 6)])

@@ -1,5 +1,5 @@
-import earthmover { Branch, Collection, Sample, Scaling, Tree }
-import ./shoppers { five_shoppers, listed, scaled_shoppers, small_shop }
+import earthmover { Collection, Sample }
+import ./shoppers { five_shoppers, listed, scaled_shoppers, shop }
 
 const most = Int.max_value()
 
@@ -41,7 +41,7 @@ test "a run of returns, and the searches that follow them" {
 }
 
 test "without scaling, what a lone member has left fixes the next one's total" {
-  var shoppers = Collection(small_shop())
+  var shoppers = Collection(shop())
   shoppers.put("ann", [("gala", 3), ("tires", 2)])
   expect shoppers.take_away("ann", [("gala", 1), ("tires", 4)]) == [("gala", 1), ("tires", 2)]
   expect shoppers.sample("ann") == [("gala", 2)]
@@ -67,9 +67,11 @@ test "the name is checked first, then each amount in turn, and then what's left"
   ]) fails :negative_amount(..)
 }
 
-test "with proportions, a member can't be left with nothing" {
+test "with proportions, a member can't be left with nothing, and is still found with it all" {
   var shoppers = scaled_shoppers()
-  expect shoppers.take_away("ann", [("gala", each(3, 4, most))]) fails :empty_sample(:member("ann"))
+  expect shoppers.take_away("ann", [("gala", each(3, 4, 5, most))]) fails :empty_sample(
+    :member("ann")
+  )
   expect shoppers.sample("ann") == [("gala", 3)]
   expect listed(shoppers.nearest_to_member("cy")) == "ann 6/5, bo 29/5"
 }
@@ -78,41 +80,17 @@ test "without scaling, a member can't be left with less than the others" {
   var shoppers = five_shoppers()
   expect shoppers.take_away("bo", [("tires", 9)]) fails :unequal_totals(:member("bo"), 2, 3)
   expect shoppers.take_away("bo", [("gala", 9)]) == Sample()
+  expect shoppers.take_away("ann", [("gala", 1)]) fails :unequal_totals(:member("ann"), 2, 3)
+  expect shoppers.take_away("ann", [("fuji", 1)]) == Sample()
   expect shoppers.sample("bo") == [("fuji", 2), ("tires", 1)]
+  expect listed(shoppers.nearest_to_member("cy")) == "di 3, Zed 6, ann 6, bo 17"
 }
 
 test "without scaling, a lone member can lose all that it has, and stays a member" {
-  var shoppers = Collection(small_shop())
+  var shoppers = Collection(shop())
   shoppers.put("ann", [("gala", most)])
   expect shoppers.take_away("ann", [("gala", most - 1), ("gala", 2)]) == [("gala", most)]
   expect shoppers.sample("ann") == Sample()
   expect shoppers.take_away("ann", [("gala", 1)]) == Sample()
   expect listed(shoppers.nearest([])) == "ann 0"
-}
-
-fn ann_and_bo(scaling: Scaling) -> Collection {
-  tree = Tree("shop", [
-    Branch { category: "apples", parent: "shop" },
-    Branch { category: "gala", parent: "apples" },
-    Branch { category: "fuji", parent: "apples" },
-  ])
-
-  var shoppers = Collection(tree, scaling)
-  shoppers.put("ann", [("gala", 3)])
-  shoppers.put("bo", [("fuji", 3)])
-  shoppers
-}
-
-test "a shopper who can't return everything is still found with all of it" {
-  var shoppers = ann_and_bo(:proportions)
-  expect shoppers.take_away("ann", [("gala", 5)]) fails :empty_sample(:member("ann"))
-  expect shoppers.sample("ann") == [("gala", 3)]
-  expect listed(shoppers.nearest_to_member("bo")) == "ann 2"
-}
-
-test "without scaling, one of two shoppers can only return what she doesn't have" {
-  var shoppers = ann_and_bo(:unscaled)
-  expect shoppers.take_away("ann", [("gala", 1)]) fails :unequal_totals(:member("ann"), 2, 3)
-  expect shoppers.take_away("ann", [("fuji", 1)]) == Sample()
-  expect listed(shoppers.nearest_to_member("bo")) == "ann 6"
 }
