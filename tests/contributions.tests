@@ -37,6 +37,13 @@ test "scaled contributions are in proportions" {
   expect summary(found) == ["apples up 1/3 costs 2/3"]
 }
 
+test "scaled contributions are ranked and cut too" {
+  first: Sample = [("gala", 1), ("tires", 1)]
+  second: Sample = [("fuji", 2), ("tires", 1)]
+  expect summary(shop().contributions(first, second, :proportions, limit: 3))
+    == ["tires up 1/6 costs 3/2", "food down 1/6 costs 5/6", "fuji down 2/3 costs 2/3"]
+}
+
 test "a branch of length 0 contributes nothing" {
   tree = Tree("a", [Branch { category: "b", parent: "a", length: 0 }])
   expect tree.contributions([("a", 1)], [("b", 1)]).is_empty()

@@ -30,6 +30,15 @@ test "the sample at fault is named" {
   expect shop().distances([[]], :proportions) fails :empty_sample(0)
 }
 
+test "a sample's total is checked before a later sample's items" {
+  expect shop().distances([[("gala", 1)], [("fuji", 2)], [("pears", 1)]]) fails :unequal_totals(
+    1,
+    2,
+    1,
+  )
+  expect shop().distances([[("gala", 1)], [], [("pears", 1)]], :proportions) fails :empty_sample(1)
+}
+
 test "the largest totals are exact, or else refused" {
   most = Int.max_value()
   first: Sample = [("gala", most - 1), ("fuji", 1)]

@@ -90,6 +90,14 @@ test "the rules on totals apply to the member, and not to what's added" {
   expect shoppers.sample("ann") == [("gala", Int.max_value())]
 }
 
+test "what's added is checked before the total that it makes" {
+  var shoppers = Collection(shop(), :proportions)
+  shoppers.put("ann", [("gala", 3)])
+  amounts: Sample = [("fuji", Int.max_value()), ("pears", 0)]
+  expect shoppers.add("ann", amounts) fails :unknown_category(:member("ann"), "pears")
+  expect shoppers.sample("ann") == [("gala", 3)]
+}
+
 test "without scaling, only a lone member's total can grow" {
   var shoppers = five_shoppers()
   shoppers.add("ann", [])

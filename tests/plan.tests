@@ -19,6 +19,13 @@ test "a scaled plan moves proportions" {
   expect plan.cost == Fraction(17, 3)
 }
 
+test "samples in the same proportions need no transfers, and no branch contributes" {
+  first: Sample = [("gala", 1), ("tires", 2)]
+  second: Sample = [("tires", 6), ("gala", 2), ("gala", 1)]
+  expect shop().plan(first, second, :proportions) == Plan { transfers: [], cost: Fraction(0) }
+  expect shop().contributions(first, second, :proportions).is_empty()
+}
+
 test "a move over a branch of length 0 is free, and is still made" {
   tree = Tree("a", [Branch { category: "b", parent: "a", length: 0 }])
   expect summary(tree.plan([("a", 1)], [("b", 1)])) == ["1 a to b costs 0"]

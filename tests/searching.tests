@@ -71,6 +71,17 @@ test "proportions follow what's added" {
   expect listed(shoppers.nearest_to_member("cy")) == "bo 8/15, ann 97/15"
 }
 
+test "a copy of a collection and its original change separately" {
+  var original = Collection(shop(), :proportions)
+  original.put("ann", [("gala", 3)])
+  original.put("bo", [("fuji", 2), ("tires", 1)])
+  var copied = copy original
+  copied.add("ann", [("tires", 3)])
+  _ = original.take_away("bo", [("tires", 1)])
+  expect listed(original.nearest_to_member("ann")) == "bo 2"
+  expect listed(copied.nearest_to_member("ann")) == "bo 23/6"
+}
+
 test "distances that are the same as floats are still told apart" {
   var shoppers = Collection(shop(), :proportions)
   shoppers.put("a", [("gala", quintillion / 10), ("tires", quintillion / 10 + 1)])
@@ -136,4 +147,13 @@ test "one pair that's too far apart refuses every member's nearest" {
   )
   samples.remove("big")
   expect samples.nearest_to_each().size == 2
+}
+
+test "a tree may be just a root with an empty name" {
+  var members = Collection(Tree("", []), :proportions)
+  members.put("b", [("", 1)])
+  members.put("a", [("", 7)])
+  expect listed(members.nearest([("", 2)])) == "a 0, b 0"
+  expect members.nearest_to_each(limit: 0).map(each => "{each.name}: {listed(each.nearest)}")
+    == ["a: ", "b: "]
 }
