@@ -47,6 +47,17 @@ fn try_small_samples(form: Form) {
     first.distance == tree.distance(all[0], members.sample(first.name))
   })
 
+  check_quickly("adding and taking away in the {form}", () => {
+    var members = Collection(tree)
+    members.put("lone", all[0])
+    before = members.sample("lone")
+    all.all(sample => {
+      members.add("lone", sample)
+      taken = members.take_away("lone", sample)
+      taken.sum(((_, amount)) => amount) == sample.size and members.sample("lone") == before
+    })
+  })
+
   // Neither making a collection nor searching it may do anything for each category.
   check_quickly("a tiny collection in the {form}", () => all.all(sample => {
     var members = Collection(tree)

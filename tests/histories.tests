@@ -1,8 +1,8 @@
 // Takes a collection and its slow model through the same changes, and compares all their answers.
 
-import earthmover { Branch, Collection, CollectionError, Fraction, Sample, Scaling, Tree }
+import earthmover { Branch, Collection, Fraction, Sample, Scaling, Tree }
 import random
-import ./ledger { Ledger }
+import ./ledger { Ledger, outcome }
 
 const names: List<Text> = ["", "Zed", "a", "ann", "bo", "cy", "di", "é"]
 
@@ -67,12 +67,6 @@ fn compare_searches(real: Collection, model: Ledger, world: World, edit rng: ran
     == outcome(() => model.nearest_to_member(name, limit, most))
   expect outcome(() => real.nearest_to_each(limit, most))
     == outcome(() => model.nearest_to_each(limit, most))
-}
-
-type Outcome<T> = answer(T) | refusal(CollectionError)
-
-fn outcome<T>(call: fn() -> T fails CollectionError) -> Outcome<T> {
-  :answer(call() catch error { return :refusal(error) })
 }
 
 // Each category's parent is one of the `reach` before it.

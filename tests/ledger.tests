@@ -115,3 +115,10 @@ fn Ledger.check(self, owner: Owner, sample: Sample) fails CollectionError {
 }
 
 fn wide_total(sample: Sample) -> i128 { sample.sum(((_, amount)) => i128(amount)) }
+
+// What a call gave, so that the model and a collection can be compared even when they refuse.
+pub type Outcome<T> = answer(T) | refusal(CollectionError)
+
+pub fn outcome<T>(call: fn() -> T fails CollectionError) -> Outcome<T> {
+  :answer(call() catch error { return :refusal(error) })
+}
