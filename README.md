@@ -192,3 +192,17 @@ The proofs rely on the claims of Stet's own libraries, and say nothing of time o
 - What tables and searches cost. test/costs.sh runs the checks in costs/, on drawn trees and samples: a smaller sample is about as quick to search for as a larger one, twice the depth takes at most 25 times as long, a table is never much slower than comparing each sample with each, and it peaks at most a quarter above that. The other figures under Speed were only measured or worked out.
 
 The tests also compare generated cases with a slow model that works from the names alone, and small ones with a search of every pairing. They take a collection and a slow model of one through the same generated changes.
+
+## Working on the package
+A change has to pass `stet prove --thorough` and then `stet test --thorough --scripts`. NOTES.md lists the rules that it has to keep.
+
+| Place | What belongs there |
+|-|-|
+| The .stet files at the top | These are the package. Users import earthmover.stet, and the rest are private. A .tests file beside one tests its private parts. |
+| proofs/ | It has the lemmas that the claims need. |
+| tests/ | It tests answers and refusals through the public calls, by examples and against slow models. Nothing there measures time or memory. |
+| test/ | It has the scripts that `stet test --scripts` runs. They try the largest inputs, limits on time and memory that hold without optimization, and a user's project. |
+| costs/ | It has the checks of time and memory that need an optimized build, or a process of their own. test/costs.sh builds and runs them. |
+| bench/ | It prints the times that are quoted under Speed, and sets no limits. Build it with `stet build bench/main.stet`. |
+| harness/ | It has the large trees, drawn samples and ways of measuring that those folders share. |
+| demo/ | It has the example above, and a test of what that prints. |

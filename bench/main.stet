@@ -1,31 +1,33 @@
 // Times each call on large trees, and checks that the calls agree there.
 
-import earthmover { Branch, Collection, Sample, Tree }
+import earthmover { Tree }
 import random
+import /harness/inputs { Form, collection_of, random_sample }
+import /harness/measures { check, cpu_time }
 
 fn main() {
-  time_pair("bushy", 1_000_000, node => (node - 1) / 10)
-  time_pair("chain", 1_000_000, node => node - 1)
-  time_pair("star", 1_000_000, _ => 0)
-  time_many("bushy", 100_000, count: 2_000, items: 50, parent_of: node => (node - 1) / 10)
-  time_many("chain", 100_000, count: 2_000, items: 50, parent_of: node => node - 1)
-  time_many("bushy", 10_000, count: 200, items: 20_000, parent_of: node => (node - 1) / 10)
-  time_search("bushy", 100_000, count: 100_000, items: 30, parent_of: node => (node - 1) / 10)
-  time_search("chain", 100_000, count: 100_000, items: 30, parent_of: node => node - 1)
-  time_search("bushy", 1_000, count: 100_000, items: 3, parent_of: node => (node - 1) / 10)
-  time_search("bushy", 100_000, count: 10_000, items: 30, parent_of: node => (node - 1) / 10)
+  time_pair(:bushy, 1_000_000)
+  time_pair(:chain, 1_000_000)
+  time_pair(:star, 1_000_000)
+  time_many(:bushy, 100_000, count: 2_000, items: 50)
+  time_many(:chain, 100_000, count: 2_000, items: 50)
+  time_many(:bushy, 10_000, count: 200, items: 20_000)
+  time_search(:bushy, 100_000, count: 100_000, items: 30)
+  time_search(:chain, 100_000, count: 100_000, items: 30)
+  time_search(:bushy, 1_000, count: 100_000, items: 3)
+  time_search(:bushy, 100_000, count: 10_000, items: 30)
 }
 
-fn time_pair(title: Str, categories: Size, parent_of: fn(Int) -> Int) {
+fn time_pair(form: Form, categories: Size) {
   Console.print(
-    "{title} tree of {categories.with_commas()} categories, with as many amounts a sample"
+    "{form} tree of {categories.with_commas()} categories, with as many amounts a sample"
   )
   var rng = random.new(1)
-  branches = random_branches(edit rng, categories, parent_of)
+  branches = form.random_branches(edit rng, categories)
   first = random_sample(edit rng, categories, categories)
   second = random_sample(edit rng, categories, categories)
 
-  var start = Clock.monotonic()
+  var start = cpu_time()
   tree = Tree("0", branches)
   lap("tree", edit start)
   distance = tree.distance(first, second, :proportions)
@@ -36,37 +38,34 @@ fn time_pair(title: Str, categories: Size, parent_of: fn(Int) -> Int) {
   lap("plan", edit start)
 
   spent = plan.transfers.sum(transfer => transfer.cost.to_float())
-  if top.size != 10 or (spent / distance.to_float() - 1.0).abs() > 1e-9 {
-    panic("the calls disagree")
-  }
+  check("the calls disagree", top.size == 10 and (spent / distance.to_float() - 1.0).abs() <= 1e-9)
 }
 
-fn time_many(title: Str, categories: Size, count: Size, items: Size, parent_of: fn(Int) -> Int) {
+fn time_many(form: Form, categories: Size, count: Size, items: Size) {
   Console.print(
-    "{count.with_commas()} samples of {items.with_commas()} amounts, over a {title} tree of {categories.with_commas()}"
+    "{count.with_commas()} samples of {items.with_commas()} amounts, over a {form} tree of {categories.with_commas()}"
   )
   var rng = random.new(1)
-  tree = Tree("0", random_branches(edit rng, categories, parent_of))
+  tree = Tree("0", form.random_branches(edit rng, categories))
   all = List.filled_by(count, _ => random_sample(edit rng, categories, items))
 
-  var start = Clock.monotonic()
+  var start = cpu_time()
   distances = tree.distances(all, :proportions)
   lap("distances", edit start)
-  if distances.between(0, count - 1) != tree.distance(all[0], all[count - 1], :proportions) {
-    panic("the calls disagree")
-  }
+  expected = tree.distance(all[0], all[count - 1], :proportions)
+  check("the calls disagree", distances.between(0, count - 1) == expected)
 }
 
-fn time_search(title: Str, categories: Size, count: Size, items: Size, parent_of: fn(Int) -> Int) {
+fn time_search(form: Form, categories: Size, count: Size, items: Size) {
   Console.print(
-    "{count.with_commas()} members of {items.with_commas()} amounts, over a {title} tree of {categories.with_commas()}"
+    "{count.with_commas()} members of {items.with_commas()} amounts, over a {form} tree of {categories.with_commas()}"
   )
   var rng = random.new(1)
-  tree = Tree("0", random_branches(edit rng, categories, parent_of))
+  tree = Tree("0", form.random_branches(edit rng, categories))
   all = List.filled_by(count, _ => random_sample(edit rng, categories, items))
 
-  var start = Clock.monotonic(), members = Collection(tree, :proportions)
-  for at, sample in all { members.put("{at}", sample) }
+  var start = cpu_time()
+  members = collection_of(tree, all)
   lap("putting them", edit start)
   distances = all.map(sample => tree.distance(all[0], sample, :proportions))
   lap("comparing with each in turn", edit start)
@@ -74,35 +73,17 @@ fn time_search(title: Str, categories: Size, count: Size, items: Size, parent_of
   lap("the ten nearest", edit start)
   everyone = members.nearest(all[0])
   lap("all in order", edit start)
-  if nearest != everyone[..10] or not distances.has(nearest[9].distance) {
-    panic("the calls disagree")
-  }
+  check("the calls disagree", nearest == everyone[..10] and distances.has(nearest[9].distance))
 
   if count <= 10_000 {
     neighborhoods = members.nearest_to_each(limit: 10)
     lap("every member's ten nearest", edit start)
-    if neighborhoods[0].nearest[..9] != nearest[1..] { panic("the calls disagree") }
+    check("the calls disagree", neighborhoods[0].nearest[..9] == nearest[1..])
   }
 }
 
-fn random_branches(
-  edit rng: random.Rng,
-  categories: Size,
-  parent_of: fn(Int) -> Int,
-) -> List<Branch> {
-  List.filled_by(categories - 1, n => Branch {
-    category: "{n + 1}",
-    parent: "{parent_of(n + 1)}",
-    length: 1 + rng.below(1000),
-  })
-}
-
-fn random_sample(edit rng: random.Rng, categories: Size, items: Size) -> Sample {
-  List.filled_by(items, _ => ("{rng.below(categories)}", 1 + rng.below(100)))
-}
-
-fn lap(title: Str, edit start: MonotonicTime) {
-  now = Clock.monotonic()
+fn lap(title: Str, edit start: Duration) {
+  now = cpu_time()
   Console.print("  {title}: {(now - start).ms()} ms")
   start = now
 }

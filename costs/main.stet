@@ -33,6 +33,10 @@ fn main() {
     :depths => searches.try_depths()
     :small_tables => tables.try_small_tables()
     :sizes_of_table => tables.try_sizes_of_table()
+
+    // A sample keeps at most 64 loads for each amount. The first histograms have more than that, so
+    // theirs are only ever counted. The fuller ones have fewer, so theirs are listed, and only the
+    // batches keep that memory down.
     :histograms => tables.try_histograms(amounts: 8_000, spacing: 125)
     :fuller_histograms => tables.try_histograms(amounts: 16_000, spacing: 62)
     :memory_of_table => tables.try_memory(seed: run)

@@ -2,11 +2,12 @@
 
 import earthmover { Neighbor, Sample }
 import random
-import ./measures { best_time, bushy, check, collection_of, random_sample }
+import /harness/inputs { Form, collection_of, random_sample }
+import /harness/measures { best_time, check }
 
 // One shopper among large stores, as a sample and then as a member.
 pub fn try_a_small_sample() {
-  tree = bushy(100_000)
+  tree = Form.bushy.tree(100_000)
   all: List<Sample> =
     List.filled_by(500, m => List.filled_by(2_000, k => ("{(7_919 * m + 47 * k) % 100_000}", 1)))
   shopper: Sample = [("11111", 1), ("99999", 1)]
@@ -28,7 +29,7 @@ pub fn try_a_small_sample() {
 pub fn try_sizes_of_sample() {
   var rng = random.new(1)
   for (categories, stem) in [(1_000_000, 0), (1_000_000, 500), (30_000, 0), (1_000, 3_000)] {
-    tree = bushy(categories, stem)
+    tree = Form.bushy.tree(categories, stem)
     for _ in 0..6 {
       items = 16 << rng.below(11)
       all = List.filled_by(1 + rng.below(200_000 / items), _ => {
@@ -56,7 +57,7 @@ pub fn try_deep_members() {
   everything: Sample = List.filled_by(100_000, k => ("{k}", 1))
   expected = "0 192593/20000, 1 192593/20000, 10 192593/20000"
   for depth in [64, 65, 200] {
-    members = collection_of(bushy(100_000, stem: depth - 5), all)
+    members = collection_of(Form.bushy.tree(100_000, stem: depth - 5), all)
     taken = best_time(() => check_nearest(members.nearest(everything, limit: 3), expected))
     check("the search took {taken} at {depth} deep", taken < 1s)
   }
@@ -66,7 +67,7 @@ pub fn try_deep_members() {
 // has twice the branches, and each takes up to twelve times as long once they're too many to keep.
 pub fn try_depths() {
   var rng = random.new(1)
-  trees = List.filled_by(9, n => bushy(20_000, stem: 8 << n))
+  trees = List.filled_by(9, n => Form.bushy.tree(20_000, stem: 8 << n))
   for _ in 0..12 {
     items = 1 << rng.below(5)
     all = List.filled_by(1 + rng.below(1_000), _ => random_sample(edit rng, 20_000, items))

@@ -2,13 +2,14 @@
 
 import earthmover { Distances, Fraction, Sample, Scaling, Tree }
 import random
-import ./measures { best_time, bushy, chain, check, collection_of, peak_memory, random_sample }
+import /harness/inputs { Form, collection_of, random_sample }
+import /harness/measures { best_time, check, peak_memory }
 
 // A table for each of many households.
 pub fn try_small_tables() {
   household: List<Sample> = [[("111", 1)], [("112", 1)], [("999", 1)]]
   for categories in [1_000, 1_000_000] {
-    tree = bushy(categories)
+    tree = Form.bushy.tree(categories)
     found = tree.distances(household)
     check(
       "the household's table is wrong",
@@ -29,20 +30,20 @@ pub fn try_small_tables() {
 pub fn try_sizes_of_table() {
   var rng = random.new(1)
   for (categories, stem) in [(1_000_000, 0), (1_000, 1_000_000), (100_000, 100), (1_000, 0)] {
-    tree = bushy(categories, stem)
+    tree = Form.bushy.tree(categories, stem)
     for _ in 0..16 {
       count = rng.below(2 << rng.below(6))
       all = List.filled_by(count, _ => random_sample(edit rng, categories, 1 << rng.below(5)))
       members = collection_of(tree, all)
       rounds = 1 + 2_000 / (count * count + 1)
-      in_turn = time_of(rounds, () => {
+      in_turn = time_of_rounds(rounds, () => {
         for first in all {
           for second in all { _ = tree.distance(first, second, :proportions) }
         }
       })
 
-      as_table = time_of(rounds, () => { _ = tree.distances(all, :proportions) })
-      as_members = time_of(rounds, () => { _ = members.nearest_to_each(limit: 1) })
+      as_table = time_of_rounds(rounds, () => { _ = tree.distances(all, :proportions) })
+      as_members = time_of_rounds(rounds, () => { _ = members.nearest_to_each(limit: 1) })
       title = "{count} samples in {categories} under a stem of {stem}"
       check(
         "{title} took {as_table} and {as_members}, against {in_turn}",
@@ -56,7 +57,7 @@ pub fn try_sizes_of_table() {
 pub fn try_histograms(amounts: Size, spacing: Int) {
   all: List<Sample> =
     List.filled_by(25, m => List.filled_by(amounts, k => ("{spacing * k + m}", 1)))
-  found = table_in_little_memory(chain(1_000_000), all, :unscaled)
+  found = table_in_little_memory(Form.chain.tree(1_000_000), all, :unscaled)
   check(
     "the histograms' table is wrong",
     found.between(3, 4) == Fraction(amounts) and found.between(0, 24) == Fraction(24 * amounts),
@@ -69,9 +70,9 @@ pub fn try_memory(seed: Int) {
   var rng = random.new(seed)
   categories = 30_000 << rng.below(4)
   tree = match seed % 3 {
-    0 => chain(categories)
-    1 => bushy(categories)
-    else => bushy(categories, stem: categories / 4)
+    0 => Form.chain.tree(categories)
+    1 => Form.bushy.tree(categories)
+    else => Form.bushy.tree(categories, stem: categories / 4)
   }
 
   items = categories >> (1 + rng.below(7))
@@ -91,7 +92,7 @@ fn table_in_little_memory(tree: Tree, all: [Sample], scaling: Scaling) -> Distan
   found
 }
 
-fn time_of<E>(rounds: Int, job: fn() fails E) -> Duration fails E {
+fn time_of_rounds<E>(rounds: Int, job: fn() fails E) -> Duration fails E {
   best_time(() => {
     for _ in 0..rounds { job() }
   })

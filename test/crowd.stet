@@ -1,26 +1,24 @@
 // A collection has to stay quick and small when it has many members.
 
-import earthmover { Branch, Collection, Neighbor, Sample, Tree }
+import earthmover { Collection, Neighbor, Sample, Tree }
 import random
 import tasks
+import /harness/inputs { Form, collection_of, random_sample }
+import /harness/measures { best_time, check, time_of }
 
 const categories = 100_000
 const members = 100_000
+const runs = 5
 
 fn main() {
   var rng = random.new(1)
-  tree = Tree("0", List.filled_by(categories - 1, n => Branch {
-    category: "{n + 1}",
-    parent: "{n / 10}",
-    length: 1 + rng.below(1000),
-  }))
-
-  all = List.filled_by(members, _ => random_sample(edit rng, 30))
+  tree = Tree("0", Form.bushy.random_branches(edit rng, categories))
+  all = List.filled_by(members, _ => random_sample(edit rng, categories, 30))
   var crowd = collection_of(tree, all)
-  try_the_ten_nearest(tree, all, crowd, random_sample(edit rng, 30))
+  try_the_ten_nearest(tree, all, crowd, random_sample(edit rng, categories, 30))
   try_changes(tree, all, edit crowd)
   try_taking_away(all[..2_000], edit crowd)
-  try_every_member(tree, List.filled_by(6_000, _ => random_sample(edit rng, 2)))
+  try_every_member(tree, List.filled_by(6_000, _ => random_sample(edit rng, categories, 2)))
 }
 
 // It's usually about twenty times as fast.
@@ -31,9 +29,9 @@ fn try_the_ten_nearest(tree: Tree, all: [Sample], crowd: Collection, searched: S
       name: "{at}",
       distance: tree.distance(searched, all[at], :proportions),
     })
-  })
+  }, runs)
 
-  at_once = best_time(() => { found = crowd.nearest(searched, limit: 10) })
+  at_once = best_time(() => { found = crowd.nearest(searched, limit: 10) }, runs)
   check("the search took {at_once}, against {in_turn}", at_once * 5 <= in_turn)
 
   expected.sort_by(each => each.name[..])
@@ -45,8 +43,8 @@ fn try_the_ten_nearest(tree: Tree, all: [Sample], crowd: Collection, searched: S
 // The same changes have to take about as long among a hundred members as among them all.
 fn try_changes(tree: Tree, all: [Sample], edit crowd: Collection) {
   var few = collection_of(tree, all[..100])
-  among_few = best_time(() => change_a_hundred(edit few, all))
-  among_many = best_time(() => change_a_hundred(edit crowd, all))
+  among_few = best_time(() => change_a_hundred(edit few, all), runs)
+  among_many = best_time(() => change_a_hundred(edit crowd, all), runs)
   check("changes took {among_many}, against {among_few}", among_many <= among_few * 4)
 }
 
@@ -64,13 +62,14 @@ fn change_a_hundred(edit crowd: Collection, all: [Sample]) {
 // amounts to it and then takes them off again.
 fn try_taking_away(all: [Sample], edit crowd: Collection) {
   var adding = 24h, taking = 24h
-  for _ in 0..5 {
-    start = Clock.monotonic()
-    for at, sample in all { crowd.add("{at}", sample) }
-    middle = Clock.monotonic()
-    for at, sample in all { _ = crowd.take_away("{at}", sample) }
-    adding = min(adding, middle - start)
-    taking = min(taking, Clock.monotonic() - middle)
+  for _ in 0..runs {
+    adding = min(adding, time_of(() => {
+      for at, sample in all { crowd.add("{at}", sample) }
+    }))
+
+    taking = min(taking, time_of(() => {
+      for at, sample in all { _ = crowd.take_away("{at}", sample) }
+    }))
   }
 
   check("taking away took {taking}, against {adding}", taking <= adding * 2)
@@ -94,30 +93,4 @@ fn try_every_member(tree: Tree, all: [Sample]) {
       found[at].nearest == crowd.nearest_to_member(found[at].name, limit: 3),
     )
   }
-}
-
-fn collection_of(tree: Tree, all: [Sample]) -> Collection {
-  var crowd = Collection(tree, :proportions)
-  for at, sample in all { crowd.put("{at}", sample) }
-  crowd
-}
-
-fn random_sample(edit rng: random.Rng, items: Size) -> Sample {
-  List.filled_by(items, _ => ("{rng.below(categories)}", 1 + rng.below(100)))
-}
-
-// Other programs can slow a run down, but can't speed one up.
-fn best_time<E>(job: fn() fails E) -> Duration fails E {
-  var best = 24h
-  for _ in 0..5 {
-    start = Clock.monotonic()
-    job()
-    best = min(best, Clock.monotonic() - start)
-  }
-
-  best
-}
-
-fn check(complaint: Str, is_right: Bool) {
-  if not is_right { panic("{complaint}") }
 }

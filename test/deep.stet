@@ -1,24 +1,26 @@
 // Small samples have to stay cheap however deep the tree is. Each job has over ten times the CPU
 // time that it needs, and a small part of what it would take to climb from each amount to the root.
 
-import earthmover { Branch, Collection, CollectionError, CompareError, Fraction, Sample, Tree }
+import earthmover { Collection, CollectionError, CompareError, Fraction, Sample }
 import random
 import tasks
+import /harness/inputs { Form }
+import /harness/measures { check }
 
-const size = 1_000_000
-
-type Form = chain | two_chains | comb | broom | vine
+const last = 1_000_000
+const size = last + 1
+const deep_forms: List<Form> = [:chain, :two_chains, :comb, :broom, :vine]
 
 fn main() {
   try_neighbors()
-  for form in Form.all { try_small_samples(form) }
+  for form in deep_forms { try_small_samples(form) }
 }
 
 // The two deepest categories of a chain are one branch apart.
 fn try_neighbors() {
-  tree = tree_of(:chain)
-  first: Sample = [("{size}", 1)]
-  second: Sample = [("{size - 1}", 1)]
+  tree = Form.chain.tree(size)
+  first: Sample = [("{last}", 1)]
+  second: Sample = [("{last - 1}", 1)]
   check_quickly("the distance between neighbors", () => {
     List.filled_by(20_000, _ => tree.distance(first, second)).all(each => each == Fraction(1))
   })
@@ -26,9 +28,9 @@ fn try_neighbors() {
 
 // Makes every call on samples that are drawn from all over the tree.
 fn try_small_samples(form: Form) {
-  tree = tree_of(form)
+  tree = form.tree(size)
   var rng = random.new(1)
-  picks = List.filled_by(4_000, _ => List.filled_by(5, _ => 1 + rng.below(size)))
+  picks = List.filled_by(4_000, _ => List.filled_by(5, _ => 1 + rng.below(last)))
   all = picks.map(nodes => sample_of(nodes))
 
   check_quickly("a plan in the {form}", () => {
@@ -71,26 +73,9 @@ fn try_small_samples(form: Form) {
 
   // A list of contributions is as long as the routes, so here each amount moves just one branch.
   check_quickly("a list of contributions in the {form}", () => picks.all(nodes => {
-    raised = sample_of(nodes.map(node => parent_of(form, node)))
+    raised = sample_of(nodes.map(node => form.parent_of(node, size)))
     tree.contributions(sample_of(nodes), raised).size == Set.of(nodes).size
   }))
-}
-
-fn tree_of(form: Form) -> Tree {
-  Tree("0", List.filled_by(size, n => Branch {
-    category: "{n + 1}",
-    parent: "{parent_of(form, n + 1)}",
-  }))
-}
-
-fn parent_of(form: Form, node: Int) -> Int {
-  match form {
-    :chain => node - 1
-    :two_chains => max(node - 2, 0)
-    :comb => (node - 1) / 2 * 2
-    :broom => min(node - 1, size / 2)
-    :vine => max(node - 1 - node * node % 7, 0)
-  }
 }
 
 fn sample_of(nodes: [Int]) -> Sample { nodes.map(node => ("{node}", 1)) }
@@ -101,5 +86,5 @@ fn check_quickly(title: Str, is_right: fn() -> Bool fails CompareError | Collect
     panic("{title} was stopped: {report}")
   }
 
-  if not was_right { panic("{title} is wrong") }
+  check("{title} is wrong", was_right)
 }

@@ -1,6 +1,7 @@
 import earthmover { Branch, Fraction, Sample, Scaling, Tree }
 import sim
 import tasks
+import /harness/inputs { Form }
 import ./model { Amount, Model, total }
 import ./shoppers { shop }
 
@@ -72,7 +73,7 @@ test "light and heavy samples can be mixed" {
 }
 
 test "deep and shallow samples can be mixed" {
-  chain = Tree("0", List.filled_by(1_000, n => Branch { category: "{n + 1}", parent: "{n}" }))
+  chain = Form.chain.tree(1_001)
   places = [3, 1_000, 0, 999, 20, 500]
   all: List<Sample> = places.map(place => [("{place}", 2)])
   found = chain.distances(all)

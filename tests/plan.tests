@@ -1,4 +1,5 @@
 import earthmover { Branch, Fraction, Plan, Sample, Tree }
+import /harness/inputs { Form }
 import ./model { Amount, Model, times, total }
 import ./shoppers { shop, shop_with_bread }
 
@@ -95,6 +96,6 @@ fn in_units(value: Fraction, denominator: Int) -> Int {
 
 test "a tree may be far deeper than the stack" {
   depth = 100_000
-  chain = Tree("0", List.filled_by(depth, n => Branch { category: "{n + 1}", parent: "{n}" }))
+  chain = Form.chain.tree(depth + 1)
   expect summary(chain.plan([("{depth}", 2)], [("0", 2)])) == ["2 100000 to 0 costs 200000"]
 }
