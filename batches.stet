@@ -31,7 +31,8 @@ pub fn summarize(tree: Tree, all: [Sample], scaling: Scaling, room: i128) -> Lis
     invariant are_summaries(tree, all[..position], summaries)
     invariant every done in all[..position] { is_comparable(done, all[0], scaling) }
 
-    summaries.push(Summary(tree, sample, position, may_list: used < room))
+    summary = Summary(tree, sample, may_list: used < room) catch fault { fail fault.at(position) }
+    summaries.push(summary)
     check_total(summaries[position].total, summaries[0].total, scaling, position)
     used += summaries[position].listed_size()
   }

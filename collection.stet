@@ -9,8 +9,8 @@ import ./prepared {
   Prepared, has_same_amounts, is_tidied, is_tidy, left_of, same_amounts_are_as_far, split,
 }
 import ./samples {
-  Sample, Scaling, amount_at, can_compare, cost_between, denominator_of, divisor, has_good_items,
-  is_comparable, is_valid, total_of,
+  Fault, Sample, Scaling, amount_at, can_compare, check_items, cost_between, denominator_of,
+  divisor, has_good_items, is_comparable, is_valid, total_of,
 }
 import ./yardstick { Yardstick, saving }
 
@@ -52,6 +52,14 @@ CollectionError is Shown {
       :empty_sample(owner) => "{owner} totals 0, so it has no proportions"
       :distance_too_large(owner, other) => "the distance from {owner} to member \"{other}\", times both totals if scaled, is 2^127 or more, so use coarser units"
     }
+  }
+}
+
+fn error_for(owner: Owner, fault: Fault) -> CollectionError {
+  match fault {
+    :unknown_category(category) => :unknown_category(owner, category)
+    :negative_amount(category) => :negative_amount(owner, category)
+    :total_too_large => :total_too_large(owner)
   }
 }
 
@@ -169,7 +177,7 @@ pub fn Collection.take_away(edit self, name: Str, amounts: Sample) -> Sample fai
   }
 
   member = @member(name)
-  @check_items(:member(name), amounts)
+  check_items(@tree.categories, amounts) catch fault { fail error_for(:member(name), fault) }
   (left, taken) = split(member.sample, amounts)
   @put(name, left)
   taken
@@ -359,19 +367,6 @@ fn Collection.member(self, name: Str) -> read Prepared fails CollectionError {
   @members.get(name) else fail :not_a_member(name)
 }
 
-// Checks amounts that aren't to be kept, and so may have any total.
-fn Collection.check_items(self, owner: Owner, amounts: Sample) fails CollectionError {
-  claim succeeds == has_good_items(@tree.categories, amounts)
-  claim if fails error {
-    @is_why_refused(error, owner, amounts) and error is :unknown_category(..) | :negative_amount(..)
-  }
-
-  for (category, amount) in amounts {
-    if not @tree.has(category) { fail :unknown_category(owner, category) }
-    if amount < 0 { fail :negative_amount(owner, category) }
-  }
-}
-
 // Checks that a sample can be compared with every member but its owner.
 fn Collection.prepare(self, owner: Owner, sample: Sample) -> Prepared fails CollectionError {
   claim succeeds == @admits(owner, sample)
@@ -380,15 +375,7 @@ fn Collection.prepare(self, owner: Owner, sample: Sample) -> Prepared fails Coll
     @is_prepared(result, sample) and is_tidied(@tree.categories, sample, result.sample)
   }
 
-  prepared = Prepared(@tree, sample) catch error {
-    fail match error {
-      :unknown_category(_, category) => CollectionError.unknown_category(owner, category)
-      :negative_amount(_, category) => CollectionError.negative_amount(owner, category)
-      :total_too_large(_) => CollectionError.total_too_large(owner)
-      else => never
-    }
-  }
-
+  prepared = Prepared(@tree, sample) catch fault { fail error_for(owner, fault) }
   match @scaling {
     :unscaled => if prepared.summary.total != @total and @has_others(owner) {
       fail :unequal_totals(owner, prepared.summary.total, @total)

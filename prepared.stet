@@ -5,8 +5,8 @@ must not panic
 import ./categories { Categories }
 import ./earthmover { Tree }
 import ./samples {
-  CompareError, Sample, Scaling, amount_at, amount_under, blames_items, cost_between,
-  denominator_of, has_good_items, is_valid, read_sample, total_of,
+  Fault, Sample, Scaling, amount_at, amount_under, cost_between, denominator_of, has_fault,
+  has_good_items, is_valid, read_sample, total_of,
 }
 import ./yardstick { Summary }
 
@@ -15,18 +15,18 @@ part proofs/prepared
 // The sample has one amount for each category where it isn't 0, in byte order of the categories.
 pub type Prepared { pub readonly sample: Sample, pub readonly summary: Summary }
 
-pub fn Prepared.new(tree: Tree, given: Sample) -> Prepared fails CompareError {
+pub fn Prepared.new(tree: Tree, given: Sample) -> Prepared fails Fault {
   claim succeeds == is_valid(tree.categories, given)
-  claim if fails error { blames_items(tree.categories, error, 0, given) }
+  claim if fails fault { has_fault(tree.categories, given, fault) }
   claim if succeeds {
     result.is_over(tree) and is_tidied(tree.categories, given, result.sample)
   }
 
   // Tidying could hide a bad item, so the sample is checked as it was given. It's read again so
   // that zeros and repeats don't make a deep sample seem large enough to have loads.
-  _ = read_sample(tree.categories, given, 0)
+  _ = read_sample(tree.categories, given)
   sample = tidied(given, proof_only(tree.categories.value))
-  summary = Summary(tree, sample, 0, may_list: true)
+  summary = Summary(tree, sample, may_list: true)
   Prepared { sample, summary }
 }
 

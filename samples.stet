@@ -38,24 +38,52 @@ CompareError is Shown {
   }
 }
 
+// What's wrong with a sample by itself. The caller turns it into an error that says whose it is.
+pub type Fault =
+  | unknown_category(category: Text)
+  | negative_amount(category: Text)
+  | total_too_large
+
+// Returns the error for a fault in the sample at some position.
+pub fn Fault.at(self, position: Int) -> CompareError {
+  match self {
+    :unknown_category(category) => :unknown_category(position, category)
+    :negative_amount(category) => :negative_amount(position, category)
+    :total_too_large => :total_too_large(position)
+  }
+}
+
 // A sample that has been checked, with numbers in place of names.
 pub data Stock { lots: List<Lot>, total: Int }
 
-pub fn read_sample(categories: Categories, sample: [(Text, Int)], position: Int) -> Stock
-    fails CompareError {
+pub fn read_sample(categories: Categories, sample: [(Text, Int)]) -> Stock fails Fault {
   claim succeeds == is_valid(categories, sample)
   claim if succeeds { is_stock(categories, sample, result) }
-  claim if fails error { blames_items(categories, error, position, sample) }
+  claim if fails fault { has_fault(categories, sample, fault) }
 
   var lots = List<Lot>(), total: i128 = 0
   for (category, amount) in sample {
-    node = categories.nodes.get(category) else fail :unknown_category(position, category)
-    if amount < 0 { fail :negative_amount(position, category) }
+    lots.push(read_item(categories, category, amount))
     total += amount
-    lots.push(Lot { node, amount })
   }
 
-  Stock { lots, total: Int.of(total) else fail :total_too_large(position) }
+  Stock { lots, total: Int.of(total) else fail :total_too_large }
+}
+
+// Checks amounts that aren't to be kept, and so may have any total.
+pub fn check_items(categories: Categories, amounts: Sample) fails Fault {
+  claim succeeds == has_good_items(categories, amounts)
+  claim if fails fault {
+    has_fault(categories, amounts, fault) and fault is not :total_too_large
+  }
+
+  for (category, amount) in amounts { _ = read_item(categories, category, amount) }
+}
+
+fn read_item(categories: Categories, category: Str, amount: Int) -> Lot fails Fault {
+  node = categories.nodes.get(category) else fail :unknown_category(category)
+  if amount < 0 { fail :negative_amount(category) }
+  Lot { node, amount }
 }
 
 // Refuses a total that can't be compared with that of the first sample.
@@ -98,9 +126,9 @@ pub fn difference(
       or blames(categories, error, 1, second, first, scaling)
   }
 
-  from = read_sample(categories, first, 0)
+  from = read_sample(categories, first) catch fault { fail fault.at(0) }
   check_total(from.total, from.total, scaling, 0)
-  to = read_sample(categories, second, 1)
+  to = read_sample(categories, second) catch fault { fail fault.at(1) }
   check_total(to.total, from.total, scaling, 1)
 
   // a/A - b/B is (aB - bA)/AB, so nothing is rounded.
@@ -176,25 +204,21 @@ pub spec fn blames(
       and first_total == total_of(first)
       and total != first_total
     :empty_sample(at) => at == position and scaling is :proportions and total_of(sample) == 0
-    else => blames_items(categories, error, position, sample)
+    :unknown_category(at, category) =>
+      at == position and has_fault(categories, sample, :unknown_category(category))
+    :negative_amount(at, category) =>
+      at == position and has_fault(categories, sample, :negative_amount(category))
+    :total_too_large(at) => at == position and has_fault(categories, sample, :total_too_large)
+    :distance_too_large => false
   }
 }
 
-pub spec fn blames_items(
-  categories: Categories,
-  error: CompareError,
-  position: Int,
-  sample: [(Text, Int)],
-) -> Bool {
-  match error {
-    :unknown_category(at, category) => at == position
-      and not categories.nodes.has(category)
+pub spec fn has_fault(categories: Categories, sample: [(Text, Int)], fault: Fault) -> Bool {
+  match fault {
+    :unknown_category(category) => not categories.nodes.has(category)
       and any item in sample { item.0 == category }
-    :negative_amount(at, category) => at == position
-      and any item in sample { item.0 == category and item.1 < 0 }
-    :total_too_large(at) =>
-      at == position and has_good_items(categories, sample) and total_of(sample) >= 1 << 63
-    else => false
+    :negative_amount(category) => any item in sample { item.0 == category and item.1 < 0 }
+    :total_too_large => has_good_items(categories, sample) and total_of(sample) >= 1 << 63
   }
 }
 

@@ -9,8 +9,8 @@ must not panic
 import ./earthmover { Tree, gaps_are_the_distance }
 import ./loads { Loading, Loads, Spread, loads_of }
 import ./samples {
-  CompareError, Sample, Scaling, blames_items, can_compare, cost_between, divisor, is_valid,
-  read_sample, same_sums, total_of,
+  Fault, Sample, Scaling, can_compare, cost_between, divisor, has_fault, is_valid, read_sample,
+  same_sums, total_of,
 }
 
 // A sample keeps no more loads than this for each amount.
@@ -26,13 +26,12 @@ const nodes_per_step = 4
 pub data Summary { total: Int, loading: Loading }
 
 // Checks a sample, and lists its loads if it may and they're few enough to keep.
-pub fn Summary.new(tree: Tree, sample: Sample, position: Int, may_list: Bool) -> Summary
-    fails CompareError {
+pub fn Summary.new(tree: Tree, sample: Sample, may_list: Bool) -> Summary fails Fault {
   claim succeeds == is_valid(tree.categories, sample)
-  claim if fails error { blames_items(tree.categories, error, position, sample) }
+  claim if fails fault { has_fault(tree.categories, sample, fault) }
   claim if succeeds { result.is_of(tree, sample) }
 
-  stock = read_sample(tree.categories, sample, position)
+  stock = read_sample(tree.categories, sample)
   proof same_sums(tree.categories, sample, stock.lots, 1)
   most = if may_list { most_to_keep(sample) } else { 0 }
   Summary { total: stock.total, loading: loads_of(tree.categories.shape, stock.lots, most) }
@@ -64,7 +63,7 @@ fn work_out(tree: Tree, sample: Sample, count: Size) -> Loading {
   proved require is_valid(tree.categories, sample)
   claim if result is :listed(loads) { tree.has_loads(sample, loads) }
 
-  stock = read_sample(tree.categories, sample, 0) catch _ { never }
+  stock = read_sample(tree.categories, sample) catch _ { never }
   proof same_sums(tree.categories, sample, stock.lots, 1)
   loads_of(tree.categories.shape, stock.lots, count)
 }
