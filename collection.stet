@@ -5,14 +5,13 @@ must not panic
 import ./earthmover { Tree }
 import ./fraction { Fraction }
 import ./nearest { Candidate, are_nearest_of, comes_before, nearest_of }
-import ./prepared {
-  Prepared, has_same_amounts, is_tidied, is_tidy, left_of, same_amounts_are_as_far, split,
-}
+import ./prepared { Prepared, has_same_amounts, is_tidied, is_tidy, same_amounts_are_as_far }
 import ./samples {
   Fault, Sample, Scaling, amount_at, can_compare, check_items, cost_between, denominator_of,
   divisor, has_good_items, is_comparable, is_valid, total_of,
 }
 import ./yardstick { Yardstick, saving }
+import ./taking { left_of, split }
 
 part proofs/collection
 
