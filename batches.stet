@@ -5,7 +5,7 @@ must not panic
 
 import ./earthmover { Tree }
 import ./samples { CompareError, Sample, Scaling, blames, check_total, is_comparable, is_valid }
-import ./yardstick { Summary }
+import ./summary { Summary, most_to_keep }
 
 // Returns how many loads a batch may have. That's a small part of the memory that the tree and the
 // samples take themselves. With less, more time would go on listing the same loads again.
@@ -31,7 +31,8 @@ pub fn summarize(tree: Tree, all: [Sample], scaling: Scaling, room: i128) -> Lis
     invariant are_summaries(tree, all[..position], summaries)
     invariant every done in all[..position] { is_comparable(done, all[0], scaling) }
 
-    summary = Summary(tree, sample, may_list: used < room) catch fault { fail fault.at(position) }
+    most = if used < room { most_to_keep(sample) } else { 0 }
+    summary = Summary(tree, sample, most) catch fault { fail fault.at(position) }
     summaries.push(summary)
     check_total(summaries[position].total, summaries[0].total, scaling, position)
     used += summaries[position].listed_size()

@@ -29,7 +29,8 @@ import ./samples {
   is_comparable, is_difference, is_valid, never_negative, only_known_differ, total_of, whole_of,
 }
 import ./shape { Shape }
-import ./yardstick { Summary, Yardstick, saving }
+import ./summary { Summary }
+import ./yardstick { Yardstick, saving }
 
 part proofs/earthmover
 

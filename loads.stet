@@ -28,8 +28,10 @@ pub fn Loads.size(self) -> Size { @items.size }
 pub type Loading = listed(Loads) | counted(Size) | too_heavy
 
 // Lists a sample's loads, or counts them if there are more than `most`.
-pub fn loads_of(shape: Shape, lots: [Lot], most: i128) -> Loading {
+pub fn loads_of(shape: Shape, lots: [Lot], most: Int) -> Loading {
   proved require are_on(shape, lots) and can_be_added(lots)
+  claim (result is :too_heavy) == (cost_of(shape, lots) >= 1 << 63)
+  claim if result is :counted(count) { count > most }
   claim if result is :listed(loads) {
     loads.fits(shape.nodes.size) and every node in 0..shape.nodes.size {
       loads.on(node) == crossing_cost(shape, node, surplus(shape, lots, node))
@@ -37,9 +39,9 @@ pub fn loads_of(shape: Shape, lots: [Lot], most: i128) -> Loading {
   }
 
   entries = profile_of(shape, lots)
+  proof profile_has_whole_cost(shape, lots, entries)
   cost = total_cost(shape, entries) else return :too_heavy
   total = Int.of(cost) else return :too_heavy
-  proof profile_has_whole_cost(shape, lots, entries)
   count = count_loads(shape, entries, proof_only(lots))
   if count > most { return :counted(count) }
 

@@ -8,7 +8,7 @@ import ./samples {
   Fault, Sample, Scaling, amount_at, amount_under, cost_between, denominator_of, has_fault,
   has_good_items, is_valid, read_sample, total_of,
 }
-import ./yardstick { Summary }
+import ./summary { Summary, most_to_keep }
 
 part proofs/prepared
 
@@ -26,7 +26,7 @@ pub fn Prepared.new(tree: Tree, given: Sample) -> Prepared fails Fault {
   // that zeros and repeats don't make a deep sample seem large enough to have loads.
   _ = read_sample(tree.categories, given)
   sample = tidied(given, proof_only(tree.categories.value))
-  summary = Summary(tree, sample, may_list: true)
+  summary = Summary(tree, sample, most_to_keep(sample))
   Prepared { sample, summary }
 }
 

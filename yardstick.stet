@@ -7,66 +7,15 @@
 must not panic
 
 import ./earthmover { Tree, gaps_are_the_distance }
-import ./loads { Loading, Loads, Spread, loads_of }
-import ./samples {
-  Fault, Sample, Scaling, can_compare, cost_between, divisor, has_fault, is_valid, read_sample,
-  same_sums, total_of,
-}
-
-// A sample keeps no more loads than this for each amount.
-const loads_per_amount = 64
+import ./loads { Loads, Spread }
+import ./samples { Sample, Scaling, can_compare, cost_between, divisor }
+import ./summary { Summary, work_out }
 
 // About what it takes to compare one amount afresh, to work one load out, and to clear the nodes of
 // a new spread. test/costs.sh fails if these are far out.
 const steps_per_amount = 128
 const steps_per_new_load = 12
 const nodes_per_step = 4
-
-// What's known of a sample before it's compared.
-pub data Summary { total: Int, loading: Loading }
-
-// Checks a sample, and lists its loads if it may and they're few enough to keep.
-pub fn Summary.new(tree: Tree, sample: Sample, may_list: Bool) -> Summary fails Fault {
-  claim succeeds == is_valid(tree.categories, sample)
-  claim if fails fault { has_fault(tree.categories, sample, fault) }
-  claim if succeeds { result.is_of(tree, sample) }
-
-  stock = read_sample(tree.categories, sample)
-  proof same_sums(tree.categories, sample, stock.lots, 1)
-  most = if may_list { most_to_keep(sample) } else { 0 }
-  Summary { total: stock.total, loading: loads_of(tree.categories.shape, stock.lots, most) }
-}
-
-// Lists a sample's loads after all, if they're few enough to keep.
-pub fn Summary.list(edit self, tree: Tree, sample: Sample) {
-  proved require @is_of(tree, sample)
-  claim @is_of(tree, sample)
-
-  if @loading is :counted(count) and count <= most_to_keep(sample) {
-    @loading = work_out(tree, sample, count)
-  }
-}
-
-// Frees any loads that are listed.
-pub fn Summary.unlist(edit self) {
-  if @loading is :listed(loads) { @loading = :counted(loads.size()) }
-}
-
-pub fn Summary.listed_size(self) -> Size {
-  if @loading is :listed(loads) { loads.size() } else { 0 }
-}
-
-fn most_to_keep(sample: Sample) -> Int { loads_per_amount * sample.size }
-
-// Lists loads that were only counted.
-fn work_out(tree: Tree, sample: Sample, count: Size) -> Loading {
-  proved require is_valid(tree.categories, sample)
-  claim if result is :listed(loads) { tree.has_loads(sample, loads) }
-
-  stock = read_sample(tree.categories, sample) catch _ { never }
-  proof same_sums(tree.categories, sample, stock.lots, 1)
-  loads_of(tree.categories.shape, stock.lots, count)
-}
 
 fn steps_to_work_out(sample: Sample, count: Size) -> i128 {
   steps_per_amount * i128(sample.size) + steps_per_new_load * count
@@ -124,8 +73,8 @@ pub fn Yardstick.prepare(
   @unpaid = 0
   if summary.loading is :listed(loads) {
     @hold(tree, loads)
-  } else if summary.loading is :counted(size) and work_out(tree, sample, size) is :listed(loads) {
-    @hold(tree, loads)
+  } else {
+    @hold(tree, work_out(tree, sample))
   }
 }
 
@@ -165,9 +114,8 @@ pub fn Yardstick.cost_between(
     }
 
     // These loads weren't kept, but may still be far fewer than the held sample's amounts.
-    if other_summary.loading is :counted(count)
-        and saving(sample, other, other_summary) > 0
-        and work_out(tree, other, count) is :listed(loads) {
+    if saving(sample, other, other_summary) > 0 {
+      loads = work_out(tree, other)
       proof gaps_are_the_distance(tree, sample, spread.loads, other, loads, scaling)
       return spread.cost_to(factor, loads, other_factor)
     }
@@ -178,13 +126,6 @@ pub fn Yardstick.cost_between(
 }
 
 // The claims are written in terms of these definitions, which are never compiled.
-
-pub spec fn Summary.is_of(self, tree: Tree, sample: Sample) -> Bool {
-  is_valid(tree.categories, sample)
-    and @total == total_of(sample)
-    and @total >= 0
-    and if @loading is :listed(loads) { tree.has_loads(sample, loads) }
-}
 
 // Whether any spread is the size of the tree.
 pub spec fn Yardstick.fits(self, tree: Tree) -> Bool {
