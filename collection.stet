@@ -294,10 +294,9 @@ fn Collection.search(
   claim if succeeds { @are_nearest(result, owner, given, limit, max_distance) }
   claim yardstick.fits(@tree)
 
-  yardstick.prepare(@tree, searched.sample, searched.summary, @members.size, at => {
-    member = @members.value_at(at)
+  yardstick.set_to(@tree, searched.side(), @members.size, at => {
     is_left_out = owner.is_member(@members.key_at(at))
-    if is_left_out { 0 } else { saving(searched.sample, member.sample, member.summary) }
+    if is_left_out { 0 } else { saving(searched.side(), @members.value_at(at).side()) }
   })
 
   candidates = @candidates(owner, given, searched, yardstick)
@@ -322,7 +321,7 @@ fn Collection.candidates(
   yardstick: Yardstick,
 ) -> List<Candidate> fails CollectionError {
   proved require @admits(owner, given) and @is_prepared(searched, given)
-  proved require yardstick.is_ready(@tree, searched.sample)
+  proved require yardstick.is_set_to(@tree, searched.sample)
   claim succeeds == @reaches_all(owner, given)
   claim if fails error { @is_too_far(error, owner, given) }
   claim if succeeds { @are_candidates(result, owner, given) }
@@ -346,10 +345,7 @@ fn Collection.candidates(
 
     if owner.is_member(name) { continue }
     proof stands_for_the_given(self, owner, given, searched, name)
-    found = yardstick.cost_between(
-      @tree, searched.sample, searched.summary, member.sample, member.summary, @scaling,
-    )
-    if found is some(cost) {
+    if yardstick.measure(@tree, searched.side(), member.side(), @scaling) is some(cost) {
       denominator =
         i128(divisor(searched.summary.total, @scaling)) * divisor(member.summary.total, @scaling)
       candidates.push(Candidate { name, cost, denominator })

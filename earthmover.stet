@@ -29,7 +29,7 @@ import ./samples {
   is_comparable, is_difference, is_valid, never_negative, only_known_differ, total_of, whole_of,
 }
 import ./shape { Shape }
-import ./summary { Summary }
+import ./summary { Side, Summary }
 import ./yardstick { Yardstick, saving }
 
 part proofs/earthmover
@@ -266,14 +266,15 @@ fn Tree.extend_row(
   start = row.size
   others = all[start..end]
   their_summaries = summaries[start..end]
-  yardstick.prepare(self, all[a], summaries[a], others.size, at => {
-    saving(all[a], others[at], their_summaries[at])
+  side = Side { sample: all[a], summary: summaries[a] }
+  yardstick.set_to(self, side, others.size, at => {
+    saving(side, Side { sample: others[at], summary: their_summaries[at] })
   })
 
   for b in start..end {
     invariant row.size == b and @is_row(row, all[a], all, scaling)
 
-    found = yardstick.cost_between(self, all[a], summaries[a], all[b], summaries[b], scaling)
+    found = yardstick.measure(self, side, Side { sample: all[b], summary: summaries[b] }, scaling)
     cost = found else fail :distance_too_large
     denominator = i128(divisor(summaries[a].total, scaling)) * divisor(summaries[b].total, scaling)
     row.push(Fraction(cost, denominator))

@@ -8,7 +8,7 @@ import ./samples {
   Fault, Sample, Scaling, amount_at, amount_under, cost_between, denominator_of, has_fault,
   has_good_items, is_valid, read_sample, total_of,
 }
-import ./summary { Summary, most_to_keep }
+import ./summary { Side, Summary, most_to_keep }
 
 part proofs/prepared
 
@@ -29,6 +29,8 @@ pub fn Prepared.new(tree: Tree, given: Sample) -> Prepared fails Fault {
   summary = Summary(tree, sample, most_to_keep(sample))
   Prepared { sample, summary }
 }
+
+pub fn Prepared.side(self) -> Side { Side { sample: @sample, summary: @summary } }
 
 fn tidied(given: Sample, categories: ProofOnly<Categories>) -> Sample {
   proved require is_valid(categories, given)

@@ -10,6 +10,8 @@
 //   Summary   here           Its total and its Loading. It can always be made again from the sample.
 //   Prepared  prepared.stet  A tidied copy of the sample, and its Summary. A collection has one for
 //                            each member, and makes one for a searched sample.
+//   Side      here           A sample and its Summary, borrowed from a Prepared or from a table.
+//                            This is what yardstick.stet compares.
 //   Spread    loads.stet     One sample's Loads, laid out by node for other samples to look up.
 
 must not panic
@@ -25,6 +27,10 @@ import ./samples {
 const loads_per_amount = 64
 
 pub data Summary { total: Int, loading: Loading }
+
+// One side of a comparison. It only borrows, since a collection owns its samples, but a table would
+// need far more memory if it copied its caller's.
+pub data Side { sample: read Sample, summary: read Summary }
 
 // Returns the most loads that a sample may keep.
 pub fn most_to_keep(sample: Sample) -> Int { loads_per_amount * sample.size }
@@ -80,6 +86,8 @@ pub spec fn Summary.is_of(self, tree: Tree, sample: Sample) -> Bool {
     and (@loading is :too_heavy) == is_heavy(tree, sample)
     and if @loading is :listed(loads) { tree.has_loads(sample, loads) }
 }
+
+pub spec fn Side.is_over(self, tree: Tree) -> Bool { @summary.is_of(tree, @sample) }
 
 pub spec fn is_heavy(tree: Tree, sample: Sample) -> Bool { weight_of(tree, sample) >= 1 << 63 }
 
