@@ -8,7 +8,7 @@ import ./nearest { Candidate, are_nearest_of, comes_before, nearest_of }
 import ./prepared { Prepared, has_same_amounts, is_tidied, is_tidy, same_amounts_are_as_far }
 import ./samples {
   Fault, Sample, Scaling, amount_at, can_compare, check_items, cost_between, denominator_of,
-  divisor, has_good_items, is_comparable, is_valid, total_of,
+  common_denominator, has_good_items, is_comparable, is_valid, total_of,
 }
 import ./yardstick { Yardstick, saving }
 import ./taking { left_of, split }
@@ -346,8 +346,7 @@ fn Collection.candidates(
     if owner.is_member(name) { continue }
     proof stands_for_the_given(self, owner, given, searched, name)
     if yardstick.measure(@tree, searched.side(), member.side(), @scaling) is some(cost) {
-      denominator =
-        i128(divisor(searched.summary.total, @scaling)) * divisor(member.summary.total, @scaling)
+      denominator = common_denominator(searched.summary.total, member.summary.total, @scaling)
       candidates.push(Candidate { name, cost, denominator })
     } else if name <= (too_far else name) {
       too_far = name

@@ -25,8 +25,9 @@ import ./profile {
 }
 import ./ranking { costliest, is_top_of }
 import ./samples {
-  amount_under, blames, can_compare, cost_between, denominator_of, divisor, gap_at, gap_under,
-  is_comparable, is_difference, is_valid, never_negative, only_known_differ, total_of, whole_of,
+  amount_under, blames, can_compare, cost_between, denominator_of, common_denominator, gap_at,
+  gap_under, is_comparable, is_difference, is_valid, never_negative, only_known_differ, total_of,
+  whole_of,
 }
 import ./shape { Shape }
 import ./summary { Side, Summary }
@@ -276,7 +277,7 @@ fn Tree.extend_row(
 
     found = yardstick.measure(self, side, Side { sample: all[b], summary: summaries[b] }, scaling)
     cost = found else fail :distance_too_large
-    denominator = i128(divisor(summaries[a].total, scaling)) * divisor(summaries[b].total, scaling)
+    denominator = common_denominator(summaries[a].total, summaries[b].total, scaling)
     row.push(Fraction(cost, denominator))
   }
 }

@@ -103,6 +103,11 @@ pub fn divisor(total: Int, scaling: Scaling) -> Int {
   }
 }
 
+// Returns the number that a cost between two samples is divided by.
+pub fn common_denominator(first_total: Int, second_total: Int, scaling: Scaling) -> i128 {
+  i128(divisor(first_total, scaling)) * divisor(second_total, scaling)
+}
+
 // The first sample less the second. Its amounts are whole numbers, to be divided by `denominator`.
 pub data Difference { lots: List<Lot>, denominator: i128 }
 
@@ -132,12 +137,10 @@ pub fn difference(
   check_total(to.total, from.total, scaling, 1)
 
   // a/A - b/B is (aB - bA)/AB, so nothing is rounded.
-  from_divisor = divisor(from.total, scaling)
-  to_divisor = divisor(to.total, scaling)
-  plus = scaled(from.lots, to_divisor)
-  minus = scaled(to.lots, -from_divisor)
+  plus = scaled(from.lots, divisor(to.total, scaling))
+  minus = scaled(to.lots, -divisor(from.total, scaling))
   proof lots_are_the_difference(categories, first, second, scaling, plus, minus)
-  Difference { lots: plus + minus, denominator: i128(from_divisor) * to_divisor }
+  Difference { lots: plus + minus, denominator: common_denominator(from.total, to.total, scaling) }
 }
 
 fn scaled(lots: [Lot], factor: Int) -> List<Lot> {
