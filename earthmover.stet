@@ -5,13 +5,13 @@ pub module
 must not panic
 must terminate
 
-import ./batches { are_summaries, list_batch, room_for, summarize }
 import ./categories { Categories, is_fault_of, is_tree }
 import ./collection
 import ./crossings {
   Crossing, are_crossings, branch_cost, cost_of_crossings, crossings_of,
   no_crossing_costs_more_than_all,
 }
+import ./distance_table { distances_by_batch, room_for }
 import ./fraction
 import ./loads { Loads, gap }
 import ./moves {
@@ -30,8 +30,6 @@ import ./samples {
   whole_of,
 }
 import ./shape { Shape }
-import ./summary { Side, Summary }
-import ./yardstick { Yardstick, saving }
 
 part proofs/earthmover
 
@@ -41,6 +39,7 @@ pub type Sample = samples.Sample
 pub type Scaling = samples.Scaling
 pub type CompareError = samples.CompareError
 pub type Fraction = fraction.Fraction
+pub type Distances = distance_table.Distances
 pub type Collection = collection.Collection
 pub type CollectionError = collection.CollectionError
 pub type Owner = collection.Owner
@@ -58,22 +57,6 @@ pub data Transfer { from: Text, to: Text, amount: Fraction, cost: Fraction }
 
 // `cost` is the distance, and is what the costs of the transfers add up to.
 pub data Plan { transfers: List<Transfer>, cost: Fraction }
-
-// The distances between every two of several samples. Row n has those from sample n to each
-// earlier one.
-pub type Distances { rows: List<List<Fraction>> }
-  claim every at, row in @rows { row.size == at }
-
-// Returns the number of samples.
-pub fn Distances.size(self) -> Size { @rows.size }
-
-// Returns the distance between the samples at two positions.
-pub fn Distances.between(self, a: Int, b: Int) -> Fraction {
-  require 0 <= a < @size(), 0 <= b < @size()
-  claim never panics
-
-  if a == b { Fraction(0) } else { @rows[max(a, b)][min(a, b)] }
-}
 
 // Copies of a tree share its categories, so a copy is cheap however large the tree is.
 pub type Tree { internal readonly categories: Frozen<Categories> }
@@ -192,94 +175,7 @@ pub fn Tree.distances(self, all: [Sample], scaling: Scaling = :unscaled) -> Dist
     }
   }
 
-  @distances_by_batch(all, scaling, room_for(self, all))
-}
-
-// Compares every sample with one batch of the earlier ones at a time. A batch has `room` for so
-// many loads.
-fn Tree.distances_by_batch(self, all: [Sample], scaling: Scaling, room: i128) -> Distances
-    fails CompareError {
-  claim succeeds == every first in all, second in all { @accepts(first, second, scaling) }
-  claim if fails error { @is_why_all_refused(error, all, scaling) }
-  claim if succeeds {
-    result.size() == all.size and every a in 0..all.size, b in 0..all.size {
-      @is_distance(result.between(a, b), all[a], all[b], scaling)
-    }
-  }
-
-  var summaries = summarize(self, all, scaling, room), yardstick = Yardstick(self)
-  var rows = List.filled(all.size, List<Fraction>()), done = 0
-  for a, edit row in rows { row.reserve(a) }
-  for batches in 0..all.size {
-    invariant batches <= done <= all.size and rows.size == all.size
-    invariant are_summaries(self, all, summaries) and yardstick.fits(self)
-
-    // Each row has the distances from its sample to the earlier ones in the finished batches.
-    invariant every at, row in rows {
-      row.size == min(at, done) and @is_row(row, all[at], all, scaling)
-    }
-
-    if done == all.size { break }
-    end = list_batch(self, all, edit summaries, done, room)
-    for a in done..all.size {
-      invariant rows.size == all.size and yardstick.fits(self)
-      invariant every at, row in rows {
-        row.size == min(at, if at < a { end } else { done }) and @is_row(row, all[at], all, scaling)
-      }
-
-      @extend_row(edit rows[a], a, min(a, end), all, summaries, edit yardstick, scaling)
-    }
-
-    for at in done..end {
-      invariant are_summaries(self, all, summaries)
-
-      summaries[at].unlist()
-    }
-
-    done = end
-  }
-
-  proof rows_fill_the_table(self, rows, all, scaling)
-  Distances { rows }
-}
-
-// Adds the distances from sample `a` to each further one before `end`.
-fn Tree.extend_row(
-  self,
-  edit row: List<Fraction>,
-  a: Int,
-  end: Int,
-  all: [Sample],
-  summaries: [Summary],
-  edit yardstick: Yardstick,
-  scaling: Scaling,
-) fails CompareError {
-  proved require 0 <= a < all.size and row.size <= end <= a and @is_row(row, all[a], all, scaling)
-  proved require are_summaries(self, all, summaries) and yardstick.fits(self)
-  proved require every sample in all { is_comparable(sample, all[0], scaling) }
-  claim yardstick.fits(self)
-  claim if fails error {
-    error is :distance_too_large and any b in 0..a { @is_too_far(all[a], all[b], scaling) }
-  }
-
-  claim if succeeds { row.size == end and @is_row(row, all[a], all, scaling) }
-
-  start = row.size
-  others = all[start..end]
-  their_summaries = summaries[start..end]
-  side = Side { sample: all[a], summary: summaries[a] }
-  yardstick.set_to(self, side, others.size, at => {
-    saving(side, Side { sample: others[at], summary: their_summaries[at] })
-  })
-
-  for b in start..end {
-    invariant row.size == b and @is_row(row, all[a], all, scaling)
-
-    found = yardstick.measure(self, side, Side { sample: all[b], summary: summaries[b] }, scaling)
-    cost = found else fail :distance_too_large
-    denominator = common_denominator(summaries[a].total, summaries[b].total, scaling)
-    row.push(Fraction(cost, denominator))
-  }
+  distances_by_batch(self, all, scaling, room_for(self, all))
 }
 
 // The surplus of one sample over another, and its cost. Both are to be divided by `denominator`.
