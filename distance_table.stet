@@ -16,6 +16,13 @@ import ./yardstick { Yardstick, saving }
 
 part proofs/distance_table
 
+// A batch has room for this many loads of 16 bytes each, and more for a larger tree or more
+// amounts. That's a small part of the memory that the tree and the samples take themselves. With
+// less, more time would go on listing the same loads again.
+const least_room = 1 << 15
+const room_per_category = 1
+const amounts_per_load = 3
+
 // The distances between every two of several samples. Row n has those from sample n to each
 // earlier one.
 pub type Distances { rows: List<List<Fraction>> }
@@ -32,16 +39,19 @@ pub fn Distances.between(self, a: Int, b: Int) -> Fraction {
   if a == b { Fraction(0) } else { @rows[max(a, b)][min(a, b)] }
 }
 
-// Returns how many loads a batch may have. That's a small part of the memory that the tree and the
-// samples take themselves. With less, more time would go on listing the same loads again.
+// Returns how many loads a batch may have.
 pub fn room_for(tree: Tree, all: [Sample]) -> i128 {
-  (1 << 15) + tree.categories.names.size + all.sum(sample => i128(sample.size)) / 3
+  claim result >= 0
+
+  amounts = all.sum(sample => i128(sample.size))
+  least_room + room_per_category * tree.categories.names.size + amounts / amounts_per_load
 }
 
 // Compares every sample with one batch of the earlier ones at a time. A batch has `room` for so
 // many loads.
 pub fn distances_by_batch(tree: Tree, all: [Sample], scaling: Scaling, room: i128) -> Distances
     fails CompareError {
+  proved require room >= 0
   claim succeeds == every first in all, second in all { tree.accepts(first, second, scaling) }
   claim if fails error { tree.is_why_all_refused(error, all, scaling) }
   claim if succeeds {
@@ -50,37 +60,31 @@ pub fn distances_by_batch(tree: Tree, all: [Sample], scaling: Scaling, room: i12
     }
   }
 
-  var summaries = summarize(tree, all, scaling, room), yardstick = Yardstick(tree)
-  var rows = List.filled(all.size, List<Fraction>()), done = 0
+  var batch = Batch(0, room), yardstick = Yardstick(tree)
+  var roster = Roster(tree, all, scaling, edit batch)
+  var rows = List.filled(all.size, List<Fraction>())
   for a, edit row in rows { row.reserve(a) }
   for batches in 0..all.size {
-    invariant batches <= done <= all.size and rows.size == all.size
-    invariant are_summaries(tree, all, summaries) and yardstick.fits(tree)
+    invariant batches <= batch.start and batch.is_within(all.size) and rows.size == all.size
+    invariant roster.is_of(tree, all) and yardstick.fits(tree)
 
     // Each row has the distances from its sample to the earlier ones in the finished batches.
     invariant every at, row in rows {
-      row.size == min(at, done) and is_row(tree, row, all[at], all, scaling)
+      row.size == min(at, batch.start) and is_row(tree, row, all[at], all, scaling)
     }
 
-    if done == all.size { break }
-    end = list_batch(tree, all, edit summaries, done, room)
-    for a in done..all.size {
+    if batch.start == all.size { break }
+    for a in batch.start..all.size {
       invariant rows.size == all.size and yardstick.fits(tree)
       invariant every at, row in rows {
-        row.size == min(at, if at < a { end } else { done })
+        row.size == min(at, if at < a { batch.end } else { batch.start })
           and is_row(tree, row, all[at], all, scaling)
       }
 
-      extend_row(tree, edit rows[a], a, min(a, end), all, summaries, edit yardstick, scaling)
+      extend_row(tree, edit rows[a], a, min(a, batch.end), roster, edit yardstick, scaling)
     }
 
-    for at in done..end {
-      invariant are_summaries(tree, all, summaries)
-
-      summaries[at].unlist()
-    }
-
-    done = end
+    batch = roster.list_next(tree, batch, room)
   }
 
   proof rows_fill_the_table(tree, rows, all, scaling)
@@ -93,15 +97,15 @@ fn extend_row(
   edit row: List<Fraction>,
   a: Int,
   end: Int,
-  all: [Sample],
-  summaries: [Summary],
+  roster: Roster,
   edit yardstick: Yardstick,
   scaling: Scaling,
 ) fails CompareError {
+  spec all = roster.all
   proved require 0 <= a < all.size
     and row.size <= end <= a
     and is_row(tree, row, all[a], all, scaling)
-  proved require are_summaries(tree, all, summaries) and yardstick.fits(tree)
+  proved require roster.is_of(tree, all) and yardstick.fits(tree)
   proved require every sample in all { is_comparable(sample, all[0], scaling) }
   claim yardstick.fits(tree)
   claim if fails error {
@@ -111,76 +115,116 @@ fn extend_row(
   claim if succeeds { row.size == end and is_row(tree, row, all[a], all, scaling) }
 
   start = row.size
-  others = all[start..end]
-  their_summaries = summaries[start..end]
-  side = Side { sample: all[a], summary: summaries[a] }
-  yardstick.set_to(tree, side, others.size, at => {
-    saving(side, Side { sample: others[at], summary: their_summaries[at] })
-  })
-
+  side = roster.side(a)
+  yardstick.set_to(tree, side, end - start, at => saving(side, roster.side(start + at)))
   for b in start..end {
     invariant row.size == b and is_row(tree, row, all[a], all, scaling)
 
-    found = yardstick.measure(tree, side, Side { sample: all[b], summary: summaries[b] }, scaling)
-    cost = found else fail :distance_too_large
-    denominator = common_denominator(summaries[a].total, summaries[b].total, scaling)
-    row.push(Fraction(cost, denominator))
+    other = roster.side(b)
+    cost = yardstick.measure(tree, side, other, scaling) else fail :distance_too_large
+    row.push(Fraction(cost, common_denominator(side.summary.total, other.summary.total, scaling)))
   }
 }
 
-// Checks samples that are all to be compared with one another. It lists the first batch's loads as
-// it goes, since that's often the only batch.
-fn summarize(tree: Tree, all: [Sample], scaling: Scaling, room: i128) -> List<Summary>
+// The samples from `start` up to `end`, whose loads are listed, and how many more loads there's
+// room for.
+type Batch { start: Int, end: Int, room: i128 }
+  claim 0 <= @start <= @end and (@start < @end or @room >= 0)
+
+fn Batch.new(start: Int, room: i128) -> Batch {
+  proved require start >= 0 and room >= 0
+
+  Batch { start, end: start, room }
+}
+
+// This alone decides where a batch ends. It has at least one sample, and its last may go over the
+// room.
+fn Batch.is_full(self) -> Bool { @start < @end and @room <= 0 }
+
+fn Batch.add(edit self, summary: Summary) {
+  proved require @end < 1 << 56 and (@start == @end or @room > 0)
+  claim @start == old @start and @end == old @end + 1
+
+  @end += 1
+  @room -= summary.listed_size()
+}
+
+// A table's samples, which are the caller's own, and the summary of each.
+type Roster { all: [Sample], summaries: List<Summary> }
+
+// Checks samples that are all to be compared with one another. It fills the first batch as it goes,
+// since that's often the only one, and its samples are then read just once.
+fn Roster.new(tree: Tree, all: [Sample], scaling: Scaling, edit batch: Batch) -> Roster
     fails CompareError {
+  from all
+
+  proved require batch.end == 0
   claim fails == not every sample in all {
     is_valid(tree.categories, sample) and is_comparable(sample, all[0], scaling)
   }
 
-  claim if succeeds { are_summaries(tree, all, result) }
+  claim if succeeds {
+    result.is_of(tree, all) and batch.start == 0 and batch.is_within(all.size)
+  }
+
   claim if fails error {
     any at, sample in all { blames(tree.categories, error, at, sample, all[0], scaling) }
   }
 
-  var summaries = List<Summary>(), used: i128 = 0
+  var summaries = List<Summary>()
   for position, sample in all {
     invariant are_summaries(tree, all[..position], summaries)
     invariant every done in all[..position] { is_comparable(done, all[0], scaling) }
+    invariant batch.start == 0 and batch.is_within(position)
 
-    most = if used < room { most_to_keep(sample) } else { 0 }
-    summary = Summary(tree, sample, most) catch fault { fail fault.at(position) }
-    summaries.push(summary)
+    most = if batch.is_full() { 0 } else { most_to_keep(sample) }
+    summaries.push(Summary(tree, sample, most) catch fault { fail fault.at(position) })
     check_total(summaries[position].total, summaries[0].total, scaling, position)
-    used += summaries[position].listed_size()
+    if not batch.is_full() { batch.add(summaries[position]) }
   }
 
-  summaries
+  Roster { all, summaries }
 }
 
-// Lists the loads of the batch that begins at `start`, and returns where it ends. Its last sample
-// may go over the room.
-fn list_batch(
-  tree: Tree,
-  all: [Sample],
-  edit summaries: List<Summary>,
-  start: Int,
-  room: i128,
-) -> Int {
-  proved require 0 <= start < all.size and are_summaries(tree, all, summaries)
-  claim start < result <= all.size and are_summaries(tree, all, summaries)
+fn Roster.side(self, at: Int) -> Side {
+  proved require 0 <= at < @all.size and @summaries.size == @all.size
 
-  var used: i128 = 0
-  for at in start..all.size {
-    invariant are_summaries(tree, all, summaries)
+  Side { sample: @all[at], summary: @summaries[at] }
+}
 
-    summaries[at].list(tree, all[at])
-    used += summaries[at].listed_size()
-    if used >= room { return at + 1 }
+// Frees the loads of a finished batch, lists those of the next, and returns that one.
+fn Roster.list_next(edit self, tree: Tree, finished: Batch, room: i128) -> Batch {
+  proved require @is_of(tree, @all) and finished.end <= @all.size and room >= 0
+  claim @is_of(tree, old @all) and result.start == finished.end and result.is_within(@all.size)
+
+  for at in finished.start..finished.end {
+    invariant @is_of(tree, old @all)
+
+    @summaries[at].unlist()
   }
 
-  all.size
+  var batch = Batch(finished.end, room)
+  for at in finished.end..@all.size {
+    invariant @is_of(tree, old @all) and batch.start == finished.end and batch.end == at
+
+    if batch.is_full() { break }
+    @summaries[at].list(tree, @all[at])
+    batch.add(@summaries[at])
+  }
+
+  batch
 }
 
 // The claims are written in terms of these definitions, which are never compiled.
+
+// Whether a batch is among the first `count` samples, and is only empty if it comes after them all.
+spec fn Batch.is_within(self, count: Int) -> Bool {
+  @end <= count and (@start < @end or @start == count)
+}
+
+spec fn Roster.is_of(self, tree: Tree, all: [Sample]) -> Bool {
+  identical(@all, all) and are_summaries(tree, all, @summaries)
+}
 
 spec fn are_summaries(tree: Tree, all: [Sample], summaries: [Summary]) -> Bool {
   summaries.size == all.size and every at, sample in all { summaries[at].is_of(tree, sample) }
