@@ -25,7 +25,7 @@ pub fn crossings_of(shape: Shape, entries: [Entry], lots: ProofOnly<List<Lot>>) 
     invariant cost_of_crossings(shape, crossings) == cost_of_entries(shape, entries[..at])
 
     spec before = crossings
-    if entry.within != 0 { add_stretch(edit crossings, shape, entry) }
+    if entry.within != 0 { add_crossings(edit crossings, shape, entry) }
     proof stretch_is_added(shape, lots, entries, at, before, crossings)
   }
 
@@ -33,7 +33,9 @@ pub fn crossings_of(shape: Shape, entries: [Entry], lots: ProofOnly<List<Lot>>) 
   crossings
 }
 
-fn add_stretch(edit crossings: List<Crossing>, shape: Shape, entry: Entry) {
+// Adds a crossing for each branch of an entry's stretch. add_loads in loads.stet has a copy of this
+// climb, and says why.
+fn add_crossings(edit crossings: List<Crossing>, shape: Shape, entry: Entry) {
   proved require is_in_range(shape, entry)
   claim is_extended(shape, old crossings, entry, entry.top, crossings)
   claim cost_of_crossings(shape, crossings)

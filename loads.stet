@@ -4,6 +4,8 @@
 // branch costs the gap between two samples' loads, and |a - b| is a + b - 2 min(a, b). So each
 // sample is added up the tree once, and a pair only has to look at the branches that both use.
 // That's only quick if those are few, so the loads of a small, deep sample are just counted.
+//
+// The top of summary.stet says how these types relate to the other forms of a sample.
 
 must not panic
 
@@ -55,7 +57,7 @@ pub fn loads_of(shape: Shape, lots: [Lot], most: Int) -> Loading {
     spec next = node_at(shape, entries, at + 1)
     proof stretch_has_the_surplus(shape, lots, entries, at)
     if entry.within != 0 {
-      add_stretch(edit items, shape, entry, proof_only(lots), proof_only(next))
+      add_loads(edit items, shape, entry, proof_only(lots), proof_only(next))
     }
   }
 
@@ -81,7 +83,10 @@ fn count_loads(shape: Shape, entries: [Entry], lots: ProofOnly<List<Lot>>) -> Si
   count
 }
 
-fn add_stretch(
+// Adds a load for each branch of an entry's stretch. add_crossings in crossings.stet climbs in the
+// same way. Each has its own loop because the proof needs invariants about its own list there, and
+// listing the branches first would be slower.
+fn add_loads(
   edit items: List<Load>,
   shape: Shape,
   entry: Entry,

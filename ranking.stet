@@ -6,8 +6,9 @@ import ./categories { Categories }
 import ./crossings { Crossing, branch_cost, cost_of_crossings, has_cost }
 import ./profile { crossing_cost }
 
-// A crossing with what it's sorted by, so that comparing two needs no lookup that could panic.
-data Candidate { crossing: Crossing, cost: i128, name: Str } where cost > 0
+// A crossing that costs something, with what it's sorted by, so that comparing two needs no lookup
+// that could panic.
+data CostlyBranch { crossing: Crossing, cost: i128, name: Str } where cost > 0
 
 // Returns the crossings that cost anything, costliest first and then by name, as far as the limit.
 pub fn costliest(categories: Categories, crossings: [Crossing], limit: Size?) -> List<Crossing> {
@@ -18,22 +19,22 @@ pub fn costliest(categories: Categories, crossings: [Crossing], limit: Size?) ->
     cost_of_crossings(categories.shape, result) == cost_of_crossings(categories.shape, crossings)
   }
 
-  var candidates = List<Candidate>()
+  var costly = List<CostlyBranch>()
   for at, crossing in crossings {
-    invariant are_candidates(categories, crossings[..at], candidates)
+    invariant are_costly_branches(categories, crossings[..at], costly)
 
     cost = branch_cost(categories.shape, crossing)
     if cost > 0 {
-      candidates.push(Candidate { crossing, cost, name: categories.name(crossing.node) })
+      costly.push(CostlyBranch { crossing, cost, name: categories.name(crossing.node) })
     }
   }
 
-  candidates.sort_by(each => (-each.cost, each.name))
-  prove are_candidates(categories, crossings, candidates)
-  spec ranked = candidates.map(each => each.crossing)
+  costly.sort_by(each => (-each.cost, each.name))
+  prove are_costly_branches(categories, crossings, costly)
+  spec ranked = costly.map(each => each.crossing)
   prove is_top_of(categories, crossings, none, ranked)
-  if limit is some(most) { candidates.truncate(most) }
-  top = candidates.map(each => each.crossing)
+  if limit is some(most) { costly.truncate(most) }
+  top = costly.map(each => each.crossing)
   prove top == ranked[..top.size]
   top
 }
@@ -72,21 +73,21 @@ spec fn is_before(categories: Categories, a: Crossing, b: Crossing) -> Bool {
         and categories.names[a.node] < categories.names[b.node]))
 }
 
-// Whether there's one candidate for each crossing that costs anything, in any order.
-spec fn are_candidates(
+// Whether there's one costly branch for each crossing that costs anything, in any order.
+spec fn are_costly_branches(
   categories: Categories,
   crossings: [Crossing],
-  candidates: [Candidate],
+  costly: [CostlyBranch],
 ) -> Bool {
-  candidates.all_distinct(each => each.crossing.node)
-    and candidates.sum(each => weight(categories, each.crossing))
+  costly.all_distinct(each => each.crossing.node)
+    and costly.sum(each => weight(categories, each.crossing))
       == cost_of_crossings(categories.shape, crossings)
-    and (every each in candidates {
+    and (every each in costly {
       crossings.has(each.crossing)
         and each.cost == weight(categories, each.crossing)
         and categories.node(each.name) == each.crossing.node
     })
     and every crossing in crossings {
-      weight(categories, crossing) == 0 or any each in candidates { each.crossing == crossing }
+      weight(categories, crossing) == 0 or any each in costly { each.crossing == crossing }
     }
 }
