@@ -80,7 +80,8 @@ pub fn check_items(categories: Categories, amounts: Sample) fails Fault {
   for (category, amount) in amounts { _ = read_item(categories, category, amount) }
 }
 
-fn read_item(categories: Categories, category: Str, amount: Int) -> Lot fails Fault {
+// This is inline because a call for each item would slow every comparison.
+inline fn read_item(categories: Categories, category: Str, amount: Int) -> Lot fails Fault {
   node = categories.nodes.get(category) else fail :unknown_category(category)
   if amount < 0 { fail :negative_amount(category) }
   Lot { node, amount }

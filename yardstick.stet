@@ -97,8 +97,14 @@ fn Yardstick.let_go(edit self) {
 }
 
 // Returns the distance from the sample that it's set to, to another, times both totals if scaled.
-// It's none if that's too large.
-pub fn Yardstick.measure(self, tree: Tree, side: Side, other: Side, scaling: Scaling) -> i128? {
+// It's none if that's too large. This is inline because it's called for every pair.
+pub inline fn Yardstick.measure(
+  self,
+  tree: Tree,
+  side: Side,
+  other: Side,
+  scaling: Scaling,
+) -> i128? {
   proved require @is_set_to(tree, side.sample) and side.is_over(tree) and other.is_over(tree)
   proved require can_compare(tree.categories, side.sample, other.sample, scaling)
   claim (result is not none) == tree.accepts(side.sample, other.sample, scaling)
