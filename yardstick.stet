@@ -20,6 +20,10 @@ const steps_per_amount = 128
 const steps_per_new_load = 12
 const nodes_per_step = 4
 
+// What one sample can take or save. The range is far enough inside an i128 for any number of them
+// to be added up.
+pub type Steps = i128 where -(1 << 65) <= it <= 1 << 65
+
 // A spread is made once enough has been lost for want of it, whether on one sample or on many in
 // turn, and is then used again for later samples.
 pub type Yardstick =
@@ -39,7 +43,7 @@ pub fn Yardstick.set_to(
   tree: Tree,
   side: Side,
   count: Size,
-  saving_on: fn(Int) -> i128,
+  saving_on: fn(Int) -> Steps,
 ) {
   proved require @fits(tree) and side.is_over(tree)
   claim @is_set_to(tree, side.sample)
@@ -56,12 +60,11 @@ pub fn Yardstick.set_to(
 
 // Does the accounts. Returns whether the savings on `count` samples would repay an outlay and all
 // that's unpaid. If they wouldn't, what they'd have gained is taken off what's unpaid.
-fn Yardstick.pay(edit self, outlay: i128, count: Size, saving_on: fn(Int) -> i128) -> Bool {
-  proved require outlay >= 0
+fn Yardstick.pay(edit self, outlay: Steps, count: Size, saving_on: fn(Int) -> Steps) -> Bool {
   claim self is :unpaid(_) or self == old self
 
   unpaid = if self is :unpaid(steps) { steps } else { 0 }
-  var gain = -outlay
+  var gain = -i128(outlay)
   for at in 0..count {
     if gain > unpaid { break }
     gain += saving_on(at)
@@ -133,7 +136,7 @@ pub inline fn Yardstick.measure(
 }
 
 // Returns the steps that are saved on another sample if the first one's loads are in a spread.
-pub fn saving(side: Side, other: Side) -> i128 {
+pub fn saving(side: Side, other: Side) -> Steps {
   afresh = steps_per_amount * (i128(side.sample.size) + other.sample.size)
   match other.summary.loading {
     :listed(loads) => afresh - loads.size()
@@ -142,7 +145,7 @@ pub fn saving(side: Side, other: Side) -> i128 {
   }
 }
 
-fn steps_to_work_out(sample: Sample, count: Size) -> i128 {
+fn steps_to_work_out(sample: Sample, count: Size) -> Steps {
   steps_per_amount * i128(sample.size) + steps_per_new_load * count
 }
 
