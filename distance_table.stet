@@ -173,6 +173,7 @@ fn Roster.new(tree: Tree, all: [Sample], scaling: Scaling, edit batch: Batch) ->
 
   var summaries = List<Summary>()
   for position, sample in all {
+    // The samples so far are good and have their summaries, and the batch is the first few of them.
     invariant are_summaries(tree, all[..position], summaries)
     invariant every done in all[..position] { is_comparable(done, all[0], scaling) }
     invariant batch.start == 0 and batch.is_within(position)
@@ -197,11 +198,7 @@ fn Roster.list_next(edit self, tree: Tree, finished: Batch, room: i128) -> Batch
   proved require @is_of(tree, @all) and finished.end <= @all.size and room >= 0
   claim @is_of(tree, old @all) and result.start == finished.end and result.is_within(@all.size)
 
-  for at in finished.start..finished.end {
-    invariant @is_of(tree, old @all)
-
-    @summaries[at].unlist()
-  }
+  for at in finished.start..finished.end { @summaries[at].unlist() }
 
   var batch = Batch(finished.end, room)
   for at in finished.end..@all.size {
