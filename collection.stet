@@ -7,11 +7,11 @@ import ./fraction { Fraction }
 import ./nearest { Candidate, are_nearest_of, comes_before, nearest_of }
 import ./prepared { Prepared, has_same_amounts, is_tidied, is_tidy, same_amounts_are_as_far }
 import ./samples {
-  Fault, Sample, Scaling, amount_at, can_compare, check_items, cost_between, denominator_of,
-  common_denominator, has_good_items, is_comparable, is_valid, total_of,
+  Fault, Sample, Scaling, amount_at, can_compare, check_items, common_denominator, cost_between,
+  denominator_of, has_good_items, is_comparable, is_valid, total_of,
 }
-import ./yardstick { Yardstick, saving }
 import ./taking { left_of, split }
+import ./yardstick { Yardstick, saving }
 
 part proofs/collection
 

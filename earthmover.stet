@@ -25,9 +25,8 @@ import ./profile {
 }
 import ./ranking { costliest, is_top_of }
 import ./samples {
-  amount_under, blames, can_compare, cost_between, denominator_of, common_denominator, gap_at,
-  gap_under, is_comparable, is_difference, is_valid, never_negative, only_known_differ, total_of,
-  whole_of,
+  amount_under, blames, can_compare, cost_between, denominator_of, gap_at, gap_under, is_comparable,
+  is_difference, is_valid, never_negative, only_known_differ, total_of, whole_of,
 }
 import ./shape { Shape }
 

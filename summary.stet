@@ -7,11 +7,11 @@
 //   Loads     loads.stet     The sample's cost on each branch between its amounts and the root.
 //   Loading   loads.stet     Its Loads if they're listed, or else how many they'd be, or that it's
 //                            too heavy to have any.
-//   Summary   here           Its total and its Loading. It can always be made again from the sample.
+//   Summary   here           Its total and its Loading. It can be made again from the sample.
 //   Prepared  prepared.stet  A tidied copy of the sample, and its Summary. A collection has one for
 //                            each member, and makes one for a searched sample.
-//   Side      here           A sample and its Summary, borrowed from a Prepared or a table's Roster.
-//                            This is what yardstick.stet compares.
+//   Side      here           A sample and its Summary, borrowed from a Prepared or from a table's
+//                            Roster. This is what yardstick.stet compares.
 //   Spread    loads.stet     One sample's Loads, laid out by node for other samples to look up.
 
 must not panic

@@ -99,8 +99,8 @@ fn Yardstick.let_go(edit self) {
   }
 }
 
-// Returns the distance from the sample that it's set to, to another, times both totals if scaled.
-// It's none if that's too large. This is inline because it's called for every pair.
+// Returns the distance between the side that it's set to and another, times both totals if scaled,
+// or none if that's too large. This is inline because it's called for every pair.
 pub inline fn Yardstick.measure(
   self,
   tree: Tree,
