@@ -61,12 +61,12 @@ pub fn distances_by_batch(tree: Tree, all: [Sample], scaling: Scaling, room: i12
   }
 
   var batch = Batch(0, room), yardstick = Yardstick(tree)
-  var roster = Roster(tree, all, scaling, edit batch)
+  var samples = summarize(tree, all, scaling, edit batch)
   var rows = List.filled(all.size, List<Fraction>())
   for a, edit row in rows { row.reserve(a) }
   for batches in 0..all.size {
     invariant batches <= batch.start and batch.is_within(all.size) and rows.size == all.size
-    invariant roster.is_of(tree, all) and yardstick.fits(tree)
+    invariant stand_for(tree, samples, all) and yardstick.fits(tree)
 
     // Each row has the distances from its sample to the earlier ones in the finished batches.
     invariant every at, row in rows {
@@ -81,10 +81,19 @@ pub fn distances_by_batch(tree: Tree, all: [Sample], scaling: Scaling, room: i12
           and is_row(tree, row, all[at], all, scaling)
       }
 
-      extend_row(tree, edit rows[a], a, min(a, batch.end), roster, edit yardstick, scaling)
+      extend_row(
+        tree,
+        edit rows[a],
+        a,
+        min(a, batch.end),
+        proof_only(all),
+        samples,
+        edit yardstick,
+        scaling,
+      )
     }
 
-    batch = roster.list_next(tree, batch, room)
+    batch = list_next(tree, proof_only(all), edit samples, batch, room)
   }
 
   proof rows_fill_the_table(tree, rows, all, scaling)
@@ -97,15 +106,15 @@ fn extend_row(
   edit row: List<Fraction>,
   a: Int,
   end: Int,
-  roster: Roster,
+  all: ProofOnly<List<Sample>>,
+  samples: [TableSample],
   edit yardstick: Yardstick,
   scaling: Scaling,
 ) fails CompareError {
-  spec all = roster.all
   proved require 0 <= a < all.size
     and row.size <= end <= a
     and is_row(tree, row, all[a], all, scaling)
-  proved require roster.is_of(tree, all) and yardstick.fits(tree)
+  proved require stand_for(tree, samples, all) and yardstick.fits(tree)
   proved require every sample in all { is_comparable(sample, all[0], scaling) }
   claim yardstick.fits(tree)
   claim if fails error {
@@ -115,12 +124,15 @@ fn extend_row(
   claim if succeeds { row.size == end and is_row(tree, row, all[a], all, scaling) }
 
   start = row.size
-  side = roster.side(a)
-  yardstick.set_to(tree, side, end - start, at => saving(side, roster.side(start + at)))
+  side = samples[a].side()
+
+  // With a slice, a user's machine can prove the closure's index without knowing the row's bounds.
+  others = samples[start..end]
+  yardstick.set_to(tree, side, others.size, at => saving(side, others[at].side()))
   for b in start..end {
     invariant row.size == b and is_row(tree, row, all[a], all, scaling)
 
-    other = roster.side(b)
+    other = samples[b].side()
     cost = yardstick.measure(tree, side, other, scaling) else fail :distance_too_large
     row.push(Fraction(cost, common_denominator(side.summary.total, other.summary.total, scaling)))
   }
@@ -149,12 +161,15 @@ fn Batch.add(edit self, summary: Summary) {
   @room -= summary.listed_size()
 }
 
-// A table's samples, which are the caller's own, and the summary of each.
-type Roster { all: [Sample], summaries: List<Summary> }
+// One of the caller's samples, and its summary. Unlike a Prepared, it doesn't own or tidy the
+// sample.
+type TableSample { sample: read Sample, summary: Summary }
+
+fn TableSample.side(self) -> Side { Side { sample: @sample, summary: @summary } }
 
 // Checks samples that are all to be compared with one another. It fills the first batch as it goes,
 // since that's often the only one, and its samples are then read just once.
-fn Roster.new(tree: Tree, all: [Sample], scaling: Scaling, edit batch: Batch) -> Roster
+fn summarize(tree: Tree, all: [Sample], scaling: Scaling, edit batch: Batch) -> List<TableSample>
     fails CompareError {
   from all
 
@@ -164,49 +179,54 @@ fn Roster.new(tree: Tree, all: [Sample], scaling: Scaling, edit batch: Batch) ->
   }
 
   claim if succeeds {
-    result.is_of(tree, all) and batch.start == 0 and batch.is_within(all.size)
+    stand_for(tree, result, all) and batch.start == 0 and batch.is_within(all.size)
   }
 
   claim if fails error {
     any at, sample in all { blames(tree.categories, error, at, sample, all[0], scaling) }
   }
 
-  var summaries = List<Summary>()
+  var samples = List<TableSample>()
+  samples.reserve(all.size)
   for position, sample in all {
     // The samples so far are good and have their summaries, and the batch is the first few of them.
-    invariant are_summaries(tree, all[..position], summaries)
+    invariant stand_for(tree, samples, all[..position])
     invariant every done in all[..position] { is_comparable(done, all[0], scaling) }
     invariant batch.start == 0 and batch.is_within(position)
 
     most = if batch.is_full() { 0 } else { most_to_keep(sample) }
-    summaries.push(Summary(tree, sample, most) catch fault { fail fault.at(position) })
-    check_total(summaries[position].total, summaries[0].total, scaling, position)
-    if not batch.is_full() { batch.add(summaries[position]) }
+    summary = Summary(tree, sample, most) catch fault { fail fault.at(position) }
+    if not batch.is_full() { batch.add(summary) }
+    samples.push(TableSample { sample, summary })
+    check_total(samples[position].summary.total, samples[0].summary.total, scaling, position)
   }
 
-  Roster { all, summaries }
-}
-
-fn Roster.side(self, at: Int) -> Side {
-  proved require 0 <= at < @all.size and @summaries.size == @all.size
-
-  Side { sample: @all[at], summary: @summaries[at] }
+  samples
 }
 
 // Frees the loads of a finished batch, lists those of the next, and returns that one.
-fn Roster.list_next(edit self, tree: Tree, finished: Batch, room: i128) -> Batch {
-  proved require @is_of(tree, @all) and finished.end <= @all.size and room >= 0
-  claim @is_of(tree, old @all) and result.start == finished.end and result.is_within(@all.size)
+fn list_next(
+  tree: Tree,
+  all: ProofOnly<List<Sample>>,
+  edit samples: List<TableSample>,
+  finished: Batch,
+  room: i128,
+) -> Batch {
+  proved require stand_for(tree, samples, all) and finished.end <= all.size and room >= 0
+  claim stand_for(tree, samples, all)
+    and result.start == finished.end
+    and result.is_within(all.size)
 
-  for at in finished.start..finished.end { @summaries[at].unlist() }
+  for at in finished.start..finished.end { samples[at].summary.unlist() }
 
   var batch = Batch(finished.end, room)
-  for at in finished.end..@all.size {
-    invariant @is_of(tree, old @all) and batch.start == finished.end and batch.end == at
+  for at in finished.end..samples.size {
+    invariant stand_for(tree, samples, all) and batch.start == finished.end and batch.end == at
 
     if batch.is_full() { break }
-    @summaries[at].list(tree, @all[at])
-    batch.add(@summaries[at])
+    edit next = samples[at]
+    next.summary.list(tree, next.sample)
+    batch.add(next.summary)
   }
 
   batch
@@ -219,10 +239,9 @@ spec fn Batch.is_within(self, count: Int) -> Bool {
   @end <= count and (@start < @end or @start == count)
 }
 
-spec fn Roster.is_of(self, tree: Tree, all: [Sample]) -> Bool {
-  identical(@all, all) and are_summaries(tree, all, @summaries)
-}
-
-spec fn are_summaries(tree: Tree, all: [Sample], summaries: [Summary]) -> Bool {
-  summaries.size == all.size and every at, sample in all { summaries[at].is_of(tree, sample) }
+// Whether these are the given samples, in order, each with its own summary.
+spec fn stand_for(tree: Tree, samples: [TableSample], all: [Sample]) -> Bool {
+  samples.size == all.size and every at, sample in all {
+    samples[at].sample == sample and samples[at].summary.is_of(tree, sample)
+  }
 }

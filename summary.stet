@@ -11,7 +11,7 @@
 //   Prepared  prepared.stet  A tidied copy of the sample, and its Summary. A collection has one for
 //                            each member, and makes one for a searched sample.
 //   Side      here           A sample and its Summary, borrowed from a Prepared or from a table's
-//                            Roster. This is what yardstick.stet compares.
+//                            TableSample. This is what yardstick.stet compares.
 //   Spread    loads.stet     One sample's Loads, laid out by node for other samples to look up.
 
 must not panic
