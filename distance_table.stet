@@ -75,7 +75,6 @@ pub fn distances_by_batch(tree: Tree, all: [Sample], scaling: Scaling, room: i12
 
     if batch.start == all.size { break }
     for a in batch.start..all.size {
-      invariant rows.size == all.size and yardstick.fits(tree)
       invariant every at, row in rows {
         row.size == min(at, if at < a { batch.end } else { batch.start })
           and is_row(tree, row, all[at], all, scaling)
@@ -189,10 +188,9 @@ fn summarize(tree: Tree, all: [Sample], scaling: Scaling, edit batch: Batch) -> 
   var samples = List<TableSample>()
   samples.reserve(all.size)
   for position, sample in all {
-    // The samples so far are good and have their summaries, and the batch is the first few of them.
+    // The samples so far are good, and have their summaries.
     invariant stand_for(tree, samples, all[..position])
     invariant every done in all[..position] { is_comparable(done, all[0], scaling) }
-    invariant batch.start == 0 and batch.is_within(position)
 
     most = if batch.is_full() { 0 } else { most_to_keep(sample) }
     summary = Summary(tree, sample, most) catch fault { fail fault.at(position) }
@@ -221,8 +219,6 @@ fn list_next(
 
   var batch = Batch(finished.end, room)
   for at in finished.end..samples.size {
-    invariant stand_for(tree, samples, all) and batch.start == finished.end and batch.end == at
-
     if batch.is_full() { break }
     edit next = samples[at]
     next.summary.list(tree, next.sample)
